@@ -1,0 +1,18 @@
+# Notes
+
+## Open questions about the spec
+SPEC.md is a short brief. These are the readings that were chosen, for the owner to confirm.
+
+- **How long is "settle", and what is "simultaneous"?** Both are settings. By default a route has settled after 70 s without news, and an incident takes changes that settle within 60 s of its first.
+- **What about a route that never settles?** It would never be reported, so after 10 minutes (a setting) it's taken as it stands, and its change is marked as flapping.
+- **Does a link have a direction?** No. A route that goes from 1–2 to 2–1 still uses that link, so it's not suspected.
+- **Is a route's first announcement a change?** Yes, from no path to a path. A collector can discard the incidents from loading its first tables.
+- **Unreachable for whom?** For the whole exchange: no session has a route to that exact block. A larger block that covers it doesn't count.
+- **A change may share different links with different changes. Which incident gets it?** The one whose link is the best evidence: shared by many changes, and used by few other routes.
+
+## Rules that must always hold
+1. Each settled change belongs to exactly one incident. None is lost, and none is reported twice.
+2. Announcing an identical path again is never a change.
+3. A link is suspected of failing only if every route in that incident used it before and no longer does.
+4. The paths that a route only tries on its way are never reported, and no route is kept waiting forever.
+5. A block is never called unreachable while some session has a route to it, and a block that loses its last route is always reported.
