@@ -1,0 +1,81 @@
+// Compares the paths before and after a change, to find what could have caused it.
+
+import ./routes { Change, Network, Path }
+
+// Two different networks that are neighbors on a path, in either order.
+pub data Link { low: Network, high: Network } where low < high
+
+pub type Cause =
+  // The link may have failed: the route used it before, and no longer does.
+  | lost(Link)
+  // The link may have come up: the route uses it now, and didn't before.
+  | gained(Link)
+  // No link was lost or gained, but the path names this network more or fewer times. That happens
+  // when a network pads a path with its own number, or is the only one on it.
+  | network(Network)
+
+pub spec fn crosses(path: [Network], link: Link) -> Bool {
+  any i in 1..path.size {
+    (path[i - 1] == link.low and path[i] == link.high)
+      or (path[i - 1] == link.high and path[i] == link.low)
+  }
+}
+
+pub spec fn travels(path: Path?, link: Link) -> Bool { path is some(hops) and crosses(hops, link) }
+
+pub spec fn has_lost(change: Change, link: Link) -> Bool {
+  travels(change.before, link) and not travels(change.after, link)
+}
+
+pub spec fn has_gained(change: Change, link: Link) -> Bool {
+  travels(change.after, link) and not travels(change.before, link)
+}
+
+// Returns all that could have caused the change, with no repeats.
+pub fn causes_of(change: Change) -> List<Cause> {
+  tested claim every link: Link { result.has(:lost(link)) == has_lost(change, link) }
+  tested claim every link: Link { result.has(:gained(link)) == has_gained(change, link) }
+
+  before = links_of(hops_of(change.before))
+  after = links_of(hops_of(change.after))
+  var causes = List<Cause>()
+  for link in before {
+    if not after.has(link) { causes.push(:lost(link)) }
+  }
+
+  for link in after {
+    if not before.has(link) { causes.push(:gained(link)) }
+  }
+
+  if causes.is_empty() {
+    for network in recounted(hops_of(change.before), hops_of(change.after)) {
+      causes.push(:network(network))
+    }
+  }
+
+  causes
+}
+
+fn hops_of(path: Path?) -> [Network] {
+  if path is some(hops) { hops } else { [] }
+}
+
+fn links_of(path: [Network]) -> Set<Link> {
+  tested claim every link: Link { result.has(link) == crosses(path, link) }
+
+  var links = Set<Link>()
+  for i in 1..path.size {
+    (a, b) = (path[i - 1], path[i])
+    if a != b { links.add(Link { low: min(a, b), high: max(a, b) }) }
+  }
+
+  links
+}
+
+// Returns the networks that the two paths name a different number of times.
+fn recounted(before: [Network], after: [Network]) -> List<Network> {
+  var growth = Map<Network, Int>()
+  for network in before { growth.get_or_insert(network, 0) -= 1 }
+  for network in after { growth.get_or_insert(network, 0) += 1 }
+  growth.filter_map((network, by) => if by != 0 { network } else { none })
+}

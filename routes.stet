@@ -1,0 +1,33 @@
+// What the library talks about: blocks, routes, paths and changes.
+
+import addr { Addr }
+
+// An address block, such as 192.0.2.0/24. No bit after the first `length` may be set, so that each
+// block has one spelling.
+pub data Block { first: Addr, length: u8 } where is_block(first, length)
+
+// One session's way to one block. The collector chooses the sessions' numbers.
+pub data Route { session: u64, block: Block }
+
+// An autonomous system's number.
+pub type Network = u32
+
+// The networks that lead to a block, nearest first.
+pub type Path = List<Network>
+
+// A route that settled on something other than what it had. A path of none means no route.
+pub data Change {
+  route: Route,
+  before: Path?,
+  after: Path?,
+  // The times of the first and the last of the updates that led here, and how many there were.
+  began: Moment,
+  ended: Moment,
+  updates: Int,
+  // The route never went quiet, so `after` is just where it stood when the wait ran out.
+  is_flapping: Bool,
+} where before != after
+
+fn is_block(first: Addr, length: u8) -> Bool {
+  addr.Net.new(first, length) is some(net) and net.first == first
+}
