@@ -1,0 +1,83 @@
+// Keeps every route's path, and waits for a route that's changing to settle.
+
+import ./routes { Change, Network, Path, Route }
+
+pub type Table {
+  quiet: Duration,
+  max_wait: Duration,
+  settled: Map<Route, Path>,
+  settling: Map<Route, Episode>,
+  // One for each episode. An update doesn't move its route's timer, so a timer may go off early.
+  timers: Heap<Timer>,
+  episodes_begun: Int,
+}
+
+// The updates that a route has had since it last settled.
+type Episode { latest: Path?, began: Moment, ended: Moment, updates: Int }
+
+// `order` makes routes that are due together settle in the order in which they began to change.
+type Timer { due: Moment, order: Int, route: Route }
+
+// How an episode ended.
+pub type Outcome = changed(Change) | unchanged(Route)
+
+pub fn Table.new(quiet: Duration, max_wait: Duration) -> Table {
+  Table { quiet, max_wait, settled: Map(), settling: Map(), timers: Heap(), episodes_begun: 0 }
+}
+
+// Notes an announcement, or a withdrawal if `path` is none. Returns whether it unsettled a route
+// that was at rest.
+pub fn Table.record(edit self, route: Route, path: [Network]?, now: Moment) -> Bool {
+  if edit @settling.get(route) is some(episode) {
+    if episode.latest == path { return false }
+
+    episode.latest = path
+    episode.ended = now
+    episode.updates += 1
+    return false
+  }
+
+  if @settled.get(route) == path { return false }
+
+  episode = Episode { latest: path, began: now, ended: now, updates: 1 }
+  @timers.push(Timer { due: @due(episode), order: @episodes_begun, route }, is_sooner)
+  @settling[route] = episode
+  @episodes_begun += 1
+  true
+}
+
+// When `wake` should next be called. No route settles before then.
+pub fn Table.next_timer(self) -> Moment? { @timers.peek()?.due }
+
+// Handles the next timer. Returns none if its route has had news since, and has to wait longer.
+pub fn Table.wake(edit self) -> Outcome? {
+  timer = try @timers.pop(is_sooner)
+  due = @due(@settling[timer.route])
+  if due > timer.due {
+    @timers.push(Timer { ..timer, due }, is_sooner)
+    return none
+  }
+
+  @settle(timer.route)
+}
+
+fn Table.settle(edit self, route: Route) -> Outcome {
+  episode = @settling.swap_remove(route) else panic("each timer has an episode")
+  before = if episode.latest is some(path) {
+    @settled.put(route, path)
+  } else {
+    @settled.swap_remove(route)
+  }
+
+  if before == episode.latest { return :unchanged(route) }
+
+  is_flapping = @due(episode) < episode.ended + @quiet
+  Episode { latest, began, ended, updates } = take episode
+  :changed(Change { route, before, after: latest, began, ended, updates, is_flapping })
+}
+
+fn Table.due(self, episode: Episode) -> Moment {
+  min(episode.ended + @quiet, episode.began + @max_wait)
+}
+
+fn is_sooner(a: Timer, b: Timer) -> Bool { (a.due, a.order) < (b.due, b.order) }
