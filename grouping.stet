@@ -1,0 +1,150 @@
+// Holds settled changes for a while, and groups those that share a cause.
+
+import ./causes { Cause, Link, causes_of }
+import ./routes { Change }
+
+// A cause that fits every change of a group. `other_routes` counts the settled routes outside the
+// group that use its link, so the fewer there are, the likelier it is that the whole link went down
+// or came up. It's 0 for a network.
+pub data Candidate { cause: Cause, other_routes: Int }
+
+// The changes are in the order they settled, and the likeliest candidate is first.
+pub data Group { changes: List<Change>, candidates: List<Candidate> }
+
+pub type Pool {
+  window: Duration,
+  // The changes that aren't in a group yet, by ids that count up from 0.
+  waiting: Map<Int, Entry>,
+  // The least id in `waiting`, or `next_id` if that's empty.
+  oldest: Int,
+  next_id: Int,
+  // The ids of the waiting changes that each cause could still gather.
+  sharers: Map<Cause, Set<Int>>,
+  // How many settled routes use each link.
+  usage: Map<Link, Int>,
+}
+
+type Entry { change: Change, causes: List<Cause>, deadline: Moment }
+
+pub fn Pool.new(window: Duration) -> Pool {
+  Pool { window, waiting: Map(), oldest: 0, next_id: 0, sharers: Map(), usage: Map() }
+}
+
+// Adds a change that settled at `now`. It has to be told of every change, to keep count of links.
+pub fn Pool.add(edit self, take change: Change, now: Moment) {
+  causes = causes_of(change)
+  for cause in causes {
+    @sharers.get_or_insert(cause, Set()).add(@next_id)
+    match cause {
+      :lost(link) => {
+        @usage[link] -= 1
+        if @usage[link] == 0 { @usage.swap_remove(link) }
+      }
+      :gained(link) => @usage.increment(link)
+      :network(_) => {}
+    }
+  }
+
+  @waiting[@next_id] = Entry { change, causes, deadline: now + @window }
+  @next_id += 1
+}
+
+// When the oldest change has waited long enough for others to join it.
+pub fn Pool.next_deadline(self) -> Moment? { @waiting.get(@oldest)?.deadline }
+
+// Removes the oldest change and those that go with it. The rest go on waiting, so each group has a
+// window of its own, and unrelated noise can't cut a burst in two.
+pub fn Pool.take_group(edit self) -> Group {
+  require @next_deadline() is not none
+
+  ids = @gather(@oldest)
+  var changes = List<Change>(), common = copy @waiting[@oldest].causes
+  for id in ids {
+    entry = @remove(id)
+    keep_common(edit common, entry.causes)
+    changes.push(take entry.change)
+  }
+
+  while @oldest < @next_id and not @waiting.has(@oldest) { @oldest += 1 }
+
+  var candidates =
+    common.map(cause => Candidate { cause, other_routes: @other_routes(cause, changes.size) })
+  candidates.sort_by(candidate => (candidate.other_routes, rank(candidate.cause)))
+  Group { changes, candidates }
+}
+
+// Returns, in order, the ids of the changes whose best cause is the same as this one's.
+fn Pool.gather(edit self, id: Int) -> List<Int> {
+  cause = @best_cause(@waiting[id].causes, id) else return [id]
+  var ids = @sharers[cause].keys()
+  ids.retain(other => @best_cause(@waiting[other].causes, other) == cause)
+  ids.sort()
+
+  // The changes that stay behind have a better cause, and give this one up. Otherwise every stray
+  // change on a busy link would search through the same large burst again.
+  @sharers.swap_remove(cause)
+  ids
+}
+
+// Returns the weightiest of the causes that a change still shares with another.
+fn Pool.best_cause(self, causes: [Cause], id: Int) -> Cause? {
+  var best: Cause? = none, best_weight = 0.0
+  for cause in causes {
+    sharers = @sharers.get(cause) else continue
+    if sharers.size < 2 or not sharers.has(id) { continue }
+
+    weight = weigh(sharers.size, @other_routes(cause, sharers.size))
+    if weight > best_weight
+        or (weight == best_weight and best is some(b) and rank(cause) < rank(b)) {
+      best = cause
+      best_weight = weight
+    }
+  }
+
+  best
+}
+
+// A cause weighs the number of changes that it explains, times their share of the link's routes.
+// By number alone, a busy link that many paths merely pass through would hide the one that failed.
+fn weigh(changes: Int, other_routes: Int) -> F64 {
+  F64(changes) * F64(changes) / F64(changes + other_routes)
+}
+
+// How many routes use the cause's link, apart from those of `changes` changes that have that cause.
+fn Pool.other_routes(self, cause: Cause, changes: Int) -> Int {
+  match cause {
+    :lost(link) => @usage.get(link) else 0
+    :gained(link) => @usage[link] - changes
+    :network(_) => 0
+  }
+}
+
+// Breaks ties between causes.
+fn rank(cause: Cause) -> (Int, u32, u32) {
+  match cause {
+    :lost(link) => (0, link.low, link.high)
+    :gained(link) => (1, link.low, link.high)
+    :network(network) => (2, network, 0)
+  }
+}
+
+fn Pool.remove(edit self, id: Int) -> Entry {
+  entry = @waiting.swap_remove(id) else panic("only waiting changes are gathered")
+  for cause in entry.causes {
+    edit sharers = @sharers.get(cause) else continue
+    sharers.swap_remove(id)
+    if sharers.is_empty() { @sharers.swap_remove(cause) }
+  }
+
+  entry
+}
+
+fn keep_common(edit common: List<Cause>, causes: [Cause]) {
+  // A burst soon has few causes in common, but a hostile path can have thousands.
+  if common.size <= 16 {
+    common.retain(cause => causes.has(cause))
+  } else {
+    lookup = Set.of(causes)
+    common.retain(cause => lookup.has(cause))
+  }
+}

@@ -1,0 +1,91 @@
+import ./helpers { change, gained, lost, route, second }
+import ./routes { Network, Path }
+
+// A pool that has seen block n announced with paths[n], and has nothing waiting.
+fn pool_with(paths: [Path]) -> Pool {
+  var pool = Pool.new(10s)
+  for n, path in paths { pool.add(change(n, none, path), second(-100)) }
+  _ = pool.take_all()
+  pool
+}
+
+fn Pool.take_all(edit self) -> List<Group> {
+  var groups = List<Group>()
+  while @next_deadline() is not none { groups.push(@take_group()) }
+  groups
+}
+
+fn Group.is_of(self, blocks: [Int]) -> Bool {
+  @changes.map(change => change.route) == blocks.map(n => route(1, n))
+}
+
+fn Group.causes(self) -> List<Cause> { @candidates.map(candidate => candidate.cause) }
+
+test "two failures at once make two groups" {
+  paths: List<Path> = [[1, 2, 3], [5, 6, 7], [1, 2, 4], [5, 6, 8]]
+  var pool = pool_with(paths)
+  for n, path in paths { pool.add(change(n, path, none), second(0)) }
+
+  [first, other] = pool.take_all() else panic("expected two groups")
+  expect first.is_of([0, 2]) and first.causes() == [lost(1, 2)]
+  expect other.is_of([1, 3]) and other.causes() == [lost(5, 6)]
+  expect pool.sharers.is_empty() and pool.usage.is_empty()
+}
+
+test "a change that shares nothing is a group of its own, with all its causes" {
+  var pool = pool_with([[1, 2, 3], [1, 2]])
+  pool.add(change(0, [1, 2, 3], none), second(0))
+  expect pool.take_group().candidates == [
+    Candidate { cause: lost(2, 3), other_routes: 0 },
+    Candidate { cause: lost(1, 2), other_routes: 1 },
+  ]
+}
+
+test "routes that come back from different detours are grouped by the link they gain" {
+  var pool = pool_with([[1, 7, 3], [1, 8, 4]])
+  pool.add(change(0, [1, 7, 3], [1, 2, 3]), second(0))
+  pool.add(change(1, [1, 8, 4], [1, 2, 4]), second(0))
+  group = pool.take_group()
+  expect group.is_of([0, 1]) and group.causes() == [gained(1, 2)]
+}
+
+test "a stray change on a busy link doesn't hide the link that failed" {
+  // Every route passes through 1-2. Then 2-3 fails, just before or after block 0 is withdrawn.
+  var paths = List<Path>()
+  for n in 0..20 {
+    paths.push([1, 2, if 1 <= n <= 4 { 3 } else { Network(100 + n) }])
+  }
+
+  var pool = pool_with(paths)
+  for n in each([0, 1, 2, 3, 4], [1, 2, 3, 4, 0]) { pool.add(change(n, paths[n], none), second(0)) }
+
+  groups = pool.take_all().sorted_by(group => group.changes.size)
+  expect groups.size == 2 and groups[0].is_of([0]) and groups[1].is_of([1, 2, 3, 4])
+  expect groups[1].causes() == [lost(2, 3), lost(1, 2)]
+}
+
+test "an older, unrelated change doesn't cut a burst in two" {
+  var pool = pool_with([[8, 9], [1, 2], [1, 2]])
+  pool.add(change(0, [8, 9], none), second(0))
+  pool.add(change(1, [1, 2], none), second(9))
+  expect pool.next_deadline() == second(10) and pool.take_group().is_of([0])
+
+  pool.add(change(2, [1, 2], none), second(11))
+  expect pool.next_deadline() == second(19) and pool.take_group().is_of([1, 2])
+}
+
+test "one network's padding is one group" {
+  var pool = pool_with([[1, 2, 3], [4, 2, 5]])
+  pool.add(change(0, [1, 2, 3], [1, 2, 2, 3]), second(0))
+  pool.add(change(1, [4, 2, 5], [4, 2, 2, 5]), second(0))
+  group = pool.take_group()
+  expect group.is_of([0, 1]) and group.causes() == [Cause.network(2)]
+}
+
+test "long paths keep just the causes that they share" {
+  long = List.filled_by(40, n => Network(n))
+  var pool = pool_with([long, long[10..]])
+  pool.add(change(0, long, none), second(0))
+  pool.add(change(1, copy long[10..], none), second(0))
+  expect pool.take_group().causes() == List.filled_by(29, n => lost(u32(n + 10), u32(n + 11)))
+}
