@@ -1,0 +1,77 @@
+import ./causes { Cause }
+import ./helpers { block, gained, lost, route, second }
+
+const settings = Settings { quiet: 10s, max_wait: 30s, window: 5s }
+
+// Sessions 1 and 2 both reach blocks 0 and 1 through the link 5-6.
+fn loaded() -> Condenser {
+  var condenser = Condenser(settings)
+  condenser.announce(second(0), 1, [block(0), block(1)], [1, 5, 6])
+  condenser.announce(second(0), 2, [block(0), block(1)], [2, 5, 6])
+  _ = condenser.flush()
+  condenser
+}
+
+fn Incident.routes(self) -> List<Route> { @changes.map(change => change.route) }
+
+fn Incident.causes(self) -> List<Cause> { @candidates.map(candidate => candidate.cause) }
+
+test "a failed link makes one incident, however many paths are tried" {
+  var condenser = loaded()
+  both = [block(0), block(1)]
+  condenser.announce(second(0), 1, both, [1, 2, 5, 6])
+  condenser.announce(second(1), 2, both, [2, 1, 5, 6])
+  condenser.announce(second(2), 1, both, [1, 7, 6])
+  condenser.withdraw(second(4), 2, both)
+  expect condenser.advance(second(16)).is_empty()
+
+  [incident] = condenser.advance(second(17)) else panic("expected one incident")
+  expect incident.routes() == [route(1, 0), route(1, 1), route(2, 0), route(2, 1)]
+  expect incident.causes() == [lost(5, 6)]
+  expect condenser.advance(second(1000)).is_empty()
+}
+
+test "announcing a whole table again makes no incident" {
+  var condenser = loaded()
+  condenser.announce(second(0), 1, [block(0), block(1), block(0)], [1, 5, 6])
+  expect condenser.flush().is_empty()
+}
+
+test "changes that are a window apart are separate incidents, however late the caller asks" {
+  var condenser = loaded()
+  condenser.withdraw(second(0), 1, [block(0)])
+  condenser.withdraw(second(5), 1, [block(1)])
+  expect condenser.advance(second(1000)).size == 2
+}
+
+test "a link that fails and comes back is two incidents, in that order" {
+  var condenser = Condenser(Settings { quiet: 10s, max_wait: 10s, window: 10s })
+  condenser.announce(second(0), 1, [block(0)], [1, 2])
+  condenser.withdraw(second(10), 1, [block(0)])
+  condenser.announce(second(20), 1, [block(0)], [1, 2])
+  causes = condenser.flush().flat_map(incident => incident.causes())
+  expect causes == [gained(1, 2), lost(1, 2), gained(1, 2)]
+}
+
+test "an update with a late stamp counts as coming now" {
+  var condenser = loaded()
+  _ = condenser.advance(second(100))
+  condenser.withdraw(second(98), 1, [block(0)])
+  expect condenser.advance(second(114)).is_empty()
+  expect condenser.advance(second(115)).map(incident => incident.changes[0].began) == [second(100)]
+}
+
+test "nothing is lost at the end of time, or with endless waits" {
+  forever = Duration.from_seconds(Int.max_value())
+  endless = Settings { quiet: forever, max_wait: forever, window: forever }
+  var condenser = Condenser(each(settings, endless))
+  at = each(second(0) - forever, second(0), second(0) + forever)
+  condenser.announce(at, 1, [block(0), block(1)], [1, 2])
+  expect condenser.flush().flat_map(incident => incident.routes()) == [route(1, 0), route(1, 1)]
+}
+
+test "settings that are out of order are refused" {
+  expect Condenser(Settings { ..settings, window: each(-1s, 0s, 11s) }) fails BadSettings { .. }
+  expect Condenser(Settings { ..settings, max_wait: 9s }) fails BadSettings { .. }
+  _ = Condenser(default_settings())
+}
