@@ -4,9 +4,10 @@
 // `grouping`, which waits for other changes with the same cause. Time passes only as the caller
 // says, so a recording gives the same incidents as the live feed did.
 
-import ./grouping { Candidate, Pool }
+import ./grouping { Candidate, Group, Pool }
+import ./reach { Reach }
 import ./routes { Block, Change, Network, Route }
-import ./settling { Table }
+import ./settling { Outcome, Table }
 
 pub data Settings {
   // A route has settled once it has had no news for this long.
@@ -21,10 +22,13 @@ pub data Settings {
 pub data BadSettings { settings: Settings }
 
 pub data Incident {
-  // In the order they settled.
+  // In the order they settled. There are none if the incident only reports a block that an earlier
+  // one left out, because a new route to it was settling that has since come to nothing.
   changes: List<Change>,
   // What could have caused every one of the changes, with the likeliest first.
   candidates: List<Candidate>,
+  // Those of the changes' blocks to which no session has a route, settled or still settling.
+  unreachable: List<Block>,
 }
 
 pub type Condenser {
@@ -32,6 +36,7 @@ pub type Condenser {
   clock: Moment?,
   table: Table,
   pool: Pool,
+  reach: Reach,
   // Finished, but not yet handed to the caller.
   ready: List<Incident>,
 }
@@ -49,6 +54,7 @@ export fn Condenser.new(settings: Settings) -> Condenser fails BadSettings {
     clock: none,
     table: Table.new(settings.quiet, settings.max_wait),
     pool: Pool.new(settings.window),
+    reach: Reach.new(),
     ready: [],
   }
 }
@@ -85,7 +91,9 @@ export fn Condenser.flush(edit self) -> List<Incident> {
 
 fn Condenser.update(edit self, at: Moment, session: u64, blocks: [Block], path: [Network]?) {
   now = @move_clock(at)
-  for block in blocks { _ = @table.record(Route { session, block }, path, now) }
+  for block in blocks {
+    if @table.record(Route { session, block }, path, now) { @reach.unsettle(block) }
+  }
 }
 
 // Does all that's due by `at`, and returns the time. Sessions race to report their updates, so `at`
@@ -108,15 +116,30 @@ fn Condenser.step(edit self, limit: Moment?) -> Bool {
   } else {
     due = timer else return false
     if not is_by(due, limit) { return false }
-    if @table.wake() is some(:changed(change)) { @pool.add(change, due) }
+    if @table.wake() is some(outcome) { @settle(outcome, due) }
   }
 
   true
 }
 
+fn Condenser.settle(edit self, take outcome: Outcome, now: Moment) {
+  match take outcome {
+    :changed(change) => {
+      @reach.settle_changed(change)
+      @pool.add(change, now)
+    }
+    :unchanged(route) => {
+      if @reach.settle_unchanged(route.block) {
+        @ready.push(Incident { changes: [], candidates: [], unreachable: [route.block] })
+      }
+    }
+  }
+}
+
 fn Condenser.close_incident(edit self) {
-  group = @pool.take_group()
-  @ready.push(Incident { changes: take group.changes, candidates: take group.candidates })
+  Group { changes, candidates } = @pool.take_group()
+  unreachable = @reach.report(changes)
+  @ready.push(Incident { changes, candidates, unreachable })
 }
 
 fn is_by(time: Moment, limit: Moment?) -> Bool { time <= (limit else time) }

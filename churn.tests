@@ -75,3 +75,45 @@ test "settings that are out of order are refused" {
   expect Condenser(Settings { ..settings, max_wait: 9s }) fails BadSettings { .. }
   _ = Condenser(default_settings())
 }
+
+test "a block is unreachable once every session has lost it, and is listed once" {
+  var condenser = loaded()
+  condenser.withdraw(second(0), 1, [block(0), block(1)])
+  condenser.withdraw(second(0), 2, [block(1)])
+  expect condenser.flush().map(incident => incident.unreachable) == [[block(1)]]
+}
+
+test "a block is listed by the incident that has its last route" {
+  var condenser = loaded()
+  condenser.withdraw(second(0), 1, [block(0)])
+  condenser.withdraw(second(14), 2, [block(0)])
+  expect condenser.flush().map(incident => incident.unreachable.size) == [0, 1]
+}
+
+// Both routes to block 0 are gone, but a third session announces it before the incident is due.
+fn with_late_rescue() -> Condenser {
+  var condenser = loaded()
+  for session in [u64(1), 2] { condenser.withdraw(second(0), session, [block(0)]) }
+  condenser.announce(second(14), 3, [block(0)], [3, 6])
+  condenser
+}
+
+test "a block that has just been announced again isn't unreachable" {
+  var condenser = with_late_rescue()
+  expect condenser.flush().map(incident => incident.unreachable.size) == [0, 0]
+}
+
+test "if that announcement comes to nothing, the block is reported after all" {
+  var condenser = with_late_rescue()
+  condenser.withdraw(second(16), 3, [block(0)])
+  [first, last] = condenser.flush() else panic("expected two incidents")
+  expect first.changes.size == 2 and first.unreachable.is_empty()
+  expect last == Incident { changes: [], candidates: [], unreachable: [block(0)] }
+}
+
+test "a block that only flickers into view is never reported" {
+  var condenser = loaded()
+  condenser.announce(second(0), 1, [block(9)], [1, 9])
+  condenser.withdraw(second(1), 1, [block(9)])
+  expect condenser.flush().is_empty()
+}

@@ -1,0 +1,59 @@
+// Keeps track of which blocks any session has a route to.
+
+import ./routes { Block, Change }
+
+// A block is unreachable exactly when it isn't in the map.
+pub type Reach { blocks: Map<Block, Routes> }
+
+type Routes {
+  // How many of the block's routes have a settled path, and how many are settling. One can be both.
+  settled: Size = 0,
+  settling: Size = 0,
+  // An incident left the block out only because a new route to it was still settling.
+  is_in_doubt: Bool = false,
+}
+
+pub fn Reach.new() -> Reach { Reach { blocks: Map() } }
+
+// Notes that a route to the block has begun to settle.
+pub fn Reach.unsettle(edit self, block: Block) {
+  @blocks.get_or_insert(block, Routes {}).settling += 1
+}
+
+// Notes that a route has settled on something new.
+pub fn Reach.settle_changed(edit self, change: Change) {
+  edit routes = @blocks[change.route.block]
+  routes.settling -= 1
+  routes.settled += Int(change.after is not none) - Int(change.before is not none)
+  routes.is_in_doubt = false  // This change's incident will look at the block again.
+  if routes.are_gone() { @blocks.swap_remove(change.route.block) }
+}
+
+// Notes that a route to the block has settled back to what it was. Returns true if that leaves the
+// block unreachable after an incident gave it the benefit of the doubt. No change will report that,
+// so the caller has to.
+pub fn Reach.settle_unchanged(edit self, block: Block) -> Bool {
+  edit routes = @blocks[block]
+  routes.settling -= 1
+  if not routes.are_gone() { return false }
+
+  was_in_doubt = routes.is_in_doubt
+  @blocks.swap_remove(block)
+  was_in_doubt
+}
+
+// Returns the unreachable blocks of an incident's changes, once each.
+pub fn Reach.report(edit self, changes: [Change]) -> List<Block> {
+  var unreachable = Set<Block>()
+  for change in changes {
+    if edit @blocks.get(change.route.block) is some(routes) {
+      routes.is_in_doubt = routes.settled == 0
+    } else {
+      unreachable.add(change.route.block)
+    }
+  }
+
+  unreachable.into_list()
+}
+
+fn Routes.are_gone(self) -> Bool { @settled == 0 and @settling == 0 }
