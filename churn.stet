@@ -21,6 +21,9 @@ pub data Settings {
 // The settings don't have 0 < window <= quiet <= max_wait.
 pub data BadSettings { settings: Settings }
 
+// The condenser has been given a time that's more than `quiet` after the caller's present one.
+pub data ClockAhead { clock: Moment }
+
 pub data Incident {
   // In the order they settled. There are none if the incident only reports a block that an earlier
   // one left out, because a new route to it was settling that has since come to nothing.
@@ -32,6 +35,7 @@ pub data Incident {
 }
 
 pub type Condenser {
+  settings: Settings,
   // The latest time that any call has given.
   clock: Moment?,
   table: Table,
@@ -51,6 +55,7 @@ export fn Condenser.new(settings: Settings) -> Condenser fails BadSettings {
   }
 
   Condenser {
+    settings,
     clock: none,
     table: Table.new(settings.quiet, settings.max_wait),
     pool: Pool.new(settings.window),
@@ -76,7 +81,12 @@ export fn Condenser.withdraw(edit self, at: Moment, session: u64, blocks: [Block
 }
 
 // Lets time pass until `now`, and returns the incidents that have finished since the last call.
-export fn Condenser.advance(edit self, now: Moment) -> List<Incident> {
+//
+// After one time from far in the future, or a clock that was set back, nothing would settle until
+// `now` caught up. So this fails instead of going silent. Nothing is lost, and `flush` recovers.
+export fn Condenser.advance(edit self, now: Moment) -> List<Incident> fails ClockAhead {
+  if @clock is some(clock) and clock - now > @settings.quiet { fail ClockAhead { clock } }
+
   _ = @move_clock(now)
   replace(edit @ready, [])
 }

@@ -117,3 +117,21 @@ test "a block that only flickers into view is never reported" {
   condenser.withdraw(second(1), 1, [block(9)])
   expect condenser.flush().is_empty()
 }
+
+test "a stamp from far in the future is reported, and a flush recovers from it" {
+  var condenser = loaded()
+  condenser.withdraw(second(1_000_000), 1, [block(0)])
+  condenser.withdraw(second(1), 2, [block(0)])
+  expect condenser.advance(second(2)) fails ClockAhead { .. }
+  expect condenser.flush().flat_map(incident => incident.routes()) == [route(1, 0), route(2, 0)]
+
+  condenser.withdraw(second(3), 1, [block(1)])
+  expect condenser.advance(second(18)).size == 1
+}
+
+test "the caller may be up to a quiet time behind the clock" {
+  var condenser = loaded()
+  _ = condenser.advance(second(100))
+  expect condenser.advance(second(90)).is_empty()
+  expect condenser.advance(second(89)) fails ClockAhead { .. }
+}
