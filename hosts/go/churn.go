@@ -1,0 +1,205 @@
+// Package churn folds a torrent of route changes into a few incidents.
+//
+// Push each update with Announce or Withdraw, and call Advance every second or so to collect the
+// incidents that have finished. All the logic is in the Stet library. This package only checks
+// arguments, takes a lock and converts values.
+package churn
+
+/*
+#cgo LDFLAGS: ${SRCDIR}/lib/libchurn.a
+#include <stdlib.h>
+#include "lib/churn.h"
+
+// The library keeps pointers to its heap, so all this has to be in C's memory.
+typedef struct {
+  churn_Heap heap;
+  churn_CondenserOrBadSettings made;
+  churn_IncidentListOrClockAhead advanced;
+  churn_IncidentList flushed;
+} state;
+*/
+import "C"
+
+import (
+	_ "embed"
+	"errors"
+	"fmt"
+	"net/netip"
+	"runtime"
+	"sync"
+	"time"
+	"unsafe"
+)
+
+// Go's cache doesn't look at an archive in LDFLAGS. This makes it notice each new build.
+//
+//go:embed lib/libchurn.a
+var _ string
+
+var (
+	// These four change nothing, and the condenser can still be used.
+	ErrBadSettings = errors.New("churn: settings need 1µs <= Window <= Quiet <= MaxWait")
+	ErrBadBlock    = errors.New("churn: invalid address block")
+	ErrBadTime     = errors.New("churn: time is over 18,000 years from 1970")
+	ErrClockAhead  = errors.New("churn: an earlier call gave a much later time (Flush recovers)")
+
+	ErrClosed = errors.New("churn: condenser is closed")
+	// The library ran out of memory or met a bug. The condenser is closed, and its routes are lost.
+	ErrAborted = errors.New("churn: call was aborted")
+)
+
+// Settings says how long to wait, to the microsecond. Start from DefaultSettings.
+type Settings struct {
+	Quiet   time.Duration // A route has settled once it has had no news for this long.
+	MaxWait time.Duration // A route that keeps changing is taken as it stands after this long.
+	Window  time.Duration // How long a settled change waits for others to join its incident.
+}
+
+// DefaultSettings suits the public internet.
+func DefaultSettings() Settings {
+	s := C.churn_default_settings()
+	return Settings{goDuration(s.quiet), goDuration(s.max_wait), goDuration(s.window)}
+}
+
+// A Condenser may be used from any number of goroutines. It must be closed to free its memory.
+type Condenser struct {
+	mutex  sync.Mutex
+	state  *C.state // nil once closed
+	handle *C.churn_Condenser
+}
+
+// New returns a condenser that knows no routes.
+func New(settings Settings) (*Condenser, error) {
+	s := C.churn_Settings{
+		quiet:    cDuration(settings.Quiet),
+		max_wait: cDuration(settings.MaxWait),
+		window:   cDuration(settings.Window),
+	}
+	state := (*C.state)(C.calloc(1, C.sizeof_state))
+	if state == nil {
+		return nil, fmt.Errorf("%w: out of memory", ErrAborted)
+	}
+	c := &Condenser{state: state, handle: as[C.churn_Condenser](&state.made.anon0)}
+	err := c.call(func(heap *C.churn_Heap) C.churn_TryStatus {
+		return C.churn_try_Condenser_new(heap, &s, &state.made)
+	})
+	if err != nil {
+		return nil, err
+	}
+	if state.made.kind != C.churn_CondenserOrBadSettings_ok {
+		c.free()
+		return nil, ErrBadSettings
+	}
+	return c, nil
+}
+
+// Announce notes that a session now reaches each block by this path of AS numbers, nearest first.
+// Neither slice is kept. As in BGP, a block's bits after its length are ignored.
+func (c *Condenser) Announce(at time.Time, session uint64, blocks []netip.Prefix, path []uint32) error {
+	moment, checked, err := cUpdate(at, blocks)
+	if err != nil {
+		return err
+	}
+	hops := C.churn_U32Slice{data: (*C.uint32_t)(unsafe.SliceData(path)), size: C.size_t(len(path))}
+
+	c.mutex.Lock()
+	defer c.mutex.Unlock()
+	return c.call(func(heap *C.churn_Heap) C.churn_TryStatus {
+		return C.churn_try_Condenser_announce(heap, c.handle, moment, C.uint64_t(session), cSlice(checked), hops)
+	})
+}
+
+// Withdraw notes that a session no longer reaches any of the blocks.
+func (c *Condenser) Withdraw(at time.Time, session uint64, blocks []netip.Prefix) error {
+	moment, checked, err := cUpdate(at, blocks)
+	if err != nil {
+		return err
+	}
+
+	c.mutex.Lock()
+	defer c.mutex.Unlock()
+	return c.call(func(heap *C.churn_Heap) C.churn_TryStatus {
+		return C.churn_try_Condenser_withdraw(heap, c.handle, moment, C.uint64_t(session), cSlice(checked))
+	})
+}
+
+// Advance lets time pass until now, and returns the incidents that have finished since the last
+// call. It gives ErrClockAhead if now is more than Quiet before a time that was given earlier.
+func (c *Condenser) Advance(now time.Time) ([]Incident, error) {
+	moment, err := cMoment(now)
+	if err != nil {
+		return nil, err
+	}
+
+	c.mutex.Lock()
+	defer c.mutex.Unlock()
+	err = c.call(func(heap *C.churn_Heap) C.churn_TryStatus {
+		return C.churn_try_Condenser_advance(heap, c.handle, moment, &c.state.advanced)
+	})
+	if err != nil {
+		return nil, err
+	}
+	result := &c.state.advanced
+	if result.kind != C.churn_IncidentListOrClockAhead_ok {
+		return nil, fmt.Errorf("%w: %v", ErrClockAhead, goTime(as[C.churn_ClockAhead](&result.anon0).clock))
+	}
+	return c.take(as[C.churn_IncidentList](&result.anon0))
+}
+
+// Flush returns all the incidents that would come if no more updates did. The routes are kept, and
+// the clock starts afresh from the next call.
+func (c *Condenser) Flush() ([]Incident, error) {
+	c.mutex.Lock()
+	defer c.mutex.Unlock()
+	err := c.call(func(heap *C.churn_Heap) C.churn_TryStatus {
+		return C.churn_try_Condenser_flush(heap, c.handle, &c.state.flushed)
+	})
+	if err != nil {
+		return nil, err
+	}
+	return c.take(&c.state.flushed)
+}
+
+// Close frees the condenser, with any changes that weren't flushed. Closing it again does nothing.
+func (c *Condenser) Close() {
+	c.mutex.Lock()
+	defer c.mutex.Unlock()
+	if c.state != nil {
+		c.free()
+	}
+}
+
+func cSlice(blocks []C.churn_Block) C.churn_BlockSlice {
+	return C.churn_BlockSlice{data: unsafe.SliceData(blocks), size: C.size_t(len(blocks))}
+}
+
+// take copies the library's incidents into Go's memory, and frees them.
+func (c *Condenser) take(list *C.churn_IncidentList) ([]Incident, error) {
+	incidents := convert(&list.data, list.size, goIncident)
+	return incidents, c.call(func(heap *C.churn_Heap) C.churn_TryStatus {
+		return C.churn_try_drop_IncidentList(heap, list)
+	})
+}
+
+// call makes one call of the library. Its caller holds the mutex.
+func (c *Condenser) call(f func(*C.churn_Heap) C.churn_TryStatus) error {
+	if c.state == nil {
+		return ErrClosed
+	}
+
+	// Why a call stopped belongs to the thread, so stay on one.
+	runtime.LockOSThread()
+	defer runtime.UnlockOSThread()
+	if f(&c.state.heap) == C.churn_RETURNED {
+		return nil
+	}
+	err := fmt.Errorf("%w: %s", ErrAborted, C.GoString(C.churn_stopped()))
+	c.free()
+	return err
+}
+
+func (c *Condenser) free() {
+	C.churn_free_heap(&c.state.heap)
+	C.free(unsafe.Pointer(c.state))
+	c.state, c.handle = nil, nil
+}

@@ -1,0 +1,67 @@
+package churn
+
+import (
+	"fmt"
+	"net/netip"
+	"time"
+)
+
+// An Incident is a group of changes that settled together and share a cause.
+type Incident struct {
+	// In the order they settled. There are none if the incident only reports a block that an
+	// earlier one left out, because a new route to it was settling that has since come to nothing.
+	Changes []Change
+	// What could have caused every one of the changes, with the likeliest first.
+	Candidates []Candidate
+	// Those of the changes' blocks to which no session has a route, settled or still settling.
+	Unreachable []netip.Prefix
+}
+
+// A Change is a route that settled on something other than what it had.
+type Change struct {
+	Session uint64
+	Block   netip.Prefix
+	// A nil path means no route. An empty path that was announced isn't nil.
+	Before, After []uint32
+	// The times of the first and the last of the updates that led here, and how many there were.
+	Began, Ended time.Time
+	Updates      int
+	// The route never went quiet, so After is just where it stood when MaxWait ran out.
+	IsFlapping bool
+}
+
+// A Candidate is a cause that fits every change of an incident.
+type Candidate struct {
+	Kind    Kind
+	Link    Link   // for LinkLost and LinkGained
+	Network uint32 // for NetworkChanged
+	// How many settled routes outside the incident use the link. The fewer there are, the likelier
+	// it is that the whole link went down or came up.
+	OtherRoutes int
+}
+
+// A Link joins two networks that are neighbors on a path, in either order.
+type Link struct{ Low, High uint32 }
+
+// Kind says what a Candidate names.
+type Kind int
+
+const (
+	// The link is suspected of failing: every route used it before, and no longer does.
+	LinkLost Kind = iota + 1
+	// The link may have come up: every route uses it now, and didn't before.
+	LinkGained
+	// No link was lost or gained, but every path names the network more or fewer times.
+	NetworkChanged
+)
+
+func (c Candidate) String() string {
+	if c.Kind == NetworkChanged {
+		return fmt.Sprintf("AS%d changed its paths", c.Network)
+	}
+	verb := "lost"
+	if c.Kind == LinkGained {
+		verb = "gained"
+	}
+	return fmt.Sprintf("%s AS%d-AS%d (other routes on it: %d)", verb, c.Link.Low, c.Link.High, c.OtherRoutes)
+}
