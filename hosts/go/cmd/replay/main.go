@@ -1,0 +1,125 @@
+// Replay is a small collector. It reads a recorded feed from standard input, and prints each
+// incident. A line of the feed is one of these, or a comment that begins with #:
+//
+//	SECONDS announce SESSION BLOCK[,BLOCK...] [AS...]
+//	SECONDS withdraw SESSION BLOCK[,BLOCK...]
+//	loaded
+//
+// The line "loaded" says that all before it was the starting tables, and isn't news.
+package main
+
+import (
+	"bufio"
+	"errors"
+	"fmt"
+	"io"
+	"math"
+	"net/netip"
+	"os"
+	"strconv"
+	"strings"
+	"time"
+
+	"churn"
+)
+
+func main() {
+	if err := replay(os.Stdin, os.Stdout); err != nil {
+		fmt.Fprintln(os.Stderr, "replay:", err)
+		os.Exit(1)
+	}
+}
+
+func replay(feed io.Reader, out io.Writer) error {
+	condenser, err := churn.New(churn.DefaultSettings())
+	if err != nil {
+		return err
+	}
+	defer condenser.Close()
+
+	// Incidents are held to the end, since a "loaded" line may yet discard them. A live collector
+	// would call Advance on a ticker, and send on what it returns.
+	lines := bufio.NewScanner(feed)
+	lines.Buffer(nil, math.MaxInt)
+	for number := 1; lines.Scan(); number++ {
+		if err := handle(condenser, strings.Fields(lines.Text())); err != nil {
+			return fmt.Errorf("line %d: %w", number, err)
+		}
+	}
+	if err := lines.Err(); err != nil {
+		return err
+	}
+
+	incidents, err := condenser.Flush()
+	if err != nil {
+		return err
+	}
+	for i, incident := range incidents {
+		if _, err := io.WriteString(out, describe(i+1, incident)); err != nil {
+			return err
+		}
+	}
+	return nil
+}
+
+func handle(condenser *churn.Condenser, words []string) error {
+	switch {
+	case len(words) == 0 || strings.HasPrefix(words[0], "#"):
+		return nil
+	case len(words) == 1 && words[0] == "loaded":
+		_, err := condenser.Flush()
+		return err
+	case len(words) < 4:
+		return errors.New("expected a time, an action, a session and blocks")
+	}
+
+	seconds, err := strconv.ParseInt(words[0], 10, 64)
+	if err != nil {
+		return err
+	}
+	session, err := strconv.ParseUint(words[2], 10, 64)
+	if err != nil {
+		return err
+	}
+	var blocks []netip.Prefix
+	for _, word := range strings.Split(words[3], ",") {
+		block, err := netip.ParsePrefix(word)
+		if err != nil {
+			return err
+		}
+		blocks = append(blocks, block)
+	}
+	var path []uint32
+	for _, word := range words[4:] {
+		network, err := strconv.ParseUint(word, 10, 32)
+		if err != nil {
+			return err
+		}
+		path = append(path, uint32(network))
+	}
+
+	switch at := time.Unix(seconds, 0); {
+	case words[1] == "announce":
+		return condenser.Announce(at, session, blocks, path)
+	case words[1] == "withdraw" && path == nil:
+		return condenser.Withdraw(at, session, blocks)
+	default:
+		return errors.New("expected announce, or withdraw with no path")
+	}
+}
+
+func describe(number int, incident churn.Incident) string {
+	var text strings.Builder
+	updates := 0
+	for _, change := range incident.Changes {
+		updates += change.Updates
+	}
+	fmt.Fprintf(&text, "incident %d (changes: %d, updates: %d)\n", number, len(incident.Changes), updates)
+	for _, candidate := range incident.Candidates {
+		fmt.Fprintf(&text, "  candidate: %v\n", candidate)
+	}
+	for _, block := range incident.Unreachable {
+		fmt.Fprintf(&text, "  unreachable: %v\n", block)
+	}
+	return text.String()
+}
