@@ -96,6 +96,10 @@ export fn Condenser.advance(edit self, now: Moment) -> List<Incident> fails Cloc
 export fn Condenser.flush(edit self) -> List<Incident> {
   while @step(none) {}
   @clock = none
+
+  // A flush usually follows the first tables, which are a far larger burst than any that's to come.
+  @table.shrink()
+  @pool.shrink()
   replace(edit @ready, [])
 }
 

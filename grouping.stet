@@ -73,6 +73,12 @@ pub fn Pool.take_group(edit self) -> Group {
   Group { changes, candidates }
 }
 
+// Frees the room that a burst took.
+pub fn Pool.shrink(edit self) {
+  @waiting.shrink_to_fit()
+  @sharers.shrink_to_fit()
+}
+
 // Returns, in order, the ids of the changes whose best cause is the same as this one's.
 fn Pool.gather(edit self, id: Int) -> List<Int> {
   cause = @best_cause(@waiting[id].causes, id) else return [id]

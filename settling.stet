@@ -61,6 +61,12 @@ pub fn Table.wake(edit self) -> Outcome? {
   @settle(timer.route)
 }
 
+// Frees the room that a burst took.
+pub fn Table.shrink(edit self) {
+  @settling.shrink_to_fit()
+  @timers.shrink_to_fit()
+}
+
 fn Table.settle(edit self, route: Route) -> Outcome {
   episode = @settling.swap_remove(route) else panic("each timer has an episode")
   before = if episode.latest is some(path) {

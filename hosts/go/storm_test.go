@@ -123,3 +123,24 @@ func TestTheLongestPaths(t *testing.T) {
 	incidents := flush(t, c)
 	same(t, []int{len(incidents), len(incidents[0].Candidates)}, []int{1, len(path) - 1})
 }
+
+func TestMemoryIsReusedAndAFlushGivesSomeBack(t *testing.T) {
+	const routes = 20_000
+	c := open(t)
+	var resting []uint64
+	for round := range 4 {
+		for n := round * routes; n < (round+1)*routes; n++ {
+			check(t, c.Announce(second(0), 1, nth(n), usualPath(1, n)))
+		}
+		busy := uint64(c.state.heap.size)
+		flush(t, c)
+		for n := round * routes; n < (round+1)*routes; n++ {
+			check(t, c.Withdraw(second(0), 1, nth(n)))
+		}
+		flush(t, c)
+		resting = append(resting, uint64(c.state.heap.size))
+		if round > 0 && (resting[round] != resting[0] || resting[round] >= busy) {
+			t.Fatalf("held %d bytes in the burst, and %v between rounds", busy, resting)
+		}
+	}
+}
