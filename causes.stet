@@ -31,24 +31,44 @@ pub spec fn has_gained(change: Change, link: Link) -> Bool {
   travels(change.after, link) and not travels(change.before, link)
 }
 
+pub spec fn are_causes_of(causes: [Cause], change: Change) -> Bool {
+  every link: Link {
+    causes.has(:lost(link)) == has_lost(change, link)
+      and causes.has(:gained(link)) == has_gained(change, link)
+  }
+}
+
 // Returns all that could have caused the change, with no repeats.
 pub fn causes_of(change: Change) -> List<Cause> {
-  tested claim every link: Link { result.has(:lost(link)) == has_lost(change, link) }
-  tested claim every link: Link { result.has(:gained(link)) == has_gained(change, link) }
+  claim are_causes_of(result, change)
 
   before = links_of(hops_of(change.before))
   after = links_of(hops_of(change.after))
   var causes = List<Cause>()
   for link in before {
+    invariant every other: Link {
+      causes.has(:lost(other))
+          == (before.has(other) and not after.has(other) and not _rest.has(other))
+        and not causes.has(:gained(other))
+    }
+
     if not after.has(link) { causes.push(:lost(link)) }
   }
 
   for link in after {
+    invariant every other: Link {
+      causes.has(:lost(other)) == (before.has(other) and not after.has(other))
+        and causes.has(:gained(other))
+          == (after.has(other) and not before.has(other) and not _rest.has(other))
+    }
+
     if not before.has(link) { causes.push(:gained(link)) }
   }
 
   if causes.is_empty() {
     for network in recounted(hops_of(change.before), hops_of(change.after)) {
+      invariant every cause in causes { cause is :network(_) }
+
       causes.push(:network(network))
     }
   }
@@ -61,7 +81,7 @@ fn hops_of(path: Path?) -> [Network] {
 }
 
 fn links_of(path: [Network]) -> Set<Link> {
-  tested claim every link: Link { result.has(link) == crosses(path, link) }
+  claim every link: Link { result.has(link) == crosses(path, link) }
 
   var links = Set<Link>()
   for i in 1..path.size {

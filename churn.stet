@@ -4,7 +4,7 @@
 // `grouping`, which waits for other changes with the same cause. Time passes only as the caller
 // says, so a recording gives the same incidents as the live feed did.
 
-import ./grouping { Candidate, Group, Pool }
+import ./grouping { Candidate, Group, Pool, are_candidates_of }
 import ./reach { Reach }
 import ./routes { Block, Change, Network, Route }
 import ./settling { Outcome, Table }
@@ -43,6 +43,15 @@ pub type Condenser {
   reach: Reach,
   // Finished, but not yet handed to the caller.
   ready: List<Incident>,
+}
+  claim every incident in @ready { blames_fairly(incident) }
+
+spec fn blames_fairly(incident: Incident) -> Bool {
+  if incident.changes.is_empty() {
+    incident.candidates.is_empty()
+  } else {
+    are_candidates_of(incident.candidates, incident.changes)
+  }
 }
 
 export fn default_settings() -> Settings { Settings {} }
@@ -85,6 +94,10 @@ export fn Condenser.withdraw(edit self, at: Moment, session: u64, blocks: [Block
 // After one time from far in the future, or a clock that was set back, nothing would settle until
 // `now` caught up. So this fails instead of going silent. Nothing is lost, and `flush` recovers.
 export fn Condenser.advance(edit self, now: Moment) -> List<Incident> fails ClockAhead {
+  claim if succeeds {
+    every incident in result { blames_fairly(incident) }
+  }
+
   if @clock is some(clock) and clock - now > @settings.quiet { fail ClockAhead { clock } }
 
   _ = @move_clock(now)
@@ -94,6 +107,8 @@ export fn Condenser.advance(edit self, now: Moment) -> List<Incident> fails Cloc
 // Returns all the incidents that would come if no more updates did. The routes are kept, and the
 // clock starts afresh from the next call.
 export fn Condenser.flush(edit self) -> List<Incident> {
+  claim every incident in result { blames_fairly(incident) }
+
   while @step(none) {}
   @clock = none
 

@@ -1,6 +1,6 @@
 // Holds settled changes for a while, and groups those that share a cause.
 
-import ./causes { Cause, Link, causes_of }
+import ./causes { Cause, Link, are_causes_of, causes_of, has_gained, has_lost }
 import ./routes { Change }
 
 // A cause that fits every change of a group. `other_routes` counts the settled routes outside the
@@ -25,6 +25,19 @@ pub type Pool {
 }
 
 type Entry { change: Change, causes: List<Cause>, deadline: Moment }
+  claim are_causes_of(@causes, @change)
+
+// A link is a candidate exactly when every one of the changes lost it, or every one gained it.
+pub spec fn are_candidates_of(candidates: [Candidate], changes: [Change]) -> Bool {
+  every link: Link {
+    names(candidates, :lost(link)) == changes.all(change => has_lost(change, link))
+      and names(candidates, :gained(link)) == changes.all(change => has_gained(change, link))
+  }
+}
+
+spec fn names(candidates: [Candidate], cause: Cause) -> Bool {
+  any candidate in candidates { candidate.cause == cause }
+}
 
 pub fn Pool.new(window: Duration) -> Pool {
   Pool { window, waiting: Map(), oldest: 0, next_id: 0, sharers: Map(), usage: Map() }
@@ -56,20 +69,15 @@ pub fn Pool.next_deadline(self) -> Moment? { @waiting.get(@oldest)?.deadline }
 // window of its own, and unrelated noise can't cut a burst in two.
 pub fn Pool.take_group(edit self) -> Group {
   require @next_deadline() is not none
+  claim not result.changes.is_empty() and are_candidates_of(result.candidates, result.changes)
 
-  ids = @gather(@oldest)
-  var changes = List<Change>(), common = copy @waiting[@oldest].causes
-  for id in ids {
-    entry = @remove(id)
-    keep_common(edit common, entry.causes)
-    changes.push(take entry.change)
-  }
-
+  var entries = List<Entry>()
+  for id in @gather(@oldest) { entries.push(@remove(id)) }
   while @oldest < @next_id and not @waiting.has(@oldest) { @oldest += 1 }
 
-  var candidates =
-    common.map(cause => Candidate { cause, other_routes: @other_routes(cause, changes.size) })
-  candidates.sort_by(candidate => (candidate.other_routes, rank(candidate.cause)))
+  candidates = @candidates(common_causes(entries), entries.size)
+  var changes = List<Change>()
+  for entry in take entries { changes.push(take entry.change) }
   Group { changes, candidates }
 }
 
@@ -145,7 +153,38 @@ fn Pool.remove(edit self, id: Int) -> Entry {
   entry
 }
 
+fn Pool.candidates(self, causes: [Cause], changes: Int) -> List<Candidate> {
+  claim every cause: Cause { names(result, cause) == causes.has(cause) }
+
+  var candidates =
+    causes.map(cause => Candidate { cause, other_routes: @other_routes(cause, changes) })
+  candidates.sort_by(candidate => (candidate.other_routes, rank(candidate.cause)))
+  candidates
+}
+
+fn common_causes(entries: [Entry]) -> List<Cause> {
+  require not entries.is_empty()
+  claim every cause: Cause {
+    result.has(cause) == entries.all(entry => entry.causes.has(cause))
+  }
+
+  var common = copy entries[0].causes
+  for at in 1..entries.size {
+    invariant every cause: Cause {
+      common.has(cause) == every i in 0..at { entries[i].causes.has(cause) }
+    }
+
+    keep_common(edit common, entries[at].causes)
+  }
+
+  common
+}
+
 fn keep_common(edit common: List<Cause>, causes: [Cause]) {
+  claim every cause: Cause {
+    common.has(cause) == ((old common).has(cause) and causes.has(cause))
+  }
+
   // A burst soon has few causes in common, but a hostile path can have thousands.
   if common.size <= 16 {
     common.retain(cause => causes.has(cause))
