@@ -7,7 +7,7 @@
 import ./grouping { Candidate, Group, Pool, are_candidates_of }
 import ./reach { Reach }
 import ./routes { Block, Change, Network, Route }
-import ./settling { Outcome, Table }
+import ./settling { Table }
 
 pub data Settings {
   // A route has settled once it has had no news for this long.
@@ -43,8 +43,19 @@ pub type Condenser {
   reach: Reach,
   // Finished, but not yet handed to the caller.
   ready: List<Incident>,
+  // Every incident that the caller has been handed.
+  reported: ProofOnly<List<Incident>>,
 }
+  // Each settled change is either still waiting, or in exactly one incident.
+  claim every change: Change {
+    @table.history.count(other => other == change)
+      == @pool.copies(change) + copies_in(@ready, change) + copies_in(@reported, change)
+  }
   claim every incident in @ready { blames_fairly(incident) }
+
+spec fn copies_in(incidents: [Incident], change: Change) -> Int {
+  incidents.sum(incident => incident.changes.count(other => other == change))
+}
 
 spec fn blames_fairly(incident: Incident) -> Bool {
   if incident.changes.is_empty() {
@@ -70,6 +81,7 @@ export fn Condenser.new(settings: Settings) -> Condenser fails BadSettings {
     pool: Pool.new(settings.window),
     reach: Reach.new(),
     ready: [],
+    reported: proof_only([]),
   }
 }
 
@@ -95,18 +107,29 @@ export fn Condenser.withdraw(edit self, at: Moment, session: u64, blocks: [Block
 // `now` caught up. So this fails instead of going silent. Nothing is lost, and `flush` recovers.
 export fn Condenser.advance(edit self, now: Moment) -> List<Incident> fails ClockAhead {
   claim if succeeds {
+    @reported == old @reported + result and @ready.is_empty()
+  } else {
+    identical(self, old self)
+  }
+
+  claim if succeeds {
     every incident in result { blames_fairly(incident) }
   }
 
   if @clock is some(clock) and clock - now > @settings.quiet { fail ClockAhead { clock } }
 
   _ = @move_clock(now)
-  replace(edit @ready, [])
+  @hand_over()
 }
 
 // Returns all the incidents that would come if no more updates did. The routes are kept, and the
 // clock starts afresh from the next call.
 export fn Condenser.flush(edit self) -> List<Incident> {
+  claim @reported == old @reported + result
+  claim every change: Change {
+    @table.history.count(other => other == change) == copies_in(@reported, change)
+  }
+
   claim every incident in result { blames_fairly(incident) }
 
   while @step(none) {}
@@ -115,6 +138,11 @@ export fn Condenser.flush(edit self) -> List<Incident> {
   // A flush usually follows the first tables, which are a far larger burst than any that's to come.
   @table.shrink()
   @pool.shrink()
+  @hand_over()
+}
+
+fn Condenser.hand_over(edit self) -> List<Incident> {
+  @reported = proof_only(@reported + @ready)
   replace(edit @ready, [])
 }
 
@@ -145,13 +173,14 @@ fn Condenser.step(edit self, limit: Moment?) -> Bool {
   } else {
     due = timer else return false
     if not is_by(due, limit) { return false }
-    if @table.wake() is some(outcome) { @settle(outcome, due) }
+    @wake(due)
   }
 
   true
 }
 
-fn Condenser.settle(edit self, take outcome: Outcome, now: Moment) {
+fn Condenser.wake(edit self, now: Moment) {
+  outcome = @table.wake() else return
   match take outcome {
     :changed(change) => {
       @reach.settle_changed(change)

@@ -15,7 +15,6 @@ pub type Pool {
   window: Duration,
   // The changes that aren't in a group yet, by ids that count up from 0.
   waiting: Map<Int, Entry>,
-  // The least id in `waiting`, or `next_id` if that's empty.
   oldest: Int,
   next_id: Int,
   // The ids of the waiting changes that each cause could still gather.
@@ -23,6 +22,8 @@ pub type Pool {
   // How many settled routes use each link.
   usage: Map<Link, Int>,
 }
+  claim every id, _ in @waiting { @oldest <= id < @next_id }
+  claim @oldest == @next_id or @waiting.has(@oldest)
 
 type Entry { change: Change, causes: List<Cause>, deadline: Moment }
   claim are_causes_of(@causes, @change)
@@ -39,12 +40,23 @@ spec fn names(candidates: [Candidate], cause: Cause) -> Bool {
   any candidate in candidates { candidate.cause == cause }
 }
 
+// How many times the change is waiting.
+pub spec fn Pool.copies(self, change: Change) -> Int {
+  @waiting.values().count(entry => entry.change == change)
+}
+
 pub fn Pool.new(window: Duration) -> Pool {
+  claim every change: Change { result.copies(change) == 0 }
+
   Pool { window, waiting: Map(), oldest: 0, next_id: 0, sharers: Map(), usage: Map() }
 }
 
 // Adds a change that settled at `now`. It has to be told of every change, to keep count of links.
 pub fn Pool.add(edit self, take change: Change, now: Moment) {
+  claim every other: Change {
+    @copies(other) == (old self).copies(other) + Int(other == change)
+  }
+
   causes = causes_of(change)
   for cause in causes {
     @sharers.get_or_insert(cause, Set()).add(@next_id)
@@ -63,21 +75,41 @@ pub fn Pool.add(edit self, take change: Change, now: Moment) {
 }
 
 // When the oldest change has waited long enough for others to join it.
-pub fn Pool.next_deadline(self) -> Moment? { @waiting.get(@oldest)?.deadline }
+pub fn Pool.next_deadline(self) -> Moment? {
+  claim if result is none {
+    every change: Change { @copies(change) == 0 }
+  }
+
+  @waiting.get(@oldest)?.deadline
+}
 
 // Removes the oldest change and those that go with it. The rest go on waiting, so each group has a
 // window of its own, and unrelated noise can't cut a burst in two.
 pub fn Pool.take_group(edit self) -> Group {
   require @next_deadline() is not none
   claim not result.changes.is_empty() and are_candidates_of(result.candidates, result.changes)
+  claim every change: Change {
+    @copies(change) + result.changes.count(other => other == change) == (old self).copies(change)
+  }
 
   var entries = List<Entry>()
-  for id in @gather(@oldest) { entries.push(@remove(id)) }
-  while @oldest < @next_id and not @waiting.has(@oldest) { @oldest += 1 }
+  for id in @gather(@oldest) {
+    invariant every change: Change {
+      @copies(change) + entries.count(entry => entry.change == change) == (old self).copies(change)
+    }
+
+    entries.push(@remove(id))
+  }
 
   candidates = @candidates(common_causes(entries), entries.size)
   var changes = List<Change>()
-  for entry in take entries { changes.push(take entry.change) }
+  spec removed = entries
+  for at, entry in take entries {
+    invariant changes == removed[..at].map(each => each.change)
+
+    changes.push(take entry.change)
+  }
+
   Group { changes, candidates }
 }
 
@@ -143,7 +175,12 @@ fn rank(cause: Cause) -> (Int, u32, u32) {
 }
 
 fn Pool.remove(edit self, id: Int) -> Entry {
+  claim every change: Change {
+    @copies(change) + Int(result.change == change) == (old self).copies(change)
+  }
+
   entry = @waiting.swap_remove(id) else panic("only waiting changes are gathered")
+  while @oldest < @next_id and not @waiting.has(@oldest) { @oldest += 1 }
   for cause in entry.causes {
     edit sharers = @sharers.get(cause) else continue
     sharers.swap_remove(id)

@@ -10,6 +10,8 @@ pub type Table {
   // One for each episode. An update doesn't move its route's timer, so a timer may go off early.
   timers: Heap<Timer>,
   episodes_begun: Int,
+  // Every change that has ever settled.
+  pub readonly history: ProofOnly<List<Change>>,
 }
 
 // The updates that a route has had since it last settled.
@@ -22,7 +24,15 @@ type Timer { due: Moment, order: Int, route: Route }
 pub type Outcome = changed(Change) | unchanged(Route)
 
 pub fn Table.new(quiet: Duration, max_wait: Duration) -> Table {
-  Table { quiet, max_wait, settled: Map(), settling: Map(), timers: Heap(), episodes_begun: 0 }
+  Table {
+    quiet,
+    max_wait,
+    settled: Map(),
+    settling: Map(),
+    timers: Heap(),
+    episodes_begun: 0,
+    history: proof_only([]),
+  }
 }
 
 // Notes an announcement, or a withdrawal if `path` is none. Returns whether it unsettled a route
@@ -51,6 +61,9 @@ pub fn Table.next_timer(self) -> Moment? { @timers.peek()?.due }
 
 // Handles the next timer. Returns none if its route has had news since, and has to wait longer.
 pub fn Table.wake(edit self) -> Outcome? {
+  claim @history
+    == if result is some(:changed(change)) { old @history + [change] } else { old @history }
+
   timer = try @timers.pop(is_sooner)
   due = @due(@settling[timer.route])
   if due > timer.due {
@@ -79,7 +92,9 @@ fn Table.settle(edit self, route: Route) -> Outcome {
 
   is_flapping = @due(episode) < episode.ended + @quiet
   Episode { latest, began, ended, updates } = take episode
-  :changed(Change { route, before, after: latest, began, ended, updates, is_flapping })
+  change = Change { route, before, after: latest, began, ended, updates, is_flapping }
+  @history = proof_only(@history + [change])
+  :changed(change)
 }
 
 fn Table.due(self, episode: Episode) -> Moment {
