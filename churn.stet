@@ -93,12 +93,18 @@ export fn Condenser.announce(
   blocks: [Block],
   path: [Network],
 ) {
-  @update(at, session, blocks, path)
+  claim every block in blocks { @table.latest(Route { session, block }) == path }
+
+  now = @move_clock(at)
+  @record(now, session, blocks, path)
 }
 
 // Notes that a session no longer reaches any of the blocks.
 export fn Condenser.withdraw(edit self, at: Moment, session: u64, blocks: [Block]) {
-  @update(at, session, blocks, none)
+  claim every block in blocks { @table.latest(Route { session, block }) is none }
+
+  now = @move_clock(at)
+  @record(now, session, blocks, none)
 }
 
 // Lets time pass until `now`, and returns the incidents that have finished since the last call.
@@ -141,13 +147,35 @@ export fn Condenser.flush(edit self) -> List<Incident> {
   @hand_over()
 }
 
+// Announcing the paths that routes already have does nothing but let time pass. It's public only so
+// that it's proved, and nothing calls it.
+pub fn repeats_do_nothing(
+  start: Condenser,
+  at: Moment,
+  session: u64,
+  blocks: [Block],
+  path: [Network],
+) -> ProofOnly<Bool> {
+  proved require every block in blocks { start.table.latest(Route { session, block }) == path }
+  claim result
+
+  var told = copy start, untold = copy start
+  told.announce(at, session, blocks, path)
+  _ = untold.move_clock(at)
+  proof_only(identical(told, untold))
+}
+
 fn Condenser.hand_over(edit self) -> List<Incident> {
   @reported = proof_only(@reported + @ready)
   replace(edit @ready, [])
 }
 
-fn Condenser.update(edit self, at: Moment, session: u64, blocks: [Block], path: [Network]?) {
-  now = @move_clock(at)
+fn Condenser.record(edit self, now: Moment, session: u64, blocks: [Block], path: [Network]?) {
+  claim every block in blocks { @table.latest(Route { session, block }) == path }
+  claim if blocks.all(block => (old @table).latest(Route { session, block }) == path) {
+    identical(self, old self)
+  }
+
   for block in blocks {
     if @table.record(Route { session, block }, path, now) { @reach.unsettle(block) }
   }
@@ -156,6 +184,8 @@ fn Condenser.update(edit self, at: Moment, session: u64, blocks: [Block], path: 
 // Does all that's due by `at`, and returns the time. Sessions race to report their updates, so `at`
 // may be a little behind the clock, which then stays where it is.
 fn Condenser.move_clock(edit self, at: Moment) -> Moment {
+  claim every route: Route { @table.latest(route) == (old @table).latest(route) }
+
   now = max(@clock else at, at)
   while @step(now) {}
   @clock = now

@@ -23,6 +23,11 @@ type Timer { due: Moment, order: Int, route: Route }
 // How an episode ended.
 pub type Outcome = changed(Change) | unchanged(Route)
 
+// The route's path as of the last update, whether or not it has settled.
+pub spec fn Table.latest(self, route: Route) -> Path? {
+  if @settling.get(route) is some(episode) { episode.latest } else { @settled.get(route) }
+}
+
 pub fn Table.new(quiet: Duration, max_wait: Duration) -> Table {
   Table {
     quiet,
@@ -38,6 +43,11 @@ pub fn Table.new(quiet: Duration, max_wait: Duration) -> Table {
 // Notes an announcement, or a withdrawal if `path` is none. Returns whether it unsettled a route
 // that was at rest.
 pub fn Table.record(edit self, route: Route, path: [Network]?, now: Moment) -> Bool {
+  claim if (old self).latest(route) == path { not result and identical(self, old self) }
+  claim every other: Route {
+    @latest(other) == if other == route { path } else { (old self).latest(other) }
+  }
+
   if edit @settling.get(route) is some(episode) {
     if episode.latest == path { return false }
 
@@ -61,6 +71,13 @@ pub fn Table.next_timer(self) -> Moment? { @timers.peek()?.due }
 
 // Handles the next timer. Returns none if its route has had news since, and has to wait longer.
 pub fn Table.wake(edit self) -> Outcome? {
+  claim every route: Route { @latest(route) == (old self).latest(route) }
+  claim if result is some(:changed(change)) {
+    change.before == (old @settled).get(change.route)
+      and change.after == @latest(change.route)
+      and change.before != change.after
+  }
+
   claim @history
     == if result is some(:changed(change)) { old @history + [change] } else { old @history }
 
