@@ -131,6 +131,7 @@ export fn Condenser.advance(edit self, now: Moment) -> List<Incident> fails Cloc
 // Returns all the incidents that would come if no more updates did. The routes are kept, and the
 // clock starts afresh from the next call.
 export fn Condenser.flush(edit self) -> List<Incident> {
+  claim @table.is_at_rest()
   claim @reported == old @reported + result
   claim every change: Change {
     @table.history.count(other => other == change) == copies_in(@reported, change)

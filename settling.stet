@@ -13,6 +13,8 @@ pub type Table {
   // Every change that has ever settled.
   pub readonly history: ProofOnly<List<Change>>,
 }
+  // No route is forgotten while it settles.
+  claim every route, _ in @settling { @timers.items().count(timer => timer.route == route) > 0 }
 
 // The updates that a route has had since it last settled.
 type Episode { latest: Path?, began: Moment, ended: Moment, updates: Int }
@@ -26,6 +28,10 @@ pub type Outcome = changed(Change) | unchanged(Route)
 // The route's path as of the last update, whether or not it has settled.
 pub spec fn Table.latest(self, route: Route) -> Path? {
   if @settling.get(route) is some(episode) { episode.latest } else { @settled.get(route) }
+}
+
+pub spec fn Table.is_at_rest(self) -> Bool {
+  every route: Route { not @settling.has(route) }
 }
 
 pub fn Table.new(quiet: Duration, max_wait: Duration) -> Table {
@@ -67,7 +73,11 @@ pub fn Table.record(edit self, route: Route, path: [Network]?, now: Moment) -> B
 }
 
 // When `wake` should next be called. No route settles before then.
-pub fn Table.next_timer(self) -> Moment? { @timers.peek()?.due }
+pub fn Table.next_timer(self) -> Moment? {
+  claim if result is none { @is_at_rest() }
+
+  @timers.peek()?.due
+}
 
 // Handles the next timer. Returns none if its route has had news since, and has to wait longer.
 pub fn Table.wake(edit self) -> Outcome? {
@@ -81,14 +91,16 @@ pub fn Table.wake(edit self) -> Outcome? {
   claim @history
     == if result is some(:changed(change)) { old @history + [change] } else { old @history }
 
-  timer = try @timers.pop(is_sooner)
+  timer = copy try @timers.peek()
   due = @due(@settling[timer.route])
+  @timers.pop(is_sooner)
   if due > timer.due {
     @timers.push(Timer { ..timer, due }, is_sooner)
     return none
   }
 
-  @settle(timer.route)
+  episode = @settling.swap_remove(timer.route) else panic("each timer has an episode")
+  @settle(timer.route, episode)
 }
 
 // Frees the room that a burst took.
@@ -97,8 +109,7 @@ pub fn Table.shrink(edit self) {
   @timers.shrink_to_fit()
 }
 
-fn Table.settle(edit self, route: Route) -> Outcome {
-  episode = @settling.swap_remove(route) else panic("each timer has an episode")
+fn Table.settle(edit self, route: Route, take episode: Episode) -> Outcome {
   before = if episode.latest is some(path) {
     @settled.put(route, path)
   } else {
