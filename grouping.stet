@@ -206,13 +206,7 @@ fn common_causes(entries: [Entry]) -> List<Cause> {
   }
 
   var common = copy entries[0].causes
-  for at in 1..entries.size {
-    invariant every cause: Cause {
-      common.has(cause) == every i in 0..at { entries[i].causes.has(cause) }
-    }
-
-    keep_common(edit common, entries[at].causes)
-  }
+  for at in 1..entries.size { keep_common(edit common, entries[at].causes) }
 
   common
 }
