@@ -6,9 +6,12 @@
 package churn
 
 /*
+// cgo reads types by compiling a file in the temporary folder, where a quoted include would look
+// first. A stray header there would give Go the wrong sizes, so the includes use angle brackets.
+#cgo CFLAGS: -I${SRCDIR}/lib
 #cgo LDFLAGS: ${SRCDIR}/lib/libchurn.a
 #include <stdlib.h>
-#include "lib/churn.h"
+#include <churn.h>
 
 // The library keeps pointers to its heap, so all this has to be in C's memory.
 typedef struct {

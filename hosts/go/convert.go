@@ -1,6 +1,6 @@
 package churn
 
-// #include "lib/churn.h"
+// #include <churn.h>
 import "C"
 
 import (
