@@ -16,3 +16,13 @@ SPEC.md is a short brief. These are the readings that were chosen, for the owner
 3. A link is suspected of failing only if every route in that incident used it before and no longer does.
 4. The paths that a route only tries on its way are never reported, and no route is kept waiting forever.
 5. A block is never called unreachable while some session has a route to it, and a block that loses its last route is always reported.
+
+## Other rules
+- A repeated announcement or withdrawal doesn't put off a route's settling, and isn't counted among its updates.
+- Withdrawing a route that was never announced does nothing.
+- A change that shares no cause with another is an incident of its own, however small.
+- A change that settles exactly one window after an incident's first is too late for it.
+- Between causes of equal weight, a lost link comes before a gained one, and then the lower network numbers come first.
+- A change that's left out of an incident because it backs another cause can't later be grouped by that incident's cause.
+- Every incident with a change to an unreachable block lists it, so a block can be listed more than once.
+- An IPv4 block and its IPv4-mapped IPv6 spelling are different blocks.

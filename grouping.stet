@@ -84,7 +84,7 @@ pub fn Pool.next_deadline(self) -> Moment? {
 }
 
 // Removes the oldest change and those that go with it. The rest go on waiting, so each group has a
-// window of its own, and unrelated noise can't cut a burst in two.
+// window of its own, and noise on other links can't cut a burst in two.
 pub fn Pool.take_group(edit self) -> Group {
   require @next_deadline() is not none
   claim not result.changes.is_empty() and are_candidates_of(result.candidates, result.changes)
