@@ -93,4 +93,4 @@ These are only tested:
 Lookups and counters inside the library are checked at run time. If one failed, or memory ran out, the call would give `ErrAborted` and that condenser would be lost, but not the process.
 
 ## Speed
-With 4 million routes on one core, a storm of 1.6 million updates took 6 s, and the longest `Advance` took 0.2 s. Loading those routes took 20 s and peaked at about 4 GB, of which the library kept 1 GB. To repeat that, run `go test -v -run Storm -blocks 500000` in hosts/go.
+With 4 million routes on one core, a storm of 1.6 million updates took 6 to 8 s, and the longest `Advance` took 0.2 s. Loading those routes took 20 to 25 s and peaked at under 4 GB, of which the library kept 1 GB. To repeat that, run `go test -v -run Storm -blocks 500000` in hosts/go.
