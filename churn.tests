@@ -111,6 +111,18 @@ test "if that announcement comes to nothing, the block is reported after all" {
   expect last == Incident { changes: [], candidates: [], unreachable: [block(0)] }
 }
 
+test "a block that was listed, and then left out for a route that vanishes, is listed again" {
+  var condenser = Condenser(settings)
+  for session in [u64(1), 2] { condenser.announce(second(0), session, [block(0)], []) }
+  _ = condenser.flush()
+  condenser.withdraw(second(0), 1, [block(0)])
+  condenser.withdraw(second(2), 2, [block(0)])
+  condenser.announce(second(15), 3, [block(0)], [3])
+  condenser.withdraw(second(15), 3, [block(0)])
+  sizes = condenser.flush().map(incident => (incident.changes.size, incident.unreachable.size))
+  expect sizes == [(1, 1), (1, 0), (0, 1)]
+}
+
 test "a block that only flickers into view is never reported" {
   var condenser = loaded()
   condenser.announce(second(0), 1, [block(9)], [1, 9])

@@ -89,3 +89,39 @@ test "long paths keep just the causes that they share" {
   pool.add(change(1, copy long[10..], none), second(0))
   expect pool.take_group().causes() == List.filled_by(29, n => lost(u32(n + 10), u32(n + 11)))
 }
+
+test "between links of equal weight, the lower network numbers win" {
+  // Block 0 shares one link with block 1, and another with block 2.
+  paths: List<Path> = each([[1, 2, 3], [2, 3], [1, 2]], [[3, 1, 2], [3, 1], [1, 2]])
+  var pool = pool_with(paths)
+  for n, path in paths { pool.add(change(n, path, none), second(0)) }
+  expect pool.take_group().is_of([0, 2])
+}
+
+test "a lost link wins over a gained one of equal weight, even with higher numbers" {
+  var pool = pool_with([[8, 9], [8, 9]])
+  pool.add(change(0, [8, 9], [1, 2]), second(0))
+  pool.add(change(2, none, [1, 2]), second(0))
+  pool.add(change(1, [8, 9], none), second(0))
+  expect pool.take_group().is_of([0, 1])
+}
+
+test "a link that only one change lost doesn't keep it from a busy link that it shares" {
+  var pool = pool_with([[1, 2, 3], [1, 2, 4], [1, 2], [1, 2], [1, 2], [1, 2]])
+  pool.add(change(0, [1, 2, 3], none), second(0))
+  pool.add(change(1, [1, 2, 4], none), second(0))
+  expect pool.take_group().is_of([0, 1])
+}
+
+test "a change that was left out of a group can't be grouped by that cause later" {
+  // Three routes stay on 1-2, so blocks 1 and 2 back 2-3, and block 0 leaves alone.
+  paths: List<Path> = [[1, 2], [1, 2, 3], [2, 3], [1, 2], [1, 2], [1, 2]]
+  var pool = pool_with(paths)
+  for n in 0..3 { pool.add(change(n, paths[n], none), second(n)) }
+  expect pool.take_group().is_of([0])
+
+  // Now 1-2 weighs more, but block 1 has given it up.
+  for n in 3..6 { pool.add(change(n, paths[n], none), second(10)) }
+  expect pool.take_group().is_of([1, 2])
+  expect pool.take_group().is_of([3, 4, 5])
+}

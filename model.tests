@@ -1,9 +1,10 @@
-// Runs the condenser beside a slow model that follows the rules a second at a time. The model says
-// which changes there are. It doesn't choose the groups, and only holds each one to the rules.
+// Runs the condenser beside a slow model that follows README.md and NOTES.md a second at a time.
+// The model works out every incident by itself, and the condenser has to give exactly those.
 
 import random
 import ./causes { Cause, Link }
 import ./churn { Condenser, Incident, Settings }
+import ./grouping { Candidate }
 import ./helpers { block, route, second }
 import ./routes { Block, Change, Network, Path, Route }
 
@@ -19,14 +20,22 @@ type Step = announce(Few, Few, List<Hop>) | withdraw(Few, Few) | wait(Pause)
 // `heard` has the times of the updates since the route last settled.
 type Known { settled: Path? = none, latest: Path? = none, heard: List<Int> = [] }
 
+// A change that no incident has had yet. `causes` are those that it could still be grouped by.
+type Waiting { change: Change, settled_at: Int, causes: List<Cause> }
+
 type Model {
   window: Int,
   now: Int = 0,
   routes: Map<Route, Known> = Map(),
-  // Each change that no incident has had yet, with the time that it settled.
-  unreported: List<(Change, Int)> = [],
-  // The blocks that have had a settled route since they were last listed as unreachable.
+  // In the order they began to change.
+  settling: List<Route> = [],
+  // In the order they settled.
+  waiting: List<Waiting> = [],
+  // The blocks that an incident left out only because a new route to them was settling.
+  spared: Set<Block> = Set(),
+  // The blocks that have had a settled route, or been spared, since they were last listed.
   thought_reachable: Set<Block> = Set(),
+  finished: List<Incident> = [],
 }
 
 fn Model.hear(edit self, key: Route, path: Path?) {
@@ -34,32 +43,39 @@ fn Model.hear(edit self, key: Route, path: Path?) {
   if known.latest != path {
     known.latest = path
     known.heard.push(@now)
+    _ = @settling.push_unique(key)
   }
 }
 
-fn Model.settle(edit self) {
-  for key in @routes.keys() {
-    known = copy @routes[key]
-    began = known.heard.first() else continue
-    ended = known.heard.last() else continue
-    if @now - ended < quiet and @now - began < max_wait { continue }
+fn Model.settle_if_due(edit self, key: Route) {
+  known = copy @routes[key]
+  (began, ended) = (known.heard[0], known.heard[known.heard.size - 1])
+  if @now - ended < quiet and @now - began < max_wait { return }
 
-    @routes[key] = Known { settled: known.latest, latest: known.latest }
-    if known.settled == known.latest { continue }
-
-    change = Change {
-      route: key,
-      before: known.settled,
-      after: known.latest,
-      began: second(began),
-      ended: second(ended),
-      updates: known.heard.size,
-      is_flapping: @now - ended < quiet,
+  @routes[key] = Known { settled: known.latest, latest: known.latest }
+  @settling.retain(other => other != key)
+  if known.settled == known.latest {
+    if not @has_route_to(key.block) and @spared.swap_remove(key.block) {
+      expect @thought_reachable.swap_remove(key.block)
+      @finished.push(Incident { changes: [], candidates: [], unreachable: [key.block] })
     }
 
-    @unreported.push((change, @now))
-    if known.latest is not none { @thought_reachable.add(key.block) }
+    return
   }
+
+  change = Change {
+    route: key,
+    before: known.settled,
+    after: known.latest,
+    began: second(began),
+    ended: second(ended),
+    updates: known.heard.size,
+    is_flapping: @now - ended < quiet,
+  }
+
+  @waiting.push(Waiting { change, settled_at: @now, causes: shared_by([change]) })
+  @spared.swap_remove(key.block)
+  if known.latest is not none { @thought_reachable.add(key.block) }
 }
 
 fn Model.has_route_to(self, target: Block) -> Bool {
@@ -79,13 +95,14 @@ fn times_on(path: Path?, network: Network) -> Int {
   hops.count(hop => hop == network)
 }
 
-fn link_causes() -> List<Cause> {
-  var all = List<Cause>()
-  for high in 0..5 {
-    for low in 0..high {
-      link = Link { low: u32(low), high: u32(high) }
-      all.extend([Cause.lost(link), Cause.gained(link)])
-    }
+// Both lists of causes are in the order that breaks ties.
+const link_causes = links().map(link => Cause.lost(link)) + links().map(link => Cause.gained(link))
+const all_causes = link_causes + List.filled_by(5, n => Cause.network(u32(n)))
+
+fn links() -> List<Link> {
+  var all = List<Link>()
+  for low in 0..5 {
+    for high in low + 1..5 { all.push(Link { low: u32(low), high: u32(high) }) }
   }
 
   all
@@ -96,63 +113,88 @@ fn fits(cause: Cause, change: Change) -> Bool {
     :lost(link) => is_on(change.before, link) and not is_on(change.after, link)
     :gained(link) => is_on(change.after, link) and not is_on(change.before, link)
     :network(n) => times_on(change.before, n) != times_on(change.after, n)
-      and not link_causes().any(other => fits(other, change))
+      and not link_causes.any(other => fits(other, change))
   }
 }
 
-fn Model.other_routes(self, cause: Cause, incident: Incident) -> Int {
+fn shared_by(changes: [Change]) -> List<Cause> {
+  all_causes.filter(cause => changes.all(change => fits(cause, change)))
+}
+
+fn Model.other_routes(self, cause: Cause, changes: [Change]) -> Int {
   match cause {
     :lost(link) | :gained(link) => @routes.count((key, known) => {
-      is_on(known.settled, link) and not incident.changes.any(change => change.route == key)
+      is_on(known.settled, link) and not changes.any(change => change.route == key)
     })
     :network(_) => 0
   }
 }
 
-// Checks an incident that finished just now, before this second's routes have settled.
-fn Model.check(edit self, incident: Incident) {
-  var times = List<Int>()
-  for change in incident.changes {
-    at = @unreported.find_where(((other, _)) => other == change) else panic("not a settled change")
-    times.push(@unreported.remove(at).1)
-    expect @routes[change.route].settled == change.after
+// The first of the weightiest causes that the change shares. Weights are exact fractions here.
+fn Model.cause_backed_by(self, backer: Waiting) -> Cause? {
+  var best: Cause? = none, best_top = 0, best_bottom = 1
+  for cause in backer.causes {
+    sharers = @waiting.filter(other => other.causes.has(cause)).map(other => other.change)
+    (top, bottom) = (sharers.size * sharers.size, sharers.size + @other_routes(cause, sharers))
+    if sharers.size > 1 and top * best_bottom > best_top * bottom {
+      best = cause
+      best_top = top
+      best_bottom = bottom
+    }
   }
 
-  expect times.is_sorted() and times[0] + @window == @now
-
-  possible = link_causes() + List.filled_by(5, n => Cause.network(u32(n)))
-  shared = possible.filter(cause => incident.changes.all(change => fits(cause, change)))
-  expect incident.changes.size == 1 or not shared.is_empty()
-  expect incident.candidates.size == shared.size
-  expect Set.of(incident.candidates.map(candidate => candidate.cause)) == Set.of(shared)
-  expect incident.candidates.map(candidate => candidate.other_routes).is_sorted()
-  for candidate in incident.candidates {
-    expect candidate.other_routes == @other_routes(candidate.cause, incident)
-  }
-
-  blocks = Set.of(incident.changes.map(change => change.route.block)).keys()
-  expect incident.unreachable == blocks.filter(target => not @has_route_to(target))
-  for target in incident.unreachable { @thought_reachable.swap_remove(target) }
+  best
 }
 
-// Lets one second pass, and returns its incidents.
-fn Model.tick(edit self, edit condenser: Condenser) -> List<Incident> {
+// Removes the oldest change, with all that back the same cause.
+fn Model.take_group(edit self) -> List<Change> {
+  cause = @cause_backed_by(@waiting[0]) else return [@waiting.remove(0).change]
+  changes = @waiting.filter(other => @cause_backed_by(other) == cause).map(other => other.change)
+  @waiting.retain(other => not changes.has(other.change))
+  for edit stayer in @waiting { stayer.causes.retain(other => other != cause) }
+  changes
+}
+
+fn Model.finish_incident(edit self) {
+  changes = @take_group()
+  candidates = shared_by(changes)
+    .map(cause => Candidate { cause, other_routes: @other_routes(cause, changes) })
+    .sorted_by(candidate => candidate.other_routes)
+
+  // Whatever the rules choose, a group has a cause, and none of its changes is out of date.
+  expect changes.size == 1 or not candidates.is_empty()
+  expect changes.all(change => @routes[change.route].settled == change.after)
+
+  var unreachable = List<Block>()
+  for target in Set.of(changes.map(change => change.route.block)) {
+    if not @has_route_to(target) {
+      unreachable.push(target)
+      @thought_reachable.swap_remove(target)
+    } else if not @routes.any((key, known) => key.block == target and known.settled is not none) {
+      @spared.add(target)
+      @thought_reachable.add(target)
+    }
+  }
+
+  @finished.push(Incident { changes, candidates, unreachable })
+}
+
+// Lets one second pass. Incidents finish before that second's routes settle.
+fn Model.tick(edit self) {
   @now += 1
+  while @waiting.first() is some(oldest) and oldest.settled_at + @window == @now {
+    @finish_incident()
+  }
+
+  for key in copy @settling { @settle_if_due(key) }
+  expect @waiting.all(other => @now < other.settled_at + @window)
+}
+
+// Lets one second pass for both, and returns its incidents.
+fn Model.poll(edit self, edit condenser: Condenser) -> List<Incident> {
+  @tick()
   incidents = condenser.advance(second(@now))
-  for incident in incidents {
-    if not incident.changes.is_empty() { @check(incident) }
-  }
-
-  @settle()
-  for incident in incidents {
-    if not incident.changes.is_empty() { continue }
-
-    [target] = incident.unreachable else panic("an incident with no changes names one block")
-    expect incident.candidates.is_empty() and not @has_route_to(target)
-    expect @thought_reachable.swap_remove(target)
-  }
-
-  expect @unreported.all(((_, at)) => @now < at + @window)
+  expect incidents == replace(edit @finished, [])
   incidents
 }
 
@@ -177,14 +219,14 @@ fn compare(steps: [Step], window: Int) {
         unpolled.withdraw(now, u64(session), [block(n)])
       }
       :wait(seconds) => {
-        for _ in 0..seconds { incidents.append(model.tick(edit polled)) }
+        for _ in 0..seconds { incidents.append(model.poll(edit polled)) }
       }
     }
   }
 
-  for _ in 0..quiet + window { incidents.append(model.tick(edit polled)) }
+  for _ in 0..quiet + window { incidents.append(model.poll(edit polled)) }
 
-  expect model.unreported.is_empty() and polled.flush().is_empty()
+  expect model.waiting.is_empty() and polled.flush().is_empty()
   expect model.thought_reachable.all(target => model.has_route_to(target))
   expect unpolled.flush() == incidents
 }
