@@ -3,19 +3,29 @@
 
 import random
 import ./causes { Cause, Link }
-import ./churn { Condenser, Incident, Settings }
+import ./churn { ClockAhead, Condenser, Incident, Settings }
 import ./grouping { Candidate }
 import ./helpers { block, route, second }
 import ./routes { Block, Change, Network, Path, Route }
-
-const quiet = 4
-const max_wait = 9
 
 // The world is small, so that steps often meet.
 type Few = Int where 0 <= it < 3
 type Hop = u32 where it < 5
 type Pause = Int where 1 <= it <= 6
-type Step = announce(Few, Few, List<Hop>) | withdraw(Few, Few) | wait(Pause)
+
+// How many seconds a call's stamp is ahead of the true time. A late one is behind.
+type Skew = Int where -6 <= it <= 6
+type Update { skew: Skew, session: Few, blocks: List<Few> }
+type Step = announce(Update, List<Hop>) | withdraw(Update) | advance(Skew) | flush | wait(Pause)
+
+// The settings, in seconds.
+table Waits | window: Int | quiet: Int | max_wait: Int {
+  widest    | 4           | 4          | 9
+  wide      | 3           | 4          | 9
+  narrow    | 2           | 4          | 9
+  narrowest | 1           | 4          | 9
+  all_equal | 3           | 3          | 3
+}
 
 // `heard` has the times of the updates since the route last settled.
 type Known { settled: Path? = none, latest: Path? = none, heard: List<Int> = [] }
@@ -24,7 +34,9 @@ type Known { settled: Path? = none, latest: Path? = none, heard: List<Int> = [] 
 type Waiting { change: Change, settled_at: Int, causes: List<Cause> }
 
 type Model {
-  window: Int,
+  waits: Waits,
+  // False until the first call, and again after a flush. The next call then sets `now`.
+  has_clock: Bool = false,
   now: Int = 0,
   routes: Map<Route, Known> = Map(),
   // In the order they began to change.
@@ -50,7 +62,7 @@ fn Model.hear(edit self, key: Route, path: Path?) {
 fn Model.settle_if_due(edit self, key: Route) {
   known = copy @routes[key]
   (began, ended) = (known.heard[0], known.heard[known.heard.size - 1])
-  if @now - ended < quiet and @now - began < max_wait { return }
+  if @now - ended < @waits.quiet and @now - began < @waits.max_wait { return }
 
   @routes[key] = Known { settled: known.latest, latest: known.latest }
   @settling.retain(other => other != key)
@@ -70,7 +82,7 @@ fn Model.settle_if_due(edit self, key: Route) {
     began: second(began),
     ended: second(ended),
     updates: known.heard.size,
-    is_flapping: @now - ended < quiet,
+    is_flapping: @now - ended < @waits.quiet,
   }
 
   @waiting.push(Waiting { change, settled_at: @now, causes: shared_by([change]) })
@@ -182,73 +194,107 @@ fn Model.finish_incident(edit self) {
 // Lets one second pass. Incidents finish before that second's routes settle.
 fn Model.tick(edit self) {
   @now += 1
-  while @waiting.first() is some(oldest) and oldest.settled_at + @window == @now {
+  while @waiting.first() is some(oldest) and oldest.settled_at + @waits.window == @now {
     @finish_incident()
   }
 
   for key in copy @settling { @settle_if_due(key) }
-  expect @waiting.all(other => @now < other.settled_at + @window)
+  expect @waiting.all(other => @now < other.settled_at + @waits.window)
 }
 
-// Lets one second pass for both, and returns its incidents.
-fn Model.poll(edit self, edit condenser: Condenser) -> List<Incident> {
-  @tick()
-  incidents = condenser.advance(second(@now))
-  expect incidents == replace(edit @finished, [])
-  incidents
+fn Model.move_to(edit self, at: Int) {
+  if not @has_clock { @now = at }
+  @has_clock = true
+  while @now < at { @tick() }
 }
 
-fn compare(steps: [Step], window: Int) {
-  settings = Settings { quiet: quiet * 1s, max_wait: max_wait * 1s, window: window * 1s }
-  var model = Model { window }, incidents = List<Incident>()
+fn Model.update(edit self, at: Int, update: Update, path: Path?) {
+  @move_to(at)
+  for n in update.blocks { @hear(route(update.session, n), path) }
+}
 
-  // One condenser is asked every second, and the other only at the end.
-  var polled = Condenser(settings), unpolled = Condenser(settings)
-  for step in steps {
-    now = second(model.now)
-    match step {
-      :announce(session, n, hops) => {
-        path = hops.map(hop => Network(hop))
-        model.hear(route(session, n), path)
-        polled.announce(now, u64(session), [block(n)], path)
-        unpolled.announce(now, u64(session), [block(n)], path)
-      }
-      :withdraw(session, n) => {
-        model.hear(route(session, n), none)
-        polled.withdraw(now, u64(session), [block(n)])
-        unpolled.withdraw(now, u64(session), [block(n)])
-      }
-      :wait(seconds) => {
-        for _ in 0..seconds { incidents.append(model.poll(edit polled)) }
+// The model and the condenser, which get the same calls. `time` is the true time.
+type Pair { model: Model, condenser: Condenser, time: Int = 0 }
+
+fn Pair.advance(edit self, at: Int) {
+  if @model.has_clock and at < @model.now - @model.waits.quiet {
+    expect @condenser.advance(second(at)) fails ClockAhead { .. }
+    return
+  }
+
+  @model.move_to(at)
+  expect @condenser.advance(second(at)) == replace(edit @model.finished, [])
+}
+
+fn Pair.flush(edit self) {
+  for _ in 0..@model.waits.quiet + @model.waits.window { @model.tick() }
+  @model.has_clock = false
+  expect @model.settling.is_empty() and @model.waiting.is_empty()
+  expect @model.thought_reachable.all(target => @model.has_route_to(target))
+  expect @condenser.flush() == replace(edit @model.finished, [])
+}
+
+fn Pair.run(edit self, step: Step, is_polled: Bool) {
+  match step {
+    :announce(update, hops) => {
+      (at, path) = (@time + update.skew, hops.map(hop => Network(hop)))
+      @model.update(at, update, path)
+      @condenser.announce(second(at), u64(update.session), update.blocks.map(n => block(n)), path)
+    }
+    :withdraw(update) => {
+      at = @time + update.skew
+      @model.update(at, update, none)
+      @condenser.withdraw(second(at), u64(update.session), update.blocks.map(n => block(n)))
+    }
+    :advance(skew) => @advance(@time + skew)
+    :flush => @flush()
+    :wait(seconds) => {
+      for _ in 0..seconds {
+        @time += 1
+        if is_polled { @advance(@time) }
       }
     }
   }
-
-  for _ in 0..quiet + window { incidents.append(model.poll(edit polled)) }
-
-  expect model.waiting.is_empty() and polled.flush().is_empty()
-  expect model.thought_reachable.all(target => model.has_route_to(target))
-  expect unpolled.flush() == incidents
 }
 
-test "the condenser keeps the rules on any feed" (steps: List<Step>, window: Few) {
-  compare(steps, quiet - window)
+// Runs the feed twice: asking for incidents every second, and only when the feed does.
+fn compare(steps: [Step], waits: Waits) {
+  settings = Settings {
+    quiet: waits.quiet * 1s,
+    max_wait: waits.max_wait * 1s,
+    window: waits.window * 1s,
+  }
+
+  for is_polled in [true, false] {
+    var pair = Pair { model: Model { waits }, condenser: Condenser(settings) }
+    for step in steps { pair.run(step, is_polled) }
+    for _ in 0..waits.quiet + waits.window { pair.run(:wait(1), is_polled) }
+    pair.flush()
+  }
+}
+
+test "the condenser keeps the rules on any feed" (steps: List<Step>, waits: Waits) {
+  compare(steps, waits)
+}
+
+// In an untidy feed, calls have any number of blocks, stamps are off, and flushes come at any time.
+fn random_step(edit rng: random.Rng, withdrawals: Int, is_untidy: Bool) -> Step {
+  if rng.below(4) == 0 { return :wait(Pause(1 + rng.below(2))) }
+  if is_untidy and rng.below(60) == 0 { return :flush }
+
+  skew = Skew(if is_untidy and rng.below(5) == 0 { rng.below(9) - 6 } else { 0 })
+  if is_untidy and rng.below(10) == 0 { return :advance(skew) }
+
+  blocks = List.filled_by(if is_untidy { rng.below(4) } else { 1 }, _ => Few(rng.below(3)))
+  update = Update { skew, session: Few(rng.below(3)), blocks }
+  if rng.below(10) < withdrawals { return :withdraw(update) }
+  :announce(update, List.filled_by(rng.below(5), _ => Hop(rng.below(4))))
 }
 
 // Generated feeds are short, and seldom flap or repeat a path.
 test "the condenser keeps the rules on long, busy feeds" {
-  var rng = random.new(u64(each(0..20))), steps = List<Step>()
-  withdrawals = each(2, 8)
-  for _ in 0..600 {
-    (session, n) = (Few(rng.below(3)), Few(rng.below(3)))
-    if rng.below(4) == 0 {
-      steps.push(:wait(Pause(1 + rng.below(2))))
-    } else if rng.below(10) < withdrawals {
-      steps.push(:withdraw(session, n))
-    } else {
-      steps.push(:announce(session, n, List.filled_by(rng.below(5), _ => Hop(rng.below(4)))))
-    }
-  }
-
-  compare(steps, each(1, quiet))
+  var rng = random.new(u64(each(0..20)))
+  (withdrawals, is_untidy) = (each(2, 8), each(false, true))
+  steps = List.filled_by(600, _ => random_step(edit rng, withdrawals, is_untidy))
+  compare(steps, each(Waits.widest, Waits.narrowest, Waits.all_equal))
 }
