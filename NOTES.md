@@ -8,14 +8,15 @@ SPEC.md is a short brief. These are the readings that were chosen, for the owner
 - **Does a link have a direction?** No. A route that goes from 1–2 to 2–1 still uses that link, so it's not suspected.
 - **Is a route's first announcement a change?** Yes, from no path to a path. A collector can discard the incidents from loading its first tables.
 - **Unreachable for whom?** For the whole exchange: no session has a route to that exact block. A larger block that covers it doesn't count.
+- **What about a lost block that keeps flickering back?** A route counts for as long as it's settling, even if its last news was a withdrawal. So if sessions take turns to announce and withdraw a lost block, it's only listed once they have all settled, and that has no time limit.
 - **A change may share different links with different changes. Which incident gets it?** The one whose link is the best evidence: shared by many changes, and used by few other routes.
 
 ## Rules that must always hold
 1. Each settled change belongs to exactly one incident. None is lost, and none is reported twice.
 2. Announcing an identical path again is never a change.
-3. A link is suspected of failing only if every route in that incident used it before and no longer does.
+3. A link is suspected of failing only if every route in that incident used it before and no longer does. "No longer does" speaks of the route's settled path, so a route may already have announced the link again, and be waiting to settle on it.
 4. The paths that a route only tries on its way are never reported, and no route is kept waiting forever.
-5. A block is never called unreachable while some session has a route to it, and a block that loses its last route is always reported.
+5. A block is never called unreachable while some session has a route to it, and a block that loses its last route is always reported. An incident speaks of the time that it finished, however late it's collected.
 
 ## Other rules
 - A repeated announcement or withdrawal doesn't put off a route's settling, and isn't counted among its updates.

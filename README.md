@@ -77,7 +77,9 @@ This prints `[lost AS64501-AS64510 (other routes on it: 0)] [192.0.2.0/24]`. Any
 
 A change's possible causes are the links that it lost and gained. If there are none, as when a network pads a path, they're the networks that it names more or fewer times. Of the causes that it shares, each change backs the weightiest. That's the number of waiting changes with that cause, times their share of the link's routes, so a busy link doesn't hide the one that failed. When the oldest change has waited for `Window`, it leaves with all that back the same cause. A burst that outlasts the window makes several incidents.
 
-An incident's candidates are the causes that fit all its changes. Those whose link the fewest other routes use come first. A block is unreachable if no session has a route to it, settled or still settling. If only a new route kept a block off that list, and the route vanishes before it settles, the block gets an incident with no changes.
+An incident's candidates are the causes that fit all its changes. Those whose link the fewest other routes use come first. Only settled paths count here. So with the default settings, if a route on 1 2 3 is withdrawn at 100 s and announced again at 200 s, the incident at 230 s still names 1-2 and 2-3 as lost. The one at 330 s names them as gained.
+
+An incident speaks of the time that it finished, however late you collect it. A block is unreachable if no session has a route to it, settled or still settling. If only a new route kept a block off that list, and the route vanishes before it settles, the block gets an incident with no changes.
 
 ## What's proved, and what's tested
 These are proved for every feed, of the calls that return:
@@ -86,8 +88,8 @@ These are proved for every feed, of the calls that return:
 - A link is a candidate for having failed exactly when every change in the incident used it before and doesn't after. The same goes, the other way around, for a link that was gained.
 
 These are only tested:
-- Against a slow model: when routes settle and incidents finish, that every new settled path makes a change, that a route isn't back on a link by the time it's blamed, the unreachable blocks, the networks named as causes, the counts of other routes and the order of candidates.
-- By examples and a simulated storm: which changes are grouped together.
+- Against a slow model that works out every incident: which changes are grouped together, when routes settle and incidents finish, that every new settled path makes a change, that a route hasn't settled back on a link by the time it's blamed, the unreachable blocks, the networks named as causes, the counts of other routes and the order of candidates.
+- By examples and a simulated storm: that those groups point to the link that failed.
 - The Go package, including racing sessions and running out of memory.
 
 Lookups and counters inside the library are checked at run time. If one failed, or memory ran out, the call would give `ErrAborted` and that condenser would be lost, but not the process.

@@ -53,6 +53,21 @@ test "a link that fails and comes back is two incidents, in that order" {
   expect causes == [gained(1, 2), lost(1, 2), gained(1, 2)]
 }
 
+test "a link is blamed by a route's settled path, even if the route is on its way back" {
+  var condenser = Condenser(default_settings())
+  condenser.announce(second(0), 1, [block(0)], [1, 2, 3])
+  _ = condenser.flush()
+  condenser.withdraw(second(100), 1, [block(0)])
+  condenser.announce(second(200), 1, [block(0)], [1, 2, 3])
+  expect condenser.advance(second(229)).is_empty()
+
+  [outage] = condenser.advance(second(230)) else panic("expected the outage")
+  expect outage.causes() == [lost(1, 2), lost(2, 3)] and outage.unreachable.is_empty()
+
+  [repair] = condenser.advance(second(330)) else panic("expected the repair")
+  expect repair.causes() == [gained(1, 2), gained(2, 3)]
+}
+
 test "an update with a late stamp counts as coming now" {
   var condenser = loaded()
   _ = condenser.advance(second(100))
@@ -121,6 +136,26 @@ test "a block that was listed, and then left out for a route that vanishes, is l
   condenser.withdraw(second(15), 3, [block(0)])
   sizes = condenser.flush().map(incident => (incident.changes.size, incident.unreachable.size))
   expect sizes == [(1, 1), (1, 0), (0, 1)]
+}
+
+test "an incident says what was unreachable when it finished, however late it's collected" {
+  var condenser = loaded()
+  for session in [u64(1), 2] { condenser.withdraw(second(0), session, [block(0)]) }
+  condenser.announce(second(15), 1, [block(0)], [1, 5, 6])
+  expect condenser.advance(second(16)).map(incident => incident.unreachable) == [[block(0)]]
+}
+
+test "a lost block is reported only once none of its routes is settling" {
+  var condenser = with_late_rescue()
+  condenser.withdraw(second(14), 3, [block(0)])
+  for n in 0..20 {
+    (at, session) = (second(20 + 6 * n), u64(4 + n % 2))
+    condenser.announce(at, session, [block(0)], [4, 6])
+    condenser.withdraw(at, session, [block(0)])
+  }
+
+  expect condenser.advance(second(143)).map(incident => incident.unreachable.size) == [0]
+  expect condenser.advance(second(144)).map(incident => incident.unreachable) == [[block(0)]]
 }
 
 test "a block that only flickers into view is never reported" {

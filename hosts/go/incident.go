@@ -47,7 +47,8 @@ type Link struct{ Low, High uint32 }
 type Kind int
 
 const (
-	// The link is suspected of failing: every route used it before, and no longer does.
+	// The link is suspected of failing: every route used it before, and has settled without it.
+	// A route may have announced it again since, and be waiting to settle.
 	LinkLost Kind = iota + 1
 	// The link may have come up: every route uses it now, and didn't before.
 	LinkGained
