@@ -67,3 +67,36 @@ func TestAnIncidentArrivesWhole(t *testing.T) {
 		Unreachable: both[1:],
 	}})
 }
+
+func TestTheDefaultsAreTheOnesInTheReadme(t *testing.T) {
+	same(t, DefaultSettings(), Settings{Quiet: 70 * time.Second, MaxWait: 10 * time.Minute, Window: time.Minute})
+}
+
+// Each wait has a length of its own here, so that one can't stand in for another.
+func TestAFlappingRouteArrivesOnTimeToTheMicrosecond(t *testing.T) {
+	c, err := New(Settings{Quiet: 5 * time.Microsecond, MaxWait: 9 * time.Microsecond, Window: 2 * time.Microsecond})
+	check(t, err)
+	defer c.Close()
+	at := func(n time.Duration) time.Time { return second(0).Add(n * time.Microsecond) }
+	both := blocks("192.0.2.0/24", "198.51.100.0/24")
+	check(t, c.Announce(at(0), 1, both, []uint32{1, 2}))
+	flush(t, c)
+
+	check(t, c.Withdraw(at(1), 1, both[:1]))
+	check(t, c.Announce(at(5), 1, both[:1], []uint32{1, 4}))
+	check(t, c.Announce(at(9), 1, both[:1], []uint32{1, 3}))
+	incidents, err := c.Advance(at(11))
+	check(t, err)
+	same(t, incidents, []Incident{})
+
+	incidents, err = c.Advance(at(12))
+	check(t, err)
+	same(t, incidents, []Incident{{
+		Changes: []Change{{1, both[0], []uint32{1, 2}, []uint32{1, 3}, at(1), at(9), 3, true}},
+		Candidates: []Candidate{
+			{Kind: LinkGained, Link: Link{1, 3}},
+			{Kind: LinkLost, Link: Link{1, 2}, OtherRoutes: 1},
+		},
+		Unreachable: []netip.Prefix{},
+	}})
+}
