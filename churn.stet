@@ -7,7 +7,7 @@
 import ./grouping { Candidate, Group, Pool, are_candidates_of }
 import ./reach { Reach }
 import ./routes { Block, Change, Network, Route }
-import ./settling { Table }
+import ./settling { Table, path_after }
 
 pub data Settings {
   // A route has settled once it has had no news for this long.
@@ -53,6 +53,24 @@ pub type Condenser {
   }
   claim every incident in @ready { blames_fairly(incident) }
 
+// Each of the session's routes to the blocks has the path, and no other route's was touched.
+spec fn has_noted(
+  after: Table,
+  before: Table,
+  session: u64,
+  blocks: [Block],
+  path: [Network]?,
+) -> Bool {
+  every route: Route {
+    after.latest(route)
+      == if route.session == session and blocks.has(route.block) {
+        path
+      } else {
+        before.latest(route)
+      }
+  }
+}
+
 spec fn copies_in(incidents: [Incident], change: Change) -> Int {
   incidents.sum(incident => incident.changes.count(other => other == change))
 }
@@ -68,6 +86,11 @@ spec fn blames_fairly(incident: Incident) -> Bool {
 export fn default_settings() -> Settings { Settings {} }
 
 export fn Condenser.new(settings: Settings) -> Condenser fails BadSettings {
+  claim succeeds == (0s < settings.window <= settings.quiet <= settings.max_wait)
+  claim if succeeds {
+    result.settings == settings and result.table.history.is_empty() and result.table.is_at_rest()
+  }
+
   // With a longer window, a route could settle again before its last change was reported. Its
   // changes could then come out of order, or blame a link that it had gone back to.
   if not 0s < settings.window <= settings.quiet <= settings.max_wait {
@@ -93,7 +116,7 @@ export fn Condenser.announce(
   blocks: [Block],
   path: [Network],
 ) {
-  claim every block in blocks { @table.latest(Route { session, block }) == path }
+  claim has_noted(@table, old @table, session, blocks, path)
 
   now = @move_clock(at)
   @record(now, session, blocks, path)
@@ -101,7 +124,7 @@ export fn Condenser.announce(
 
 // Notes that a session no longer reaches any of the blocks.
 export fn Condenser.withdraw(edit self, at: Moment, session: u64, blocks: [Block]) {
-  claim every block in blocks { @table.latest(Route { session, block }) is none }
+  claim has_noted(@table, old @table, session, blocks, none)
 
   now = @move_clock(at)
   @record(now, session, blocks, none)
@@ -112,6 +135,8 @@ export fn Condenser.withdraw(edit self, at: Moment, session: u64, blocks: [Block
 // After one time from far in the future, or a clock that was set back, nothing would settle until
 // `now` caught up. So this fails instead of going silent. Nothing is lost, and `flush` recovers.
 export fn Condenser.advance(edit self, now: Moment) -> List<Incident> fails ClockAhead {
+  claim fails == (old @clock is some(clock) and clock - now > @settings.quiet)
+  claim every route: Route { @table.latest(route) == (old @table).latest(route) }
   claim if succeeds {
     @reported == old @reported + result and @ready.is_empty()
   } else {
@@ -137,9 +162,17 @@ export fn Condenser.flush(edit self) -> List<Incident> {
     @table.history.count(other => other == change) == copies_in(@reported, change)
   }
 
+  // Those changes lead each route to the last path that was announced for it.
+  claim every route: Route {
+    path_after(@table.history, route) == (old @table).latest(route)
+  }
+
   claim every incident in result { blames_fairly(incident) }
 
-  while @step(none) {}
+  while @step(none) {
+    invariant every route: Route { @table.latest(route) == (old @table).latest(route) }
+  }
+
   @clock = none
 
   // A flush usually follows the first tables, which are a far larger burst than any that's to come.
@@ -172,7 +205,7 @@ fn Condenser.hand_over(edit self) -> List<Incident> {
 }
 
 fn Condenser.record(edit self, now: Moment, session: u64, blocks: [Block], path: [Network]?) {
-  claim every block in blocks { @table.latest(Route { session, block }) == path }
+  claim has_noted(@table, old @table, session, blocks, path)
   claim if blocks.all(block => (old @table).latest(Route { session, block }) == path) {
     identical(self, old self)
   }

@@ -15,6 +15,9 @@ pub type Table {
 }
   // No route is forgotten while it settles.
   claim every route, _ in @settling { @timers.items().count(timer => timer.route == route) > 0 }
+  // A settled path never moves without a change that says where from and where to.
+  claim every route: Route { @settled.get(route) == path_after(@history, route) }
+  claim is_unbroken(@history)
 
 // The updates that a route has had since it last settled.
 type Episode { latest: Path?, began: Moment, ended: Moment, updates: Int }
@@ -32,6 +35,19 @@ pub spec fn Table.latest(self, route: Route) -> Path? {
 
 pub spec fn Table.is_at_rest(self) -> Bool {
   every route: Route { not @settling.has(route) }
+}
+
+// Where the changes, taken in order, leave a route that began with no path.
+pub spec fn path_after(changes: [Change], route: Route) -> Path? {
+  last = changes.last() else return none
+  if last.route == route { last.after } else { path_after(changes[..changes.size - 1], route) }
+}
+
+// Each change starts from where the earlier ones left its route.
+pub spec fn is_unbroken(changes: [Change]) -> Bool {
+  last = changes.last() else return true
+  earlier = changes[..changes.size - 1]
+  last.before == path_after(earlier, last.route) and is_unbroken(earlier)
 }
 
 pub fn Table.new(quiet: Duration, max_wait: Duration) -> Table {
@@ -110,6 +126,7 @@ pub fn Table.shrink(edit self) {
 }
 
 fn Table.settle(edit self, route: Route, take episode: Episode) -> Outcome {
+  is_flapping = @due(episode) < episode.ended + @quiet
   before = if episode.latest is some(path) {
     @settled.put(route, path)
   } else {
@@ -118,7 +135,6 @@ fn Table.settle(edit self, route: Route, take episode: Episode) -> Outcome {
 
   if before == episode.latest { return :unchanged(route) }
 
-  is_flapping = @due(episode) < episode.ended + @quiet
   Episode { latest, began, ended, updates } = take episode
   change = Change { route, before, after: latest, began, ended, updates, is_flapping }
   @history = proof_only(@history + [change])
