@@ -7,7 +7,7 @@
 import ./grouping { Candidate, Group, Pool, are_candidates_of }
 import ./reach { Reach }
 import ./routes { Block, Change, Network, Route }
-import ./settling { Table, path_after }
+import ./settling { Table, counts_find_every_route, path_after }
 
 pub data Settings {
   // A route has settled once it has had no news for this long.
@@ -52,6 +52,27 @@ pub type Condenser {
       == @pool.copies(change) + copies_in(@ready, change) + copies_in(@reported, change)
   }
   claim every incident in @ready { blames_fairly(incident) }
+  claim every block: Block {
+    @reach.settled_to(block) == @table.settled_to(block)
+      and @reach.settling_to(block) == @table.settling_to(block)
+  }
+  // Only an update can change what a session last said of a route.
+  claim every method except [announce, withdraw, record] {
+    every route: Route { @table.latest(route) == (old @table).latest(route) }
+  }
+  // An incident never lists a block to which some session has a route as the incident finishes.
+  claim every method { lists_truly(self, old self) }
+
+// Every incident so far, in order, whether or not the caller has collected it.
+spec fn Condenser.finished(self) -> [Incident] { @reported + @ready }
+
+// Earlier incidents stand, and the new ones only list blocks that had no route before the call.
+spec fn lists_truly(after: Condenser, before: Condenser) -> Bool {
+  before.finished().is_prefix_of(after.finished())
+    and every at in before.finished().size..after.finished().size {
+      every block in after.finished()[at].unreachable { before.table.has_no_route_to(block) }
+    }
+}
 
 // Each of the session's routes to the blocks has the path, and no other route's was touched.
 spec fn has_noted(
@@ -136,7 +157,6 @@ export fn Condenser.withdraw(edit self, at: Moment, session: u64, blocks: [Block
 // `now` caught up. So this fails instead of going silent. Nothing is lost, and `flush` recovers.
 export fn Condenser.advance(edit self, now: Moment) -> List<Incident> fails ClockAhead {
   claim fails == (old @clock is some(clock) and clock - now > @settings.quiet)
-  claim every route: Route { @table.latest(route) == (old @table).latest(route) }
   claim if succeeds {
     @reported == old @reported + result and @ready.is_empty()
   } else {
@@ -218,8 +238,6 @@ fn Condenser.record(edit self, now: Moment, session: u64, blocks: [Block], path:
 // Does all that's due by `at`, and returns the time. Sessions race to report their updates, so `at`
 // may be a little behind the clock, which then stays where it is.
 fn Condenser.move_clock(edit self, at: Moment) -> Moment {
-  claim every route: Route { @table.latest(route) == (old @table).latest(route) }
-
   now = max(@clock else at, at)
   while @step(now) {}
   @clock = now
@@ -245,6 +263,7 @@ fn Condenser.step(edit self, limit: Moment?) -> Bool {
 
 fn Condenser.wake(edit self, now: Moment) {
   outcome = @table.wake() else return
+  proof counts_find_every_route(@table)
   match take outcome {
     :changed(change) => {
       @reach.settle_changed(change)
@@ -261,6 +280,7 @@ fn Condenser.wake(edit self, now: Moment) {
 fn Condenser.close_incident(edit self) {
   Group { changes, candidates } = @pool.take_group()
   unreachable = @reach.report(changes)
+  proof counts_find_every_route(@table)
   @ready.push(Incident { changes, candidates, unreachable })
 }
 

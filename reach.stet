@@ -4,6 +4,7 @@ import ./routes { Block, Change }
 
 // A block is unreachable exactly when it isn't in the map.
 pub type Reach { blocks: Map<Block, Routes> }
+  claim every _, routes in @blocks { routes.settled + routes.settling > 0 }
 
 type Routes {
   // How many of the block's routes have a settled path, and how many are settling. One can be both.
@@ -12,6 +13,10 @@ type Routes {
   // An incident left the block out only because a new route to it was still settling.
   is_in_doubt: Bool = false,
 }
+
+pub spec fn Reach.settled_to(self, block: Block) -> Int { @blocks.get(block)?.settled else 0 }
+
+pub spec fn Reach.settling_to(self, block: Block) -> Int { @blocks.get(block)?.settling else 0 }
 
 pub fn Reach.new() -> Reach { Reach { blocks: Map() } }
 
@@ -44,8 +49,29 @@ pub fn Reach.settle_unchanged(edit self, block: Block) -> Bool {
 
 // Returns the unreachable blocks of an incident's changes, once each.
 pub fn Reach.report(edit self, changes: [Change]) -> List<Block> {
+  claim every block: Block {
+    @settled_to(block) == (old self).settled_to(block)
+      and @settling_to(block) == (old self).settling_to(block)
+  }
+
+  claim every block: Block {
+    result.has(block)
+      == (changes.any(change => change.route.block == block)
+        and @settled_to(block) + @settling_to(block) == 0)
+  }
+
   var unreachable = Set<Block>()
-  for change in changes {
+  for at, change in changes {
+    invariant every block: Block {
+      @settled_to(block) == (old self).settled_to(block)
+        and @settling_to(block) == (old self).settling_to(block)
+    }
+
+    invariant every block: Block {
+      unreachable.has(block)
+        == (changes[..at].any(each => each.route.block == block) and not @blocks.has(block))
+    }
+
     if edit @blocks.get(change.route.block) is some(routes) {
       routes.is_in_doubt = routes.settled == 0
     } else {

@@ -1,6 +1,6 @@
 // Keeps every route's path, and waits for a route that's changing to settle.
 
-import ./routes { Change, Network, Path, Route }
+import ./routes { Block, Change, Network, Path, Route }
 
 pub type Table {
   quiet: Duration,
@@ -37,6 +37,26 @@ pub spec fn Table.is_at_rest(self) -> Bool {
   every route: Route { not @settling.has(route) }
 }
 
+// No session's last word on the block was an announcement.
+pub spec fn Table.has_no_route_to(self, block: Block) -> Bool {
+  every route: Route { route.block != block or @latest(route) is none }
+}
+
+// How many of the block's routes have a settled path.
+pub spec fn Table.settled_to(self, block: Block) -> Int {
+  @settled.keys().count(route => route.block == block)
+}
+
+pub spec fn Table.settling_to(self, block: Block) -> Int {
+  @settling.keys().count(route => route.block == block)
+}
+
+pub proof fn counts_find_every_route(table: Table) {
+  claim every block: Block {
+    if table.settled_to(block) + table.settling_to(block) == 0 { table.has_no_route_to(block) }
+  }
+}
+
 // Where the changes, taken in order, leave a route that began with no path.
 pub spec fn path_after(changes: [Change], route: Route) -> Path? {
   last = changes.last() else return none
@@ -48,6 +68,22 @@ pub spec fn is_unbroken(changes: [Change]) -> Bool {
   last = changes.last() else return true
   earlier = changes[..changes.size - 1]
   last.before == path_after(earlier, last.route) and is_unbroken(earlier)
+}
+
+pub spec fn is_about(outcome: Outcome?, block: Block) -> Bool {
+  match outcome {
+    some(:changed(change)) => change.route.block == block
+    some(:unchanged(route)) => route.block == block
+    none => false
+  }
+}
+
+pub spec fn routes_gained(outcome: Outcome?, block: Block) -> Int {
+  if outcome is some(:changed(change)) and change.route.block == block {
+    Int(change.after is not none) - Int(change.before is not none)
+  } else {
+    0
+  }
 }
 
 pub fn Table.new(quiet: Duration, max_wait: Duration) -> Table {
@@ -68,6 +104,12 @@ pub fn Table.record(edit self, route: Route, path: [Network]?, now: Moment) -> B
   claim if (old self).latest(route) == path { not result and identical(self, old self) }
   claim every other: Route {
     @latest(other) == if other == route { path } else { (old self).latest(other) }
+  }
+
+  claim every block: Block {
+    @settled_to(block) == (old self).settled_to(block)
+      and @settling_to(block)
+        == (old self).settling_to(block) + Int(result and block == route.block)
   }
 
   if edit @settling.get(route) is some(episode) {
@@ -106,6 +148,11 @@ pub fn Table.wake(edit self) -> Outcome? {
 
   claim @history
     == if result is some(:changed(change)) { old @history + [change] } else { old @history }
+
+  claim every block: Block {
+    @settled_to(block) == (old self).settled_to(block) + routes_gained(result, block)
+      and @settling_to(block) == (old self).settling_to(block) - Int(is_about(result, block))
+  }
 
   timer = copy try @timers.peek()
   due = @due(@settling[timer.route])
