@@ -9,6 +9,9 @@ import ./reach { Reach }
 import ./routes { Block, Change, Network, Route }
 import ./settling { Table, counts_find_every_route, path_after }
 
+// Times stop here instead of overflowing, so nothing is ever due later.
+const end_of_time = Moment.epoch() + Duration.from_seconds(Int.max_value())
+
 pub data Settings {
   // A route has settled once it has had no news for this long.
   quiet: Duration = 70s,
@@ -62,6 +65,11 @@ pub type Condenser {
   }
   // An incident never lists a block to which some session has a route as the incident finishes.
   claim every method { lists_truly(self, old self) }
+
+spec fn Condenser.is_done_until(self, now: Moment) -> Bool {
+  (if @table.next_timer() is some(timer) { now < timer })
+    and if @pool.next_deadline() is some(deadline) { now < deadline }
+}
 
 // Every incident so far, in order, whether or not the caller has collected it.
 spec fn Condenser.finished(self) -> [Incident] { @reported + @ready }
@@ -189,10 +197,7 @@ export fn Condenser.flush(edit self) -> List<Incident> {
 
   claim every incident in result { blames_fairly(incident) }
 
-  while @step(none) {
-    invariant every route: Route { @table.latest(route) == (old @table).latest(route) }
-  }
-
+  _ = @move_clock(end_of_time)
   @clock = none
 
   // A flush usually follows the first tables, which are a far larger burst than any that's to come.
@@ -238,23 +243,28 @@ fn Condenser.record(edit self, now: Moment, session: u64, blocks: [Block], path:
 // Does all that's due by `at`, and returns the time. Sessions race to report their updates, so `at`
 // may be a little behind the clock, which then stays where it is.
 fn Condenser.move_clock(edit self, at: Moment) -> Moment {
+  claim result == max(old @clock else at, at) and @clock == result
+  claim @is_done_until(result)
+
   now = max(@clock else at, at)
-  while @step(now) {}
   @clock = now
+  while @step(now) {}
   now
 }
 
-// Does the next thing that's due by `limit`, if there's one, and returns whether there was.
-fn Condenser.step(edit self, limit: Moment?) -> Bool {
+// Does the next thing that's due by `now`, if there's one, and returns whether there was.
+fn Condenser.step(edit self, now: Moment) -> Bool {
+  claim result or @is_done_until(now)
+
   timer = @table.next_timer()
 
   // On a tie the incident goes first, so that no route ever has two changes waiting.
-  if @pool.next_deadline() is some(deadline) and is_by(deadline, timer) {
-    if not is_by(deadline, limit) { return false }
+  if @pool.next_deadline() is some(deadline) and deadline <= (timer else deadline) {
+    if deadline > now { return false }
     @close_incident()
   } else {
     due = timer else return false
-    if not is_by(due, limit) { return false }
+    if due > now { return false }
     @wake(due)
   }
 
@@ -283,5 +293,3 @@ fn Condenser.close_incident(edit self) {
   proof counts_find_every_route(@table)
   @ready.push(Incident { changes, candidates, unreachable })
 }
-
-fn is_by(time: Moment, limit: Moment?) -> Bool { time <= (limit else time) }
