@@ -6,7 +6,7 @@
 
 import ./grouping { Candidate, Group, Pool, are_candidates_of }
 import ./reach { Reach }
-import ./routes { Block, Change, Network, Route }
+import ./routes { Block, Change, Network, Route, touches }
 import ./settling { Table, counts_find_every_route, path_after }
 
 // Times stop here instead of overflowing, so nothing is ever due later.
@@ -59,6 +59,9 @@ pub type Condenser {
     @reach.settled_to(block) == @table.settled_to(block)
       and @reach.settling_to(block) == @table.settling_to(block)
   }
+  claim every block: Block {
+    @pool.has_change_to(block) or seems_reachable(@finished(), block) == @reach.is_trusted(block)
+  }
   // Only an update can change what a session last said of a route.
   claim every method except [announce, withdraw, record] {
     every route: Route { @table.latest(route) == (old @table).latest(route) }
@@ -73,6 +76,28 @@ spec fn Condenser.is_done_until(self, now: Moment) -> Bool {
 
 // Every incident so far, in order, whether or not the caller has collected it.
 spec fn Condenser.finished(self) -> [Incident] { @reported + @ready }
+
+// What a reader of the incidents believes: the last one to mention the block didn't list it.
+spec fn seems_reachable(incidents: [Incident], block: Block) -> Bool {
+  last = incidents.last() else return false
+  if last.unreachable.has(block) { return false }
+  touches(last.changes, block) or seems_reachable(incidents[..incidents.size - 1], block)
+}
+
+// Once nothing about a block is pending, the incidents say truly whether it can be reached.
+spec fn Condenser.has_told_of_blocks(self) -> Bool {
+  every block: Block {
+    if @table.settling_to(block) == 0 and not @pool.has_change_to(block) {
+      seems_reachable(@finished(), block) != @table.has_no_route_to(block)
+    }
+  }
+}
+
+proof fn always_tells_of_blocks(condenser: Condenser) {
+  claim condenser.has_told_of_blocks()
+
+  counts_find_every_route(condenser.table)
+}
 
 // Earlier incidents stand, and the new ones only list blocks that had no route before the call.
 spec fn lists_truly(after: Condenser, before: Condenser) -> Bool {
@@ -175,9 +200,12 @@ export fn Condenser.advance(edit self, now: Moment) -> List<Incident> fails Cloc
     every incident in result { blames_fairly(incident) }
   }
 
+  claim if succeeds { @has_told_of_blocks() }
+
   if @clock is some(clock) and clock - now > @settings.quiet { fail ClockAhead { clock } }
 
   _ = @move_clock(now)
+  proof always_tells_of_blocks(self)
   @hand_over()
 }
 
@@ -197,12 +225,19 @@ export fn Condenser.flush(edit self) -> List<Incident> {
 
   claim every incident in result { blames_fairly(incident) }
 
+  claim every block: Block {
+    seems_reachable(@reported, block) != @table.has_no_route_to(block)
+  }
+
   _ = @move_clock(end_of_time)
   @clock = none
 
   // A flush usually follows the first tables, which are a far larger burst than any that's to come.
   @table.shrink()
   @pool.shrink()
+  proof always_tells_of_blocks(self)
+  prove every block: Block { @table.settling_to(block) == 0 }
+  prove every block: Block { not @pool.has_change_to(block) }
   @hand_over()
 }
 

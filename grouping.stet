@@ -1,7 +1,7 @@
 // Holds settled changes for a while, and groups those that share a cause.
 
 import ./causes { Cause, Link, are_causes_of, causes_of, has_gained, has_lost }
-import ./routes { Change }
+import ./routes { Block, Change }
 
 // A cause that fits every change of a group. `other_routes` counts the settled routes outside the
 // group that use its link, so the fewer there are, the likelier it is that the whole link went down
@@ -43,6 +43,10 @@ spec fn names(candidates: [Candidate], cause: Cause) -> Bool {
 // How many times the change is waiting.
 pub spec fn Pool.copies(self, change: Change) -> Int {
   @waiting.values().count(entry => entry.change == change)
+}
+
+pub spec fn Pool.has_change_to(self, block: Block) -> Bool {
+  any change: Change { change.route.block == block and @copies(change) > 0 }
 }
 
 pub fn Pool.new(window: Duration) -> Pool {

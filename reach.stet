@@ -1,6 +1,6 @@
 // Keeps track of which blocks any session has a route to.
 
-import ./routes { Block, Change }
+import ./routes { Block, Change, touches }
 
 // A block is unreachable exactly when it isn't in the map.
 pub type Reach { blocks: Map<Block, Routes> }
@@ -17,6 +17,11 @@ type Routes {
 pub spec fn Reach.settled_to(self, block: Block) -> Int { @blocks.get(block)?.settled else 0 }
 
 pub spec fn Reach.settling_to(self, block: Block) -> Int { @blocks.get(block)?.settling else 0 }
+
+// The block has a settled route, or was given the benefit of the doubt.
+pub spec fn Reach.is_trusted(self, block: Block) -> Bool {
+  @blocks.get(block) is some(routes) and (routes.settled > 0 or routes.is_in_doubt)
+}
 
 pub fn Reach.new() -> Reach { Reach { blocks: Map() } }
 
@@ -55,9 +60,12 @@ pub fn Reach.report(edit self, changes: [Change]) -> List<Block> {
   }
 
   claim every block: Block {
-    result.has(block)
-      == (changes.any(change => change.route.block == block)
-        and @settled_to(block) + @settling_to(block) == 0)
+    result.has(block) == (touches(changes, block) and @settled_to(block) + @settling_to(block) == 0)
+  }
+
+  claim every block: Block {
+    @is_trusted(block)
+      == if touches(changes, block) { not result.has(block) } else { (old self).is_trusted(block) }
   }
 
   var unreachable = Set<Block>()
@@ -68,8 +76,16 @@ pub fn Reach.report(edit self, changes: [Change]) -> List<Block> {
     }
 
     invariant every block: Block {
-      unreachable.has(block)
-        == (changes[..at].any(each => each.route.block == block) and not @blocks.has(block))
+      unreachable.has(block) == (touches(changes[..at], block) and not @blocks.has(block))
+    }
+
+    invariant every block: Block {
+      @is_trusted(block)
+        == if touches(changes[..at], block) {
+          @blocks.has(block)
+        } else {
+          (old self).is_trusted(block)
+        }
     }
 
     if edit @blocks.get(change.route.block) is some(routes) {

@@ -28,6 +28,10 @@ pub data Change {
   is_flapping: Bool,
 } where before != after
 
+pub spec fn touches(changes: [Change], block: Block) -> Bool {
+  any change in changes { change.route.block == block }
+}
+
 fn is_block(first: Addr, length: u8) -> Bool {
   addr.Net.new(first, length) is some(net) and net.first == first
 }

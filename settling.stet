@@ -53,7 +53,9 @@ pub spec fn Table.settling_to(self, block: Block) -> Int {
 
 pub proof fn counts_find_every_route(table: Table) {
   claim every block: Block {
-    if table.settled_to(block) + table.settling_to(block) == 0 { table.has_no_route_to(block) }
+    if table.settling_to(block) == 0 {
+      table.has_no_route_to(block) == (table.settled_to(block) == 0)
+    }
   }
 }
 
