@@ -62,6 +62,7 @@ pub type Condenser {
   claim every block: Block {
     @pool.has_change_to(block) or seems_reachable(@finished(), block) == @reach.is_trusted(block)
   }
+  claim every _, episode in @table.settling { @clock is some(clock) and episode.ended <= clock }
   // Only an update can change what a session last said of a route.
   claim every method except [announce, withdraw, record] {
     every route: Route { @table.latest(route) == (old @table).latest(route) }
@@ -171,6 +172,7 @@ export fn Condenser.announce(
   path: [Network],
 ) {
   claim has_noted(@table, old @table, session, blocks, path)
+  claim terminates
 
   now = @move_clock(at)
   @record(now, session, blocks, path)
@@ -179,6 +181,7 @@ export fn Condenser.announce(
 // Notes that a session no longer reaches any of the blocks.
 export fn Condenser.withdraw(edit self, at: Moment, session: u64, blocks: [Block]) {
   claim has_noted(@table, old @table, session, blocks, none)
+  claim terminates
 
   now = @move_clock(at)
   @record(now, session, blocks, none)
@@ -189,6 +192,7 @@ export fn Condenser.withdraw(edit self, at: Moment, session: u64, blocks: [Block
 // After one time from far in the future, or a clock that was set back, nothing would settle until
 // `now` caught up. So this fails instead of going silent. Nothing is lost, and `flush` recovers.
 export fn Condenser.advance(edit self, now: Moment) -> List<Incident> fails ClockAhead {
+  claim terminates
   claim fails == (old @clock is some(clock) and clock - now > @settings.quiet)
   claim if succeeds {
     @reported == old @reported + result and @ready.is_empty()
@@ -198,6 +202,11 @@ export fn Condenser.advance(edit self, now: Moment) -> List<Incident> fails Cloc
 
   claim if succeeds {
     every incident in result { blames_fairly(incident) }
+  }
+
+  // No route is kept waiting past its time.
+  claim if succeeds {
+    every _, episode in @table.settling { now < @table.settles_at(episode) }
   }
 
   claim if succeeds { @has_told_of_blocks() }
@@ -212,6 +221,7 @@ export fn Condenser.advance(edit self, now: Moment) -> List<Incident> fails Cloc
 // Returns all the incidents that would come if no more updates did. The routes are kept, and the
 // clock starts afresh from the next call.
 export fn Condenser.flush(edit self) -> List<Incident> {
+  claim terminates
   claim @table.is_at_rest()
   claim @reported == old @reported + result
   claim every change: Change {
@@ -265,6 +275,7 @@ fn Condenser.hand_over(edit self) -> List<Incident> {
 }
 
 fn Condenser.record(edit self, now: Moment, session: u64, blocks: [Block], path: [Network]?) {
+  proved require @clock == now
   claim has_noted(@table, old @table, session, blocks, path)
   claim if blocks.all(block => (old @table).latest(Route { session, block }) == path) {
     identical(self, old self)
@@ -280,16 +291,24 @@ fn Condenser.record(edit self, now: Moment, session: u64, blocks: [Block], path:
 fn Condenser.move_clock(edit self, at: Moment) -> Moment {
   claim result == max(old @clock else at, at) and @clock == result
   claim @is_done_until(result)
+  claim terminates
 
   now = max(@clock else at, at)
   @clock = now
-  while @step(now) {}
+  while @step(now) {
+    decreases (@table.settling.size, @table.early_timers(), @pool.size())
+  }
+
   now
 }
 
 // Does the next thing that's due by `now`, if there's one, and returns whether there was.
 fn Condenser.step(edit self, now: Moment) -> Bool {
   claim result or @is_done_until(now)
+  claim if result {
+    (@table.settling.size, @table.early_timers(), @pool.size())
+      < (old @table.settling.size, (old @table).early_timers(), (old @pool).size())
+  }
 
   timer = @table.next_timer()
 

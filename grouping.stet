@@ -40,6 +40,8 @@ spec fn names(candidates: [Candidate], cause: Cause) -> Bool {
   any candidate in candidates { candidate.cause == cause }
 }
 
+pub spec fn Pool.size(self) -> Int { @waiting.size }
+
 // How many times the change is waiting.
 pub spec fn Pool.copies(self, change: Change) -> Int {
   @waiting.values().count(entry => entry.change == change)
@@ -96,11 +98,15 @@ pub fn Pool.take_group(edit self) -> Group {
     @copies(change) + result.changes.count(other => other == change) == (old self).copies(change)
   }
 
+  claim @size() < (old self).size()
+
   var entries = List<Entry>()
   for id in @gather(@oldest) {
     invariant every change: Change {
       @copies(change) + entries.count(entry => entry.change == change) == (old self).copies(change)
     }
+
+    invariant @size() + entries.size == (old self).size()
 
     entries.push(@remove(id))
   }
@@ -182,6 +188,8 @@ fn Pool.remove(edit self, id: Int) -> Entry {
   claim every change: Change {
     @copies(change) + Int(result.change == change) == (old self).copies(change)
   }
+
+  claim @size() == (old self).size() - 1
 
   entry = @waiting.swap_remove(id) else panic("only waiting changes are gathered")
   while @oldest < @next_id and not @waiting.has(@oldest) { @oldest += 1 }

@@ -3,24 +3,30 @@
 import ./routes { Block, Change, Network, Path, Route }
 
 pub type Table {
-  quiet: Duration,
-  max_wait: Duration,
-  settled: Map<Route, Path>,
-  settling: Map<Route, Episode>,
+  pub readonly quiet: Duration,
+  pub readonly max_wait: Duration,
+  pub readonly settled: Map<Route, Path>,
+  pub readonly settling: Map<Route, Episode>,
   // One for each episode. An update doesn't move its route's timer, so a timer may go off early.
   timers: Heap<Timer>,
   episodes_begun: Int,
   // Every change that has ever settled.
   pub readonly history: ProofOnly<List<Change>>,
 }
-  // No route is forgotten while it settles.
-  claim every route, _ in @settling { @timers.items().count(timer => timer.route == route) > 0 }
+  // No route is forgotten while it settles, and no timer goes off late.
+  claim every route: Route {
+    @timers.items().count(timer => timer.route == route) == Int(@settling.has(route))
+  }
+  claim every timer in @timers.items() {
+    @settling.get(timer.route) is some(episode) and timer.due <= @settles_at(episode)
+  }
+  claim is_heap(@timers.items(), is_sooner)
   // A settled path never moves without a change that says where from and where to.
   claim every route: Route { @settled.get(route) == path_after(@history, route) }
   claim is_unbroken(@history)
 
 // The updates that a route has had since it last settled.
-type Episode { latest: Path?, began: Moment, ended: Moment, updates: Int }
+pub data Episode { latest: Path?, began: Moment, ended: Moment, updates: Int }
 
 // `order` makes routes that are due together settle in the order in which they began to change.
 type Timer { due: Moment, order: Int, route: Route }
@@ -31,6 +37,18 @@ pub type Outcome = changed(Change) | unchanged(Route)
 // The route's path as of the last update, whether or not it has settled.
 pub spec fn Table.latest(self, route: Route) -> Path? {
   if @settling.get(route) is some(episode) { episode.latest } else { @settled.get(route) }
+}
+
+// A route settles when it has been quiet for long enough, or else when its wait runs out.
+pub spec fn Table.settles_at(self, episode: Episode) -> Moment {
+  min(episode.ended + @quiet, episode.began + @max_wait)
+}
+
+// How many timers will go off early, because their routes have had news since they were set.
+pub spec fn Table.early_timers(self) -> Int { @timers.items().count(timer => @is_early(timer)) }
+
+spec fn Table.is_early(self, timer: Timer) -> Bool {
+  @settling.get(timer.route) is some(episode) and timer.due < @settles_at(episode)
 }
 
 pub spec fn Table.is_at_rest(self) -> Bool {
@@ -103,6 +121,7 @@ pub fn Table.new(quiet: Duration, max_wait: Duration) -> Table {
 // Notes an announcement, or a withdrawal if `path` is none. Returns whether it unsettled a route
 // that was at rest.
 pub fn Table.record(edit self, route: Route, path: [Network]?, now: Moment) -> Bool {
+  proved require every _, episode in @settling { episode.ended <= now }
   claim if (old self).latest(route) == path { not result and identical(self, old self) }
   claim every other: Route {
     @latest(other) == if other == route { path } else { (old self).latest(other) }
@@ -135,7 +154,11 @@ pub fn Table.record(edit self, route: Route, path: [Network]?, now: Moment) -> B
 // When `wake` should next be called. No route settles before then.
 pub fn Table.next_timer(self) -> Moment? {
   claim if result is none { @is_at_rest() }
+  claim if result is some(due) {
+    every _, episode in @settling { due <= @settles_at(episode) }
+  }
 
+  proof heap_root_is_minimum(@timers.items(), is_sooner)
   @timers.peek()?.due
 }
 
@@ -156,11 +179,21 @@ pub fn Table.wake(edit self) -> Outcome? {
       and @settling_to(block) == (old self).settling_to(block) - Int(is_about(result, block))
   }
 
+  // Each call makes progress.
+  claim if result is none {
+    identical(@settling, old @settling)
+      and (@is_at_rest() or @early_timers() < (old self).early_timers())
+  } else {
+    @settling.size < old @settling.size
+  }
+
   timer = copy try @timers.peek()
   due = @due(@settling[timer.route])
   @timers.pop(is_sooner)
   if due > timer.due {
     @timers.push(Timer { ..timer, due }, is_sooner)
+    prove @timers.items().count(each => (old self).is_early(each)) < (old self).early_timers()
+    proof count_same(@timers.items(), each => @is_early(each), each => (old self).is_early(each))
     return none
   }
 
