@@ -7,7 +7,7 @@
 import ./grouping { Candidate, Group, Pool, are_candidates_of }
 import ./reach { Reach }
 import ./routes { Block, Change, Network, Route, touches }
-import ./settling { Table, counts_find_every_route, path_after }
+import ./settling { Table, counts_find_every_route, has_news, path_after }
 
 // Times stop here instead of overflowing, so nothing is ever due later.
 const end_of_time = Moment.epoch() + Duration.from_seconds(Int.max_value())
@@ -63,6 +63,11 @@ pub type Condenser {
     @pool.has_change_to(block) or seems_reachable(@finished(), block) == @reach.is_trusted(block)
   }
   claim every _, episode in @table.settling { @clock is some(clock) and episode.ended <= clock }
+  claim @table.quiet == @settings.quiet and @table.max_wait == @settings.max_wait
+  // A path that a route only tries on its way is never reported.
+  claim every method {
+    @table.has_ripened_since(old @table, @clock else end_of_time)
+  }
   // Only an update can change what a session last said of a route.
   claim every method except [announce, withdraw, record] {
     every route: Route { @table.latest(route) == (old @table).latest(route) }
@@ -126,6 +131,23 @@ spec fn has_noted(
   }
 }
 
+// Only the routes whose paths differ have had news. The rest go on waiting as they were.
+spec fn has_timed(after: Table, before: Table, now: Moment) -> Bool {
+  every route: Route {
+    if after.latest(route) == before.latest(route) {
+      after.settling.get(route) == before.episode_at(route, now)
+    } else {
+      has_news(after.settling.get(route), before.episode_at(route, now), now)
+    }
+  }
+}
+
+// The clock has moved to `at` unless it was already later, and the routes' waits follow it.
+spec fn Condenser.has_kept_time(self, before: Condenser, at: Moment) -> Bool {
+  now = max(before.clock else at, at)
+  @clock == now and has_timed(@table, before.table, now)
+}
+
 spec fn copies_in(incidents: [Incident], change: Change) -> Int {
   incidents.sum(incident => incident.changes.count(other => other == change))
 }
@@ -172,6 +194,7 @@ export fn Condenser.announce(
   path: [Network],
 ) {
   claim has_noted(@table, old @table, session, blocks, path)
+  claim @has_kept_time(old self, at)
   claim terminates
 
   now = @move_clock(at)
@@ -181,6 +204,7 @@ export fn Condenser.announce(
 // Notes that a session no longer reaches any of the blocks.
 export fn Condenser.withdraw(edit self, at: Moment, session: u64, blocks: [Block]) {
   claim has_noted(@table, old @table, session, blocks, none)
+  claim @has_kept_time(old self, at)
   claim terminates
 
   now = @move_clock(at)
@@ -203,6 +227,8 @@ export fn Condenser.advance(edit self, now: Moment) -> List<Incident> fails Cloc
   claim if succeeds {
     every incident in result { blames_fairly(incident) }
   }
+
+  claim if succeeds { @has_kept_time(old self, now) }
 
   // No route is kept waiting past its time.
   claim if succeeds {
@@ -276,6 +302,8 @@ fn Condenser.hand_over(edit self) -> List<Incident> {
 
 fn Condenser.record(edit self, now: Moment, session: u64, blocks: [Block], path: [Network]?) {
   proved require @clock == now
+  proved require every _, episode in @table.settling { now < @table.settles_at(episode) }
+  claim has_timed(@table, old @table, now)
   claim has_noted(@table, old @table, session, blocks, path)
   claim if blocks.all(block => (old @table).latest(Route { session, block }) == path) {
     identical(self, old self)
@@ -289,13 +317,15 @@ fn Condenser.record(edit self, now: Moment, session: u64, blocks: [Block], path:
 // Does all that's due by `at`, and returns the time. Sessions race to report their updates, so `at`
 // may be a little behind the clock, which then stays where it is.
 fn Condenser.move_clock(edit self, at: Moment) -> Moment {
-  claim result == max(old @clock else at, at) and @clock == result
+  claim @has_kept_time(old self, at) and @clock == result
   claim @is_done_until(result)
   claim terminates
 
   now = max(@clock else at, at)
   @clock = now
   while @step(now) {
+    invariant @table.has_waited_since(old @table, now)
+    invariant @table.has_ripened_since(old @table, now)
     decreases (@table.settling.size, @table.early_timers(), @pool.size())
   }
 
@@ -304,6 +334,8 @@ fn Condenser.move_clock(edit self, at: Moment) -> Moment {
 
 // Does the next thing that's due by `now`, if there's one, and returns whether there was.
 fn Condenser.step(edit self, now: Moment) -> Bool {
+  proved require @clock == now
+  claim @table.has_waited_since(old @table, now)
   claim result or @is_done_until(now)
   claim if result {
     (@table.settling.size, @table.early_timers(), @pool.size())
@@ -326,11 +358,17 @@ fn Condenser.step(edit self, now: Moment) -> Bool {
 }
 
 fn Condenser.wake(edit self, now: Moment) {
+  proved require @table.next_timer() == now and @clock is some(clock) and now <= clock
+  claim @table.has_waited_since(old @table, now)
+
   outcome = @table.wake() else return
   proof counts_find_every_route(@table)
   match take outcome {
     :changed(change) => {
       @reach.settle_changed(change)
+      prove @reach.settled_to(change.route.block) == @table.settled_to(change.route.block)
+      prove every block: Block { @reach.settled_to(block) == @table.settled_to(block) }
+      prove every block: Block { @reach.settling_to(block) == @table.settling_to(block) }
       @pool.add(change, now)
     }
     :unchanged(route) => {

@@ -23,6 +23,12 @@ pub spec fn Reach.is_trusted(self, block: Block) -> Bool {
   @blocks.get(block) is some(routes) and (routes.settled > 0 or routes.is_in_doubt)
 }
 
+pub spec fn Reach.differs_only_at(self, before: Reach, block: Block) -> Bool {
+  every other: Block {
+    other == block or @blocks.get(other) == before.blocks.get(other)
+  }
+}
+
 pub fn Reach.new() -> Reach { Reach { blocks: Map() } }
 
 // Notes that a route to the block has begun to settle.
@@ -32,6 +38,12 @@ pub fn Reach.unsettle(edit self, block: Block) {
 
 // Notes that a route has settled on something new.
 pub fn Reach.settle_changed(edit self, change: Change) {
+  spec block = change.route.block
+  claim @differs_only_at(old self, block)
+    and @settling_to(block) == (old self).settling_to(block) - 1
+  claim @settled_to(block)
+    == (old self).settled_to(block) + Int(change.after is not none) - Int(change.before is not none)
+
   edit routes = @blocks[change.route.block]
   routes.settling -= 1
   routes.settled += Int(change.after is not none) - Int(change.before is not none)
@@ -43,6 +55,12 @@ pub fn Reach.settle_changed(edit self, change: Change) {
 // block unreachable after an incident gave it the benefit of the doubt. No change will report that,
 // so the caller has to.
 pub fn Reach.settle_unchanged(edit self, block: Block) -> Bool {
+  claim @differs_only_at(old self, block)
+    and @settling_to(block) == (old self).settling_to(block) - 1
+  claim @settled_to(block) == (old self).settled_to(block)
+  claim result == ((old self).is_trusted(block) and @settled_to(block) + @settling_to(block) == 0)
+  claim @is_trusted(block) == ((old self).is_trusted(block) and not result)
+
   edit routes = @blocks[block]
   routes.settling -= 1
   if not routes.are_gone() { return false }

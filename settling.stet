@@ -44,6 +44,45 @@ pub spec fn Table.settles_at(self, episode: Episode) -> Moment {
   min(episode.ended + @quiet, episode.began + @max_wait)
 }
 
+// The route's episode, unless it will have settled by `now`.
+pub spec fn Table.episode_at(self, route: Route, now: Moment) -> Episode? {
+  if @settling.get(route) is some(episode) and now < @settles_at(episode) { episode } else { none }
+}
+
+// The change takes a route from its settled path to the last one that was heard, and it's time to.
+pub spec fn Table.is_ripe(self, change: Change, now: Moment) -> Bool {
+  @settling.get(change.route) is some(episode)
+    and change.before == @settled.get(change.route)
+    and change.after == episode.latest
+    and change.before != change.after
+    and change.began == episode.began
+    and change.ended == episode.ended
+    and @settles_at(episode) <= now
+    and change.is_flapping == (@settles_at(episode) < episode.ended + @quiet)
+}
+
+// News at `now` restarts a route's quiet time, but never the wait that began with its first update.
+pub spec fn has_news(after: Episode?, before: Episode?, now: Moment) -> Bool {
+  after is some(episode) and episode.ended == now and episode.began == (before?.began else now)
+}
+
+// All that has happened is that some routes have settled, each no sooner than it was due by `now`.
+pub spec fn Table.has_waited_since(self, before: Table, now: Moment) -> Bool {
+  every route: Route {
+    (@settling.get(route) == before.settling.get(route)
+        and @settled.get(route) == before.settled.get(route))
+      or (not @settling.has(route)
+        and before.settling.has(route)
+        and before.episode_at(route, now) is none)
+  }
+}
+
+// Earlier changes stand, and each new one was ripe.
+pub spec fn Table.has_ripened_since(self, before: Table, now: Moment) -> Bool {
+  before.history.is_prefix_of(@history)
+    and every at in before.history.size..@history.size { before.is_ripe(@history[at], now) }
+}
+
 // How many timers will go off early, because their routes have had news since they were set.
 pub spec fn Table.early_timers(self) -> Int { @timers.items().count(timer => @is_early(timer)) }
 
@@ -127,6 +166,12 @@ pub fn Table.record(edit self, route: Route, path: [Network]?, now: Moment) -> B
     @latest(other) == if other == route { path } else { (old self).latest(other) }
   }
 
+  claim (old self).latest(route) == path
+    or has_news(@settling.get(route), (old @settling).get(route), now)
+  claim every other: Route {
+    other == route or @settling.get(other) == (old @settling).get(other)
+  }
+
   claim every block: Block {
     @settled_to(block) == (old self).settled_to(block)
       and @settling_to(block)
@@ -165,10 +210,9 @@ pub fn Table.next_timer(self) -> Moment? {
 // Handles the next timer. Returns none if its route has had news since, and has to wait longer.
 pub fn Table.wake(edit self) -> Outcome? {
   claim every route: Route { @latest(route) == (old self).latest(route) }
-  claim if result is some(:changed(change)) {
-    change.before == (old @settled).get(change.route)
-      and change.after == @latest(change.route)
-      and change.before != change.after
+  claim if (old self).next_timer() is some(now) {
+    @has_waited_since(old self, now)
+      and if result is some(:changed(change)) { (old self).is_ripe(change, now) }
   }
 
   claim @history
