@@ -64,6 +64,14 @@ pub type Condenser {
   }
   claim every _, episode in @table.settling { @clock is some(clock) and episode.ended <= clock }
   claim @table.quiet == @settings.quiet and @table.max_wait == @settings.max_wait
+  claim @pool.window == @settings.window and 0s < @pool.window <= @table.quiet <= @table.max_wait
+  // No route settles again while its last change is waiting, so no incident is out of date.
+  claim every _, entry in @pool.waiting { @table.is_current(entry.change) }
+  claim every _, entry in @pool.waiting {
+    entry.deadline == @table.settled_at(entry.change) + @settings.window
+      and @clock is some(clock)
+      and @table.settled_at(entry.change) <= clock
+  }
   // A path that a route only tries on its way is never reported.
   claim every method {
     @table.has_ripened_since(old @table, @clock else end_of_time)
@@ -235,6 +243,11 @@ export fn Condenser.advance(edit self, now: Moment) -> List<Incident> fails Cloc
     every _, episode in @table.settling { now < @table.settles_at(episode) }
   }
 
+  // Nor is any change.
+  claim if succeeds {
+    every _, entry in @pool.waiting { now < @table.settled_at(entry.change) + @settings.window }
+  }
+
   claim if succeeds { @has_told_of_blocks() }
 
   if @clock is some(clock) and clock - now > @settings.quiet { fail ClockAhead { clock } }
@@ -326,7 +339,7 @@ fn Condenser.move_clock(edit self, at: Moment) -> Moment {
   while @step(now) {
     invariant @table.has_waited_since(old @table, now)
     invariant @table.has_ripened_since(old @table, now)
-    decreases (@table.settling.size, @table.early_timers(), @pool.size())
+    decreases (@table.settling.size, @table.early_timers(), @pool.waiting.size)
   }
 
   now
@@ -338,8 +351,8 @@ fn Condenser.step(edit self, now: Moment) -> Bool {
   claim @table.has_waited_since(old @table, now)
   claim result or @is_done_until(now)
   claim if result {
-    (@table.settling.size, @table.early_timers(), @pool.size())
-      < (old @table.settling.size, (old @table).early_timers(), (old @pool).size())
+    (@table.settling.size, @table.early_timers(), @pool.waiting.size)
+      < (old @table.settling.size, (old @table).early_timers(), old @pool.waiting.size)
   }
 
   timer = @table.next_timer()
@@ -359,6 +372,7 @@ fn Condenser.step(edit self, now: Moment) -> Bool {
 
 fn Condenser.wake(edit self, now: Moment) {
   proved require @table.next_timer() == now and @clock is some(clock) and now <= clock
+  proved require every _, entry in @pool.waiting { now < entry.deadline }
   claim @table.has_waited_since(old @table, now)
 
   outcome = @table.wake() else return
@@ -380,6 +394,10 @@ fn Condenser.wake(edit self, now: Moment) {
 }
 
 fn Condenser.close_incident(edit self) {
+  // A link is never blamed for a route that has since settled back on it.
+  claim @ready.last() is some(incident)
+    and every change in incident.changes { @table.settled.get(change.route) == change.after }
+
   Group { changes, candidates } = @pool.take_group()
   unreachable = @reach.report(changes)
   proof counts_find_every_route(@table)

@@ -12,9 +12,9 @@ pub data Candidate { cause: Cause, other_routes: Int }
 pub data Group { changes: List<Change>, candidates: List<Candidate> }
 
 pub type Pool {
-  window: Duration,
+  pub readonly window: Duration,
   // The changes that aren't in a group yet, by ids that count up from 0.
-  waiting: Map<Int, Entry>,
+  pub readonly waiting: Map<Int, Entry>,
   oldest: Int,
   next_id: Int,
   // The ids of the waiting changes that each cause could still gather.
@@ -24,8 +24,11 @@ pub type Pool {
 }
   claim every id, _ in @waiting { @oldest <= id < @next_id }
   claim @oldest == @next_id or @waiting.has(@oldest)
+  claim every id, entry in @waiting {
+    every later_id, later in @waiting { later_id < id or entry.deadline <= later.deadline }
+  }
 
-type Entry { change: Change, causes: List<Cause>, deadline: Moment }
+pub type Entry { pub readonly change: Change, causes: List<Cause>, pub readonly deadline: Moment }
   claim are_causes_of(@causes, @change)
 
 // A link is a candidate exactly when every one of the changes lost it, or every one gained it.
@@ -40,7 +43,10 @@ spec fn names(candidates: [Candidate], cause: Cause) -> Bool {
   any candidate in candidates { candidate.cause == cause }
 }
 
-pub spec fn Pool.size(self) -> Int { @waiting.size }
+// No entry has been added or altered.
+pub spec fn Pool.is_part_of(self, before: Pool) -> Bool {
+  every id, entry in @waiting { identical(before.waiting.get(id), entry) }
+}
 
 // How many times the change is waiting.
 pub spec fn Pool.copies(self, change: Change) -> Int {
@@ -59,6 +65,12 @@ pub fn Pool.new(window: Duration) -> Pool {
 
 // Adds a change that settled at `now`. It has to be told of every change, to keep count of links.
 pub fn Pool.add(edit self, take change: Change, now: Moment) {
+  proved require every _, entry in @waiting { entry.deadline <= now + @window }
+  claim every id, entry in @waiting {
+    identical((old @waiting).get(id), entry)
+      or (entry.change == change and entry.deadline == now + @window)
+  }
+
   claim every other: Change {
     @copies(other) == (old self).copies(other) + Int(other == change)
   }
@@ -86,6 +98,10 @@ pub fn Pool.next_deadline(self) -> Moment? {
     every change: Change { @copies(change) == 0 }
   }
 
+  claim if result is some(first) {
+    every _, entry in @waiting { first <= entry.deadline }
+  }
+
   @waiting.get(@oldest)?.deadline
 }
 
@@ -98,7 +114,7 @@ pub fn Pool.take_group(edit self) -> Group {
     @copies(change) + result.changes.count(other => other == change) == (old self).copies(change)
   }
 
-  claim @size() < (old self).size()
+  claim @is_part_of(old self) and @waiting.size < old @waiting.size
 
   var entries = List<Entry>()
   for id in @gather(@oldest) {
@@ -106,7 +122,7 @@ pub fn Pool.take_group(edit self) -> Group {
       @copies(change) + entries.count(entry => entry.change == change) == (old self).copies(change)
     }
 
-    invariant @size() + entries.size == (old self).size()
+    invariant @is_part_of(old self) and @waiting.size + entries.size == old @waiting.size
 
     entries.push(@remove(id))
   }
@@ -189,7 +205,7 @@ fn Pool.remove(edit self, id: Int) -> Entry {
     @copies(change) + Int(result.change == change) == (old self).copies(change)
   }
 
-  claim @size() == (old self).size() - 1
+  claim @is_part_of(old self) and @waiting.size == old @waiting.size - 1
 
   entry = @waiting.swap_remove(id) else panic("only waiting changes are gathered")
   while @oldest < @next_id and not @waiting.has(@oldest) { @oldest += 1 }

@@ -21,6 +21,7 @@ pub type Table {
     @settling.get(timer.route) is some(episode) and timer.due <= @settles_at(episode)
   }
   claim is_heap(@timers.items(), is_sooner)
+  claim every _, episode in @settling { episode.began <= episode.ended }
   // A settled path never moves without a change that says where from and where to.
   claim every route: Route { @settled.get(route) == path_after(@history, route) }
   claim is_unbroken(@history)
@@ -59,6 +60,17 @@ pub spec fn Table.is_ripe(self, change: Change, now: Moment) -> Bool {
     and change.ended == episode.ended
     and @settles_at(episode) <= now
     and change.is_flapping == (@settles_at(episode) < episode.ended + @quiet)
+}
+
+pub spec fn Table.settled_at(self, change: Change) -> Moment {
+  min(change.ended + @quiet, change.began + @max_wait)
+}
+
+// The change still gives its route's settled path, and it came before all that's still to settle.
+pub spec fn Table.is_current(self, change: Change) -> Bool {
+  @settled.get(change.route) == change.after
+    and (if @settling.get(change.route) is some(next) { @settled_at(change) <= next.began })
+    and every _, episode in @settling { @settled_at(change) <= @settles_at(episode) }
 }
 
 // News at `now` restarts a route's quiet time, but never the wait that began with its first update.
@@ -212,7 +224,18 @@ pub fn Table.wake(edit self) -> Outcome? {
   claim every route: Route { @latest(route) == (old self).latest(route) }
   claim if (old self).next_timer() is some(now) {
     @has_waited_since(old self, now)
-      and if result is some(:changed(change)) { (old self).is_ripe(change, now) }
+      and if result is some(:changed(change)) {
+        (old self).is_ripe(change, now) and @is_current(change)
+      }
+  }
+
+  // A route can't settle again within a quiet time of its last change.
+  claim if (old self).next_timer() is some(now) and @quiet <= @max_wait {
+    every change: Change {
+      if (old self).is_current(change) and now < @settled_at(change) + @quiet {
+        @is_current(change)
+      }
+    }
   }
 
   claim @history
