@@ -4,6 +4,8 @@
 // `grouping`, which waits for other changes with the same cause. Time passes only as the caller
 // says, so a recording gives the same incidents as the live feed did.
 
+part rules/churn
+
 import ./grouping { Candidate, Group, Pool, are_candidates_of }
 import ./reach { Reach }
 import ./routes { Block, Change, Network, Route, touches }
@@ -54,119 +56,36 @@ pub type Condenser {
     @table.history.count(other => other == change)
       == @pool.copies(change) + copies_in(@ready, change) + copies_in(@reported, change)
   }
+  // Only an update can change what a session last said of a route.
+  claim every method except [announce, withdraw, record] {
+    every route: Route { @table.latest(route) == (old @table).latest(route) }
+  }
   claim every incident in @ready { blames_fairly(incident) }
+  // No route settles again while its last change is waiting, so no incident is out of date.
+  claim every _, entry in @pool.waiting { @table.is_current(entry.change) }
+  // A path that a route only tries on its way is never reported.
+  claim every method {
+    @table.has_ripened_since(old @table, @clock else end_of_time)
+  }
+  // An incident never lists a block to which some session has a route as the incident finishes.
+  claim every method { lists_truly(self, old self) }
+  // If the incidents are wrong about a block, something is pending that will put them right.
+  claim every block: Block {
+    @pool.has_change_to(block) or seems_reachable(@finished(), block) == @reach.is_trusted(block)
+  }
+  // The rest say that the parts agree on the routes, the settings and the time.
   claim every block: Block {
     @reach.settled_to(block) == @table.settled_to(block)
       and @reach.settling_to(block) == @table.settling_to(block)
   }
-  claim every block: Block {
-    @pool.has_change_to(block) or seems_reachable(@finished(), block) == @reach.is_trusted(block)
-  }
-  claim every _, episode in @table.settling { @clock is some(clock) and episode.ended <= clock }
   claim @table.quiet == @settings.quiet and @table.max_wait == @settings.max_wait
   claim @pool.window == @settings.window and 0s < @pool.window <= @table.quiet <= @table.max_wait
-  // No route settles again while its last change is waiting, so no incident is out of date.
-  claim every _, entry in @pool.waiting { @table.is_current(entry.change) }
+  claim every _, episode in @table.settling { @clock is some(clock) and episode.ended <= clock }
   claim every _, entry in @pool.waiting {
     entry.deadline == @table.settled_at(entry.change) + @settings.window
       and @clock is some(clock)
       and @table.settled_at(entry.change) <= clock
   }
-  // A path that a route only tries on its way is never reported.
-  claim every method {
-    @table.has_ripened_since(old @table, @clock else end_of_time)
-  }
-  // Only an update can change what a session last said of a route.
-  claim every method except [announce, withdraw, record] {
-    every route: Route { @table.latest(route) == (old @table).latest(route) }
-  }
-  // An incident never lists a block to which some session has a route as the incident finishes.
-  claim every method { lists_truly(self, old self) }
-
-spec fn Condenser.is_done_until(self, now: Moment) -> Bool {
-  (if @table.next_timer() is some(timer) { now < timer })
-    and if @pool.next_deadline() is some(deadline) { now < deadline }
-}
-
-// Every incident so far, in order, whether or not the caller has collected it.
-spec fn Condenser.finished(self) -> [Incident] { @reported + @ready }
-
-// What a reader of the incidents believes: the last one to mention the block didn't list it.
-spec fn seems_reachable(incidents: [Incident], block: Block) -> Bool {
-  last = incidents.last() else return false
-  if last.unreachable.has(block) { return false }
-  touches(last.changes, block) or seems_reachable(incidents[..incidents.size - 1], block)
-}
-
-// Once nothing about a block is pending, the incidents say truly whether it can be reached.
-spec fn Condenser.has_told_of_blocks(self) -> Bool {
-  every block: Block {
-    if @table.settling_to(block) == 0 and not @pool.has_change_to(block) {
-      seems_reachable(@finished(), block) != @table.has_no_route_to(block)
-    }
-  }
-}
-
-proof fn always_tells_of_blocks(condenser: Condenser) {
-  claim condenser.has_told_of_blocks()
-
-  counts_find_every_route(condenser.table)
-}
-
-// Earlier incidents stand, and the new ones only list blocks that had no route before the call.
-spec fn lists_truly(after: Condenser, before: Condenser) -> Bool {
-  before.finished().is_prefix_of(after.finished())
-    and every at in before.finished().size..after.finished().size {
-      every block in after.finished()[at].unreachable { before.table.has_no_route_to(block) }
-    }
-}
-
-// Each of the session's routes to the blocks has the path, and no other route's was touched.
-spec fn has_noted(
-  after: Table,
-  before: Table,
-  session: u64,
-  blocks: [Block],
-  path: [Network]?,
-) -> Bool {
-  every route: Route {
-    after.latest(route)
-      == if route.session == session and blocks.has(route.block) {
-        path
-      } else {
-        before.latest(route)
-      }
-  }
-}
-
-// Only the routes whose paths differ have had news. The rest go on waiting as they were.
-spec fn has_timed(after: Table, before: Table, now: Moment) -> Bool {
-  every route: Route {
-    if after.latest(route) == before.latest(route) {
-      after.settling.get(route) == before.episode_at(route, now)
-    } else {
-      has_news(after.settling.get(route), before.episode_at(route, now), now)
-    }
-  }
-}
-
-// The clock has moved to `at` unless it was already later, and the routes' waits follow it.
-spec fn Condenser.has_kept_time(self, before: Condenser, at: Moment) -> Bool {
-  now = max(before.clock else at, at)
-  @clock == now and has_timed(@table, before.table, now)
-}
-
-spec fn copies_in(incidents: [Incident], change: Change) -> Int {
-  incidents.sum(incident => incident.changes.count(other => other == change))
-}
-
-spec fn blames_fairly(incident: Incident) -> Bool {
-  if incident.changes.is_empty() {
-    incident.candidates.is_empty()
-  } else {
-    are_candidates_of(incident.candidates, incident.changes)
-  }
-}
 
 export fn default_settings() -> Settings { Settings {} }
 

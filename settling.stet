@@ -1,5 +1,7 @@
 // Keeps every route's path, and waits for a route that's changing to settle.
 
+part rules/settling
+
 import ./routes { Block, Change, Network, Path, Route }
 
 pub type Table {
@@ -34,128 +36,6 @@ type Timer { due: Moment, order: Int, route: Route }
 
 // How an episode ended.
 pub type Outcome = changed(Change) | unchanged(Route)
-
-// The route's path as of the last update, whether or not it has settled.
-pub spec fn Table.latest(self, route: Route) -> Path? {
-  if @settling.get(route) is some(episode) { episode.latest } else { @settled.get(route) }
-}
-
-// A route settles when it has been quiet for long enough, or else when its wait runs out.
-pub spec fn Table.settles_at(self, episode: Episode) -> Moment {
-  min(episode.ended + @quiet, episode.began + @max_wait)
-}
-
-// The route's episode, unless it will have settled by `now`.
-pub spec fn Table.episode_at(self, route: Route, now: Moment) -> Episode? {
-  if @settling.get(route) is some(episode) and now < @settles_at(episode) { episode } else { none }
-}
-
-// The change takes a route from its settled path to the last one that was heard, and it's time to.
-pub spec fn Table.is_ripe(self, change: Change, now: Moment) -> Bool {
-  @settling.get(change.route) is some(episode)
-    and change.before == @settled.get(change.route)
-    and change.after == episode.latest
-    and change.before != change.after
-    and change.began == episode.began
-    and change.ended == episode.ended
-    and @settles_at(episode) <= now
-    and change.is_flapping == (@settles_at(episode) < episode.ended + @quiet)
-}
-
-pub spec fn Table.settled_at(self, change: Change) -> Moment {
-  min(change.ended + @quiet, change.began + @max_wait)
-}
-
-// The change still gives its route's settled path, and it came before all that's still to settle.
-pub spec fn Table.is_current(self, change: Change) -> Bool {
-  @settled.get(change.route) == change.after
-    and (if @settling.get(change.route) is some(next) { @settled_at(change) <= next.began })
-    and every _, episode in @settling { @settled_at(change) <= @settles_at(episode) }
-}
-
-// News at `now` restarts a route's quiet time, but never the wait that began with its first update.
-pub spec fn has_news(after: Episode?, before: Episode?, now: Moment) -> Bool {
-  after is some(episode) and episode.ended == now and episode.began == (before?.began else now)
-}
-
-// All that has happened is that some routes have settled, each no sooner than it was due by `now`.
-pub spec fn Table.has_waited_since(self, before: Table, now: Moment) -> Bool {
-  every route: Route {
-    (@settling.get(route) == before.settling.get(route)
-        and @settled.get(route) == before.settled.get(route))
-      or (not @settling.has(route)
-        and before.settling.has(route)
-        and before.episode_at(route, now) is none)
-  }
-}
-
-// Earlier changes stand, and each new one was ripe.
-pub spec fn Table.has_ripened_since(self, before: Table, now: Moment) -> Bool {
-  before.history.is_prefix_of(@history)
-    and every at in before.history.size..@history.size { before.is_ripe(@history[at], now) }
-}
-
-// How many timers will go off early, because their routes have had news since they were set.
-pub spec fn Table.early_timers(self) -> Int { @timers.items().count(timer => @is_early(timer)) }
-
-spec fn Table.is_early(self, timer: Timer) -> Bool {
-  @settling.get(timer.route) is some(episode) and timer.due < @settles_at(episode)
-}
-
-pub spec fn Table.is_at_rest(self) -> Bool {
-  every route: Route { not @settling.has(route) }
-}
-
-// No session's last word on the block was an announcement.
-pub spec fn Table.has_no_route_to(self, block: Block) -> Bool {
-  every route: Route { route.block != block or @latest(route) is none }
-}
-
-// How many of the block's routes have a settled path.
-pub spec fn Table.settled_to(self, block: Block) -> Int {
-  @settled.keys().count(route => route.block == block)
-}
-
-pub spec fn Table.settling_to(self, block: Block) -> Int {
-  @settling.keys().count(route => route.block == block)
-}
-
-pub proof fn counts_find_every_route(table: Table) {
-  claim every block: Block {
-    if table.settling_to(block) == 0 {
-      table.has_no_route_to(block) == (table.settled_to(block) == 0)
-    }
-  }
-}
-
-// Where the changes, taken in order, leave a route that began with no path.
-pub spec fn path_after(changes: [Change], route: Route) -> Path? {
-  last = changes.last() else return none
-  if last.route == route { last.after } else { path_after(changes[..changes.size - 1], route) }
-}
-
-// Each change starts from where the earlier ones left its route.
-pub spec fn is_unbroken(changes: [Change]) -> Bool {
-  last = changes.last() else return true
-  earlier = changes[..changes.size - 1]
-  last.before == path_after(earlier, last.route) and is_unbroken(earlier)
-}
-
-pub spec fn is_about(outcome: Outcome?, block: Block) -> Bool {
-  match outcome {
-    some(:changed(change)) => change.route.block == block
-    some(:unchanged(route)) => route.block == block
-    none => false
-  }
-}
-
-pub spec fn routes_gained(outcome: Outcome?, block: Block) -> Int {
-  if outcome is some(:changed(change)) and change.route.block == block {
-    Int(change.after is not none) - Int(change.before is not none)
-  } else {
-    0
-  }
-}
 
 pub fn Table.new(quiet: Duration, max_wait: Duration) -> Table {
   Table {

@@ -1,0 +1,88 @@
+// The terms that the claims in churn.stet are written in. None of this is built.
+
+part of churn
+
+// Every incident so far, in order, whether or not the caller has collected it.
+spec fn Condenser.finished(self) -> [Incident] { @reported + @ready }
+
+spec fn copies_in(incidents: [Incident], change: Change) -> Int {
+  incidents.sum(incident => incident.changes.count(other => other == change))
+}
+
+spec fn blames_fairly(incident: Incident) -> Bool {
+  if incident.changes.is_empty() {
+    incident.candidates.is_empty()
+  } else {
+    are_candidates_of(incident.candidates, incident.changes)
+  }
+}
+
+// Each of the session's routes to the blocks has the path, and no other route's was touched.
+spec fn has_noted(
+  after: Table,
+  before: Table,
+  session: u64,
+  blocks: [Block],
+  path: [Network]?,
+) -> Bool {
+  every route: Route {
+    after.latest(route)
+      == if route.session == session and blocks.has(route.block) {
+        path
+      } else {
+        before.latest(route)
+      }
+  }
+}
+
+// Only the routes whose paths differ have had news. The rest go on waiting as they were.
+spec fn has_timed(after: Table, before: Table, now: Moment) -> Bool {
+  every route: Route {
+    if after.latest(route) == before.latest(route) {
+      after.settling.get(route) == before.episode_at(route, now)
+    } else {
+      has_news(after.settling.get(route), before.episode_at(route, now), now)
+    }
+  }
+}
+
+// The clock has moved to `at` unless it was already later, and the routes' waits follow it.
+spec fn Condenser.has_kept_time(self, before: Condenser, at: Moment) -> Bool {
+  now = max(before.clock else at, at)
+  @clock == now and has_timed(@table, before.table, now)
+}
+
+spec fn Condenser.is_done_until(self, now: Moment) -> Bool {
+  (if @table.next_timer() is some(timer) { now < timer })
+    and if @pool.next_deadline() is some(deadline) { now < deadline }
+}
+
+// Earlier incidents stand, and the new ones only list blocks that had no route before the call.
+spec fn lists_truly(after: Condenser, before: Condenser) -> Bool {
+  before.finished().is_prefix_of(after.finished())
+    and every at in before.finished().size..after.finished().size {
+      every block in after.finished()[at].unreachable { before.table.has_no_route_to(block) }
+    }
+}
+
+// What a reader of the incidents believes: the last one to mention the block didn't list it.
+spec fn seems_reachable(incidents: [Incident], block: Block) -> Bool {
+  last = incidents.last() else return false
+  if last.unreachable.has(block) { return false }
+  touches(last.changes, block) or seems_reachable(incidents[..incidents.size - 1], block)
+}
+
+// Once nothing about a block is pending, the incidents say truly whether it can be reached.
+spec fn Condenser.has_told_of_blocks(self) -> Bool {
+  every block: Block {
+    if @table.settling_to(block) == 0 and not @pool.has_change_to(block) {
+      seems_reachable(@finished(), block) != @table.has_no_route_to(block)
+    }
+  }
+}
+
+proof fn always_tells_of_blocks(condenser: Condenser) {
+  claim condenser.has_told_of_blocks()
+
+  counts_find_every_route(condenser.table)
+}
