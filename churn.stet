@@ -56,6 +56,8 @@ pub type Condenser {
     @table.history.count(other => other == change)
       == @pool.copies(change) + copies_in(@ready, change) + copies_in(@reported, change)
   }
+  // An incident only counts as reported when a call returns it.
+  claim every method except [advance, flush, hand_over] { @reported == old @reported }
   // Only an update can change what a session last said of a route.
   claim every method except [announce, withdraw, record] {
     every route: Route { @table.latest(route) == (old @table).latest(route) }
@@ -78,6 +80,7 @@ pub type Condenser {
     @reach.settled_to(block) == @table.settled_to(block)
       and @reach.settling_to(block) == @table.settling_to(block)
   }
+  claim every method { @settings == old @settings }
   claim @table.quiet == @settings.quiet and @table.max_wait == @settings.max_wait
   claim @pool.window == @settings.window and 0s < @pool.window <= @table.quiet <= @table.max_wait
   claim every _, episode in @table.settling { @clock is some(clock) and episode.ended <= clock }
@@ -92,7 +95,11 @@ export fn default_settings() -> Settings { Settings {} }
 export fn Condenser.new(settings: Settings) -> Condenser fails BadSettings {
   claim succeeds == (0s < settings.window <= settings.quiet <= settings.max_wait)
   claim if succeeds {
-    result.settings == settings and result.table.history.is_empty() and result.table.is_at_rest()
+    result.settings == settings
+      and result.clock is none
+      and result.finished().is_empty()
+      and result.table.history.is_empty()
+      and result.table.is_at_rest()
   }
 
   // With a longer window, a route could settle again before its last change was reported. Its
@@ -180,7 +187,7 @@ export fn Condenser.advance(edit self, now: Moment) -> List<Incident> fails Cloc
 // clock starts afresh from the next call.
 export fn Condenser.flush(edit self) -> List<Incident> {
   claim terminates
-  claim @table.is_at_rest()
+  claim @table.is_at_rest() and @clock is none
   claim @reported == old @reported + result
   claim every change: Change {
     @table.history.count(other => other == change) == copies_in(@reported, change)
