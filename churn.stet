@@ -248,7 +248,11 @@ fn Condenser.record(edit self, now: Moment, session: u64, blocks: [Block], path:
     identical(self, old self)
   }
 
-  for block in blocks {
+  for at, block in blocks {
+    // A block that's named twice is news only the first time.
+    invariant has_noted(@table, old @table, session, blocks[..at], path)
+      and has_timed(@table, old @table, now)
+
     if @table.record(Route { session, block }, path, now) { @reach.unsettle(block) }
   }
 }
@@ -263,8 +267,10 @@ fn Condenser.move_clock(edit self, at: Moment) -> Moment {
   now = max(@clock else at, at)
   @clock = now
   while @step(now) {
+    // No step brings news, so each route is as it was when the call began, until it settles.
     invariant @table.has_waited_since(old @table, now)
-    invariant @table.has_ripened_since(old @table, now)
+
+    // A step settles a route, or else puts an early timer right, or else finishes an incident.
     decreases (@table.settling.size, @table.early_timers(), @pool.waiting.size)
   }
 

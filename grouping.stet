@@ -122,8 +122,6 @@ pub fn Pool.take_group(edit self) -> Group {
       @copies(change) + entries.count(entry => entry.change == change) == (old self).copies(change)
     }
 
-    invariant @is_part_of(old self) and @waiting.size + entries.size == old @waiting.size
-
     entries.push(@remove(id))
   }
 

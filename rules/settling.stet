@@ -106,6 +106,13 @@ pub proof fn counts_find_every_route(table: Table) {
       table.has_no_route_to(block) == (table.settled_to(block) == 0)
     }
   }
+
+  // With none of a block's routes settling, any that's counted is on its latest path.
+  prove every route in table.settled.keys() {
+    table.settling_to(route.block) > 0 or not table.has_no_route_to(route.block)
+  } by {
+    prove table.settling.has(route) or table.latest(route) is not none
+  }
 }
 
 // The outcome ended an episode of one of the block's routes.
