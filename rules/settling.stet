@@ -105,14 +105,16 @@ pub proof fn counts_find_every_route(table: Table) {
     if table.settling_to(block) == 0 {
       table.has_no_route_to(block) == (table.settled_to(block) == 0)
     }
-  }
-
-  // With none of a block's routes settling, any that's counted is on its latest path.
-  prove every route in table.settled.keys() {
-    table.settling_to(route.block) > 0 or not table.has_no_route_to(route.block)
   } by {
-    prove table.settling.has(route) or table.latest(route) is not none
+    // A count is 0 exactly when the map has no such route.
+    counts_none(table.settled, block)
+    counts_none(table.settling, block)
   }
+}
+
+proof fn counts_none<V>(routes: Map<Route, V>, block: Block) {
+  claim (routes.keys().count(route => route.block == block) == 0)
+    == every route: Route { route.block != block or not routes.has(route) }
 }
 
 // The outcome ended an episode of one of the block's routes.
