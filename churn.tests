@@ -31,6 +31,24 @@ test "a failed link makes one incident, however many paths are tried" {
   expect condenser.advance(second(1000)).is_empty()
 }
 
+test "a stray change just before a link fails doesn't shatter the failure" {
+  // 200 networks have two blocks each behind the link 5-6, and block 400 is the stray one.
+  var condenser = Condenser(settings)
+  for n in 0..=400 {
+    condenser.announce(second(0), 1, [block(n)], [5, 6, Network(100 + n / 2)])
+  }
+
+  _ = condenser.flush()
+
+  // Only the first few of the failure's changes have settled when the stray one's window ends.
+  condenser.withdraw(second(0), 1, [block(400)])
+  condenser.withdraw(second(4), 1, List.filled_by(24, n => block(n)))
+  condenser.withdraw(second(6), 1, List.filled_by(376, n => block(24 + n)))
+  incidents = condenser.flush()
+  expect incidents.map(incident => incident.changes.size) == [1, 400]
+  expect incidents[1].causes() == [lost(5, 6)]
+}
+
 test "announcing a whole table again makes no incident" {
   var condenser = loaded()
   condenser.announce(second(0), 1, [block(0), block(1), block(0)], [1, 5, 6])
