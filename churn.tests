@@ -1,3 +1,4 @@
+import random
 import ./causes { Cause }
 import ./helpers { block, gained, lost, route, second }
 
@@ -47,6 +48,41 @@ test "a stray change just before a link fails doesn't shatter the failure" {
   incidents = condenser.flush()
   expect incidents.map(incident => incident.changes.size) == [1, 400]
   expect incidents[1].causes() == [lost(5, 6)]
+}
+
+// No path, or one that avoids the link 5-6.
+fn Condenser.reroute(edit self, at: Int, key: Route, owner: Network, edit rng: random.Rng) {
+  if rng.chance(0.5) {
+    @withdraw(second(at), key.session, [key.block])
+  } else {
+    @announce(second(at), key.session, [key.block], [Network(7 + rng.below(20)), owner])
+  }
+}
+
+test "a link that fails within a window is one incident, but for what earlier changes took" {
+  var rng = random.new(u64(each(0..100))), condenser = Condenser(settings)
+
+  // Each route changes once: a few strays before time 0, and then the rest, slowly at first.
+  (strays, size, blocks_each) = (rng.between(0, 6), rng.between(20, 200), rng.between(1, 4))
+  times = List.filled_by(strays, _ => rng.between(-6, -1))
+    + List.filled_by(size, n => if n < size / 10 { 0 } else { rng.between(1, 4) })
+
+  owners = List.filled_by(strays, _ => Network(rng.between(90, 100)))
+    + List.filled_by(size, n => Network(100 + n / blocks_each))
+
+  for n, owner in owners { condenser.announce(second(0), 1, [block(n)], [5, 6, owner]) }
+  _ = condenser.flush()
+
+  for now in -6..5 {
+    for n, at in times {
+      if at == now { condenser.reroute(at, route(1, n), owners[n], edit rng) }
+    }
+  }
+
+  without_strays =
+    condenser.flush().filter(incident => incident.changes.all(change => change.began >= second(0)))
+  expect without_strays.size <= 1
+  expect without_strays.all(incident => incident.causes().has(lost(5, 6)))
 }
 
 test "announcing a whole table again makes no incident" {

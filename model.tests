@@ -30,7 +30,7 @@ table Waits | window: Int | quiet: Int | max_wait: Int {
 // `heard` has the times of the updates since the route last settled.
 type Known { settled: Path? = none, latest: Path? = none, heard: List<Int> = [] }
 
-// A change that no incident has had yet. `causes` are those that it could still be grouped by.
+// A change that no incident has had yet.
 type Waiting { change: Change, settled_at: Int, causes: List<Cause> }
 
 type Model {
@@ -163,7 +163,6 @@ fn Model.take_group(edit self) -> List<Change> {
   cause = @cause_backed_by(@waiting[0]) else return [@waiting.remove(0).change]
   changes = @waiting.filter(other => @cause_backed_by(other) == cause).map(other => other.change)
   @waiting.retain(other => not changes.has(other.change))
-  for edit stayer in @waiting { stayer.causes.retain(other => other != cause) }
   changes
 }
 
