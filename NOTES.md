@@ -24,6 +24,5 @@ SPEC.md is a short brief. These are the readings that were chosen, for the owner
 - A change that shares no cause with another is an incident of its own, however small.
 - A change that settles exactly one window after an incident's first is too late for it.
 - Between causes of equal weight, a lost link comes before a gained one, and then the lower network numbers come first.
-- A change that's left out of an incident because it backs another cause can't later be grouped by that incident's cause.
 - Every incident with a change to an unreachable block lists it, so a block can be listed more than once.
 - An IPv4 block and its IPv4-mapped IPv6 spelling are different blocks.

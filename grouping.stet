@@ -17,7 +17,7 @@ pub type Pool {
   pub readonly waiting: Map<Int, Entry>,
   oldest: Int,
   next_id: Int,
-  // The ids of the waiting changes that each cause could still gather.
+  // The ids of the waiting changes that have each cause.
   sharers: Map<Cause, Set<Int>>,
   // How many settled routes use each link.
   usage: Map<Link, Int>,
@@ -144,26 +144,22 @@ pub fn Pool.shrink(edit self) {
 }
 
 // Returns, in order, the ids of the changes whose best cause is the same as this one's.
-fn Pool.gather(edit self, id: Int) -> List<Int> {
-  cause = @best_cause(@waiting[id].causes, id) else return [id]
+fn Pool.gather(self, id: Int) -> List<Int> {
+  cause = @best_cause(@waiting[id].causes) else return [id]
   var ids = @sharers[cause].keys()
-  ids.retain(other => @best_cause(@waiting[other].causes, other) == cause)
+  ids.retain(other => @best_cause(@waiting[other].causes) == cause)
   ids.sort()
-
-  // The changes that stay behind have a better cause, and give this one up. Otherwise every stray
-  // change on a busy link would search through the same large burst again.
-  @sharers.swap_remove(cause)
   ids
 }
 
-// Returns the weightiest of the causes that a change still shares with another.
-fn Pool.best_cause(self, causes: [Cause], id: Int) -> Cause? {
+// Returns the weightiest of a waiting change's causes that it shares with another.
+fn Pool.best_cause(self, causes: [Cause]) -> Cause? {
   var best: Cause? = none, best_weight = 0.0
   for cause in causes {
-    sharers = @sharers.get(cause) else continue
-    if sharers.size < 2 or not sharers.has(id) { continue }
+    changes = @sharers[cause].size
+    if changes < 2 { continue }
 
-    weight = weigh(sharers.size, @other_routes(cause, sharers.size))
+    weight = weigh(changes, @other_routes(cause, changes))
     if weight > best_weight
         or (weight == best_weight and best is some(b) and rank(cause) < rank(b)) {
       best = cause
@@ -208,7 +204,7 @@ fn Pool.remove(edit self, id: Int) -> Entry {
   entry = @waiting.swap_remove(id) else panic("only waiting changes are gathered")
   while @oldest < @next_id and not @waiting.has(@oldest) { @oldest += 1 }
   for cause in entry.causes {
-    edit sharers = @sharers.get(cause) else continue
+    edit sharers = @sharers[cause]
     sharers.swap_remove(id)
     if sharers.is_empty() { @sharers.swap_remove(cause) }
   }

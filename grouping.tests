@@ -113,15 +113,15 @@ test "a link that only one change lost doesn't keep it from a busy link that it 
   expect pool.take_group().is_of([0, 1])
 }
 
-test "a change that was left out of a group can't be grouped by that cause later" {
+test "a change that was left out of a group can still be grouped by that cause later" {
   // Three routes stay on 1-2, so blocks 1 and 2 back 2-3, and block 0 leaves alone.
   paths: List<Path> = [[1, 2], [1, 2, 3], [2, 3], [1, 2], [1, 2], [1, 2]]
   var pool = pool_with(paths)
   for n in 0..3 { pool.add(change(n, paths[n], none), second(n)) }
   expect pool.take_group().is_of([0])
 
-  // Now 1-2 weighs more, but block 1 has given it up.
+  // Now 1-2 weighs more, so block 1 backs that.
   for n in 3..6 { pool.add(change(n, paths[n], none), second(10)) }
-  expect pool.take_group().is_of([1, 2])
-  expect pool.take_group().is_of([3, 4, 5])
+  expect pool.take_group().is_of([1, 3, 4, 5])
+  expect pool.take_group().is_of([2])
 }
