@@ -2,9 +2,12 @@ package main
 
 import (
 	_ "embed"
+	"errors"
 	"io"
 	"strings"
 	"testing"
+
+	"churn"
 )
 
 //go:embed outage.txt
@@ -38,5 +41,14 @@ func TestABadLineIsNamed(t *testing.T) {
 		if err == nil || !strings.HasPrefix(err.Error(), "line 2: ") {
 			t.Errorf("%q gave %v", line, err)
 		}
+	}
+}
+
+func TestAStampFromFarAheadDoesNotHideTheOutage(t *testing.T) {
+	feed := strings.Replace(outage, "loaded\n", "loaded\n999999 announce 1 203.0.113.0/24 64501 64510 64540\n", 1)
+	var out strings.Builder
+	err := replay(strings.NewReader(feed), &out)
+	if !errors.Is(err, churn.ErrClockAhead) || !strings.HasPrefix(err.Error(), "line 11: ") {
+		t.Fatalf("got %v and\n%s", err, &out)
 	}
 }
