@@ -3,7 +3,10 @@ package main
 import (
 	_ "embed"
 	"errors"
+	"fmt"
 	"io"
+	"math/rand/v2"
+	"slices"
 	"strings"
 	"testing"
 
@@ -50,5 +53,48 @@ func TestAStampFromFarAheadDoesNotHideTheOutage(t *testing.T) {
 	err := replay(strings.NewReader(feed), &out)
 	if !errors.Is(err, churn.ErrClockAhead) || !strings.HasPrefix(err.Error(), "line 11: ") {
 		t.Fatalf("got %v and\n%s", err, &out)
+	}
+}
+
+// The stamps here are equal or over a quiet time apart, so none is merely a little late.
+func TestAFeedIsReadAsItsStampsSayOrElseRefused(t *testing.T) {
+	type line struct {
+		seconds int
+		update  string
+	}
+	run := func(tables, news []line) (string, error) {
+		var feed, out strings.Builder
+		for _, l := range tables {
+			fmt.Fprintln(&feed, l.seconds, l.update)
+		}
+		fmt.Fprintln(&feed, "loaded")
+		for _, l := range news {
+			fmt.Fprintln(&feed, l.seconds, l.update)
+		}
+		err := replay(strings.NewReader(feed.String()), &out)
+		return out.String(), err
+	}
+
+	rng := rand.New(rand.NewPCG(1, 2))
+	draw := func() (lines []line) {
+		for range rng.IntN(6) {
+			route := fmt.Sprintf("%d 10.%d.0.0/16", rng.IntN(2), rng.IntN(2))
+			updates := []string{"withdraw " + route, "announce " + route + " 1 2", "announce " + route + " 1 3"}
+			lines = append(lines, line{71 * rng.IntN(6), updates[rng.IntN(3)]})
+		}
+		return lines
+	}
+	for range 1000 {
+		// A dump of the starting tables may have its stamps in any order.
+		tables, news := draw(), draw()
+		sorted := slices.Clone(news)
+		slices.SortStableFunc(sorted, func(a, b line) int { return a.seconds - b.seconds })
+		want, err := run(tables, sorted)
+		if err != nil {
+			t.Fatalf("%v and then %v gave %v", tables, sorted, err)
+		}
+		if got, err := run(tables, news); got != want && !errors.Is(err, churn.ErrClockAhead) {
+			t.Fatalf("%v and then %v gave %v and\n%swant\n%s", tables, news, err, got, want)
+		}
 	}
 }
