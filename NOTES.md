@@ -25,4 +25,5 @@ SPEC.md is a short brief. These are the readings that were chosen, for the owner
 - A change that settles exactly one window after an incident's first is too late for it.
 - Between causes of equal weight, a lost link comes before a gained one, and then the lower network numbers come first.
 - Every incident with a change to an unreachable block lists it, so a block can be listed more than once.
+- The replay refuses a feed, and prints no incidents, if a line after the starting tables is stamped more than 70 s before an earlier one of those lines.
 - An IPv4 block and its IPv4-mapped IPv6 spelling are different blocks.

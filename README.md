@@ -65,7 +65,7 @@ This prints `[lost AS64501-AS64510 (other routes on it: 0)] [192.0.2.0/24]`. Any
 
 - **A route** is one session's way to one block. You number the sessions. When one goes down, withdraw its routes.
 - **A path** is a list of AS numbers, nearest first, so leave out an AS_SET. Put the exchange's own number first if a member's connection to it should count as a link.
-- **Time** passes only as your calls say. An update that's stamped before an earlier call counts as coming at that call's time. If a stamp from far ahead would stall everything, `Advance` gives `ErrClockAhead`, and `Flush` recovers.
+- **Time** passes only as your calls say. An update that's stamped before an earlier call counts as coming at that call's time, unless there's been a `Flush` between them. So one stamp from far ahead settles every route as it stands, and then stops the clock. `Advance` gives `ErrClockAhead`, and `Flush` recovers, but an outage that came and went in the meantime is missed. Only `Advance` notices, so call it when you replay a recording too.
 - **Incidents** pile up until you collect them. Nothing is saved, so `Flush` before you stop.
 
 ## How it decides

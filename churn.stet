@@ -148,7 +148,7 @@ export fn Condenser.withdraw(edit self, at: Moment, session: u64, blocks: [Block
 // Lets time pass until `now`, and returns the incidents that have finished since the last call.
 //
 // After one time from far in the future, or a clock that was set back, nothing would settle until
-// `now` caught up. So this fails instead of going silent. Nothing is lost, and `flush` recovers.
+// `now` caught up. So this fails instead of going silent, and `flush` recovers.
 export fn Condenser.advance(edit self, now: Moment) -> List<Incident> fails ClockAhead {
   claim terminates
   claim fails == (old @clock is some(clock) and clock - now > @settings.quiet)

@@ -127,7 +127,8 @@ func (c *Condenser) Withdraw(at time.Time, session uint64, blocks []netip.Prefix
 }
 
 // Advance lets time pass until now, and returns the incidents that have finished since the last
-// call. It gives ErrClockAhead if now is more than Quiet before a time that was given earlier.
+// call. It gives ErrClockAhead if now is more than Quiet before a time that was given earlier. No
+// other call notices that, so call it when replaying a recording too.
 func (c *Condenser) Advance(now time.Time) ([]Incident, error) {
 	moment, err := cMoment(now)
 	if err != nil {

@@ -5,11 +5,13 @@
 //	SECONDS withdraw SESSION BLOCK[,BLOCK...]
 //	loaded
 //
-// The line "loaded" says that all before it was the starting tables, and isn't news.
+// The line "loaded" says that all before it was the starting tables, and isn't news. The news
+// has to be in order of time, give or take the 70 s in which a route settles.
 package main
 
 import (
 	"bufio"
+	"cmp"
 	"errors"
 	"fmt"
 	"io"
@@ -30,6 +32,15 @@ func main() {
 	}
 }
 
+// Incidents are held to the end, since a "loaded" line may yet discard them. A live collector would
+// call Advance on a ticker, and send on what it returns.
+type collector struct {
+	condenser *churn.Condenser
+	incidents []churn.Incident
+	// Names the first line that went back in time. That too is held, as it's harmless in the tables.
+	disorder error
+}
+
 func replay(feed io.Reader, out io.Writer) error {
 	condenser, err := churn.New(churn.DefaultSettings())
 	if err != nil {
@@ -37,24 +48,27 @@ func replay(feed io.Reader, out io.Writer) error {
 	}
 	defer condenser.Close()
 
-	// Incidents are held to the end, since a "loaded" line may yet discard them. A live collector
-	// would call Advance on a ticker, and send on what it returns.
+	c := collector{condenser: condenser}
 	lines := bufio.NewScanner(feed)
 	lines.Buffer(nil, math.MaxInt)
 	for number := 1; lines.Scan(); number++ {
-		if err := handle(condenser, strings.Fields(lines.Text())); err != nil {
-			return fmt.Errorf("line %d: %w", number, err)
+		if err := c.handle(strings.Fields(lines.Text())); err != nil {
+			err = fmt.Errorf("line %d: %w", number, err)
+			if !errors.Is(err, churn.ErrClockAhead) {
+				return err
+			}
+			c.disorder = cmp.Or(c.disorder, err)
 		}
 	}
-	if err := lines.Err(); err != nil {
+	if err := cmp.Or(lines.Err(), c.disorder); err != nil {
 		return err
 	}
 
-	incidents, err := condenser.Flush()
+	rest, err := condenser.Flush()
 	if err != nil {
 		return err
 	}
-	for i, incident := range incidents {
+	for i, incident := range append(c.incidents, rest...) {
 		if _, err := io.WriteString(out, describe(i+1, incident)); err != nil {
 			return err
 		}
@@ -62,12 +76,13 @@ func replay(feed io.Reader, out io.Writer) error {
 	return nil
 }
 
-func handle(condenser *churn.Condenser, words []string) error {
+func (c *collector) handle(words []string) error {
 	switch {
 	case len(words) == 0 || strings.HasPrefix(words[0], "#"):
 		return nil
 	case len(words) == 1 && words[0] == "loaded":
-		_, err := condenser.Flush()
+		c.incidents, c.disorder = nil, nil
+		_, err := c.condenser.Flush()
 		return err
 	case len(words) < 4:
 		return errors.New("expected a time, an action, a session and blocks")
@@ -98,14 +113,23 @@ func handle(condenser *churn.Condenser, words []string) error {
 		path = append(path, uint32(network))
 	}
 
-	switch at := time.Unix(seconds, 0); {
+	at := time.Unix(seconds, 0)
+	switch {
 	case words[1] == "announce":
-		return condenser.Announce(at, session, blocks, path)
+		err = c.condenser.Announce(at, session, blocks, path)
 	case words[1] == "withdraw" && path == nil:
-		return condenser.Withdraw(at, session, blocks)
+		err = c.condenser.Withdraw(at, session, blocks)
 	default:
-		return errors.New("expected announce, or withdraw with no path")
+		err = errors.New("expected announce, or withdraw with no path")
 	}
+	if err != nil {
+		return err
+	}
+
+	// Only Advance notices that an earlier stamp was far ahead of this one.
+	finished, err := c.condenser.Advance(at)
+	c.incidents = append(c.incidents, finished...)
+	return err
 }
 
 func describe(number int, incident churn.Incident) string {

@@ -98,3 +98,12 @@ func TestAFeedIsReadAsItsStampsSayOrElseRefused(t *testing.T) {
 		}
 	}
 }
+
+func TestALineMayBeUpToAQuietTimeLate(t *testing.T) {
+	for seconds, want := range map[int]error{30: nil, 29: churn.ErrClockAhead} {
+		feed := fmt.Sprintf("100 announce 1 10.0.0.0/8 1\n%d announce 2 10.0.0.0/8 2", seconds)
+		if err := replay(strings.NewReader(feed), io.Discard); !errors.Is(err, want) {
+			t.Errorf("a line at %d gave %v", seconds, err)
+		}
+	}
+}
