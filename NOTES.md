@@ -4,19 +4,21 @@
 SPEC.md is a short brief. These are the readings that were chosen, for the owner to confirm.
 
 - **How long is "settle", and what is "simultaneous"?** Both are settings. By default a route has settled after 70 s without news, and an incident takes changes that settle within 60 s of its first.
-- **What about a route that never settles?** It would never be reported, so after 10 minutes (a setting) it's taken as it stands, and its change is marked as flapping.
+- **What about a route that never settles?** It would never be reported, so after 10 minutes (a setting) it's taken as it stands, and its change is marked as flapping. If it's on its old path just then, there's no change. So a route that's down for 59 s of every minute can go unreported all day. The alternative is a report of flapping with no change of path.
+- **Has a route stopped using a link if it's on its way back?** Yes, until it settles. So a link can be named as lost up to a window after its routes announced it again. The alternative is to leave that link out, and so name no cause for a short outage.
 - **Does a link have a direction?** No. A route that goes from 1–2 to 2–1 still uses that link, so it's not suspected.
 - **Is a route's first announcement a change?** Yes, from no path to a path. A collector can discard the incidents from loading its first tables.
 - **Unreachable for whom?** For the whole exchange: no session has a route to that exact block. A larger block that covers it doesn't count.
-- **What about a lost block that keeps flickering back?** A route counts for as long as it's settling, even if its last news was a withdrawal. So if sessions take turns to announce and withdraw a lost block, it's only listed once they have all settled, and that has no time limit.
-- **A change may share different links with different changes. Which incident gets it?** The one whose link is the best evidence: shared by many changes, and used by few other routes.
+- **What about a lost block that keeps flickering back?** A route counts for as long as it's settling, even if its last news was a withdrawal. So if sessions take turns to announce and withdraw a lost block, it's only listed once they have all settled, and that has no time limit. The alternative is to go by each session's last word, which would also list blocks whose withdrawals are about to be taken back.
+- **A change may share different links with different changes. Which incident gets it?** The one whose link is the best evidence: shared by many changes, and used by few other routes. A gained link competes equally. So if 1,000 routes leave a failed link for an unused backup, and one other route joins that backup too, the incident names only the backup, as gained. The alternative is to favor lost links, which would split up the incident for a link that comes up.
+- **Should very long paths be refused?** They aren't, since the spec gives no limit. But grouping a change can take time in the square of its path's length. A hostile session with 20 routes of 16,000 networks, and a short route on each of their links, holds the condenser for over a minute. With paths of 255 networks, that takes 0.02 s.
 
 ## Rules that must always hold
 1. Each settled change belongs to exactly one incident. None is lost, and none is reported twice.
 2. Announcing an identical path again is never a change.
 3. A link is suspected of failing only if every route in that incident used it before and no longer does. "No longer does" speaks of the route's settled path, so a route may already have announced the link again, and be waiting to settle on it.
-4. The paths that a route only tries on its way are never reported, and no route is kept waiting forever.
-5. A block is never called unreachable while some session has a route to it, and a block that loses its last route is always reported. An incident speaks of the time that it finished, however late it's collected.
+4. The paths that a route only tries on its way are never reported, unless its wait is cut short by `MaxWait`, a flush or a stamp from ahead. No route is kept waiting forever.
+5. A block is never called unreachable while some session has a route to it, and a block that's left with no route is always reported once its routes have settled. An incident speaks of the time that it finished, however late it's collected.
 
 ## Other rules
 - A repeated announcement or withdrawal doesn't put off a route's settling, and isn't counted among its updates.
@@ -26,4 +28,4 @@ SPEC.md is a short brief. These are the readings that were chosen, for the owner
 - Between causes of equal weight, a lost link comes before a gained one, and then the lower network numbers come first.
 - Every incident with a change to an unreachable block lists it, so a block can be listed more than once.
 - The replay refuses a feed, and prints no incidents, if a line after the starting tables is stamped more than 70 s before an earlier one of those lines.
-- An IPv4 block and its IPv4-mapped IPv6 spelling are different blocks.
+- An IPv4 block and its IPv4-mapped IPv6 spelling are different blocks. The length counts from the start of the IPv6 address, so ::ffff:192.0.2.0/24 is the block ::/24, and a Go caller should `Unmap` such an address first.

@@ -64,7 +64,7 @@ func check(err error) {
 This prints `[lost AS64501-AS64510 (other routes on it: 0)] [192.0.2.0/24]`. Any number of goroutines may share a condenser, and `go doc -all` in hosts/go describes every call and error.
 
 - **A route** is one session's way to one block. You number the sessions. When one goes down, withdraw its routes.
-- **A path** is a list of AS numbers, nearest first, so leave out an AS_SET. Put the exchange's own number first if a member's connection to it should count as a link.
+- **A path** is a list of AS numbers, nearest first, so leave out an AS_SET. Put the exchange's own number first if a member's connection to it should count as a link. Drop paths of thousands of networks, which the library accepts but can take minutes to group.
 - **Time** passes only as your calls say. An update that's stamped before an earlier call counts as coming at that call's time, unless there's been a `Flush` between them. So one stamp from far ahead settles every route as it stands, and then stops the clock. `Advance` gives `ErrClockAhead`, and `Flush` recovers, but an outage that came and went in the meantime is missed. Only `Advance` notices, so call it when you replay a recording too.
 - **Incidents** pile up until you collect them. Nothing is saved, so `Flush` before you stop.
 
@@ -82,21 +82,21 @@ An incident's candidates are the causes that fit all its changes. Those whose li
 An incident speaks of the time that it finished, however late you collect it. A block is unreachable if no session has a route to it, settled or still settling. If only a new route kept a block off that list, and the route vanishes before it settles, the block gets an incident with no changes.
 
 ## What's proved, and what's tested
-These are proved for every feed, of the calls that aren't aborted. A flush counts as letting all time pass.
+These are proved for every feed, of the calls that aren't aborted. Time means the calls' stamps, and a flush counts as letting all time pass.
 - **No change is lost or reported twice.** A route that settles on a new path makes a change, which starts from where its last one ended. Each change is either still waiting or in exactly one incident, and an incident has no other changes. Only `Advance` and `Flush` hand incidents over, and they hand over all that have finished. After a flush, nothing is waiting, and each route's changes lead to the last path that it was given.
 - **A repeat is never a change.** Announcing the path that a route already has does nothing but let time pass, and a change's paths before and after always differ. An update gives its path to all the routes that it names, and to no others.
 - **Links are blamed fairly.** A link is a candidate for having failed exactly when every change in the incident used it before and doesn't after. The same goes, the other way around, for a link that was gained. When the incident finishes, each "after" is still its route's settled path, though a newer path may be settling.
 - **Paths that are only tried aren't reported.** A change has the last path that was heard, and isn't made until the route has been quiet for `Quiet` or changing for `MaxWait`. It's marked as flapping exactly when `MaxWait` ran out first.
 - **No route is kept waiting.** After `Advance`, every route that was due has settled, and every change that settled a `Window` ago is in an incident. News never restarts `MaxWait`, and every announcement, withdrawal, advance and flush comes to an end.
-- **Unreachable blocks are reported truly.** An incident never lists a block to which some session has a route as it finishes. Once none of a block's routes is settling and none of its changes is waiting, as after any flush, the last incident to mention it lists it exactly if no session has a route to it.
+- **Unreachable blocks are reported truly.** An incident never lists a block to which some session has a route as it finishes. Once none of a block's routes is settling and none of its changes is waiting, as after any flush, the last incident to mention it lists it exactly if no session has a route to it. There's no limit on that wait if sessions take turns to announce and withdraw the block.
 - **Good calls aren't refused.** Settings are refused only if they're out of order, and `Advance` only if it's more than `Quiet` behind the clock, and then it changes nothing.
 
 The proofs don't say which changes go together, so these are only tested:
-- Against a slow model that works out every incident, on feeds with several blocks in a call, stamps that are off and flushes at any time: which changes are grouped, that no incident finishes early, the order of incidents and of what's in them, the networks named as causes, and the counts of updates and of other routes.
-- By examples and a simulated storm: that those groups point to the link that failed.
+- Against a slow model that works out every incident, on feeds with several blocks in a call, stamps that are off and flushes at any time: which changes are grouped, that no incident is empty or finishes early, the order of incidents and of what's in them, the networks named as causes, and the counts of updates and of other routes.
+- By examples, drawn failures and a simulated storm: that a link's failure stays together, and that its incident points to that link. NOTES.md has a case where it points to the backup link instead.
 - The Go package, where the proofs stop: its checks and conversions, racing sessions and running out of memory.
 
-Lookups and counters inside the library, and that each block is well formed, are checked at run time. If a check failed, or memory ran out, the call would give `ErrAborted` and that condenser would be lost, but not the process.
+Lookups and counters inside the library, and that each block is well formed, are checked at run time, and it's only tested that those checks pass. If one failed, or memory ran out, the call would give `ErrAborted` and that condenser would be lost, but not the process.
 
 ## Speed
 With 4 million routes on one core, a storm of 1.6 million updates took 6 to 8 s, and the longest `Advance` took 0.2 s. Loading those routes took 20 to 25 s and peaked at under 4 GB, of which the library kept 1 GB. To repeat that, run `go test -v -run Storm -blocks 500000` in hosts/go.
