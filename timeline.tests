@@ -1,0 +1,81 @@
+// Feeds with the default settings, and the second at which each of their incidents finishes.
+
+import ./causes { Cause }
+import ./churn { Condenser, Incident, default_settings }
+import ./helpers { block, gained, lost, second }
+import ./routes { Block, Network }
+
+// 192.0.2.0/24
+const b = block(0xC0_0002)
+
+// A collector that asks for incidents every second, and after each update.
+type Watch { condenser: Condenser, now: Int = 0, times: List<Int> = [], seen: List<Incident> = [] }
+
+// Session 1 starts with the path to each of the blocks.
+fn Watch.new(blocks: [Block], path: [Network]) -> Watch {
+  var condenser = Condenser(default_settings())
+  condenser.announce(second(0), 1, blocks, path)
+  _ = condenser.flush()
+  Watch { condenser }
+}
+
+fn Watch.until(edit self, end: Int) {
+  for at in @now..=end {
+    for incident in @condenser.advance(second(at)) {
+      @times.push(at)
+      @seen.push(incident)
+    }
+  }
+
+  @now = end
+}
+
+fn Watch.announce(edit self, at: Int, session: u64, blocks: [Block], path: [Network]) {
+  @until(at)
+  @condenser.announce(second(at), session, blocks, path)
+  @until(at)
+}
+
+fn first_blocks(count: Int) -> List<Block> { List.filled_by(count, n => block(n)) }
+
+fn blocks_of(incident: Incident) -> List<Block> {
+  incident.changes.map(change => change.route.block)
+}
+
+// Each candidate, with its count of other routes.
+fn blame(incident: Incident) -> List<(Cause, Int)> {
+  incident.candidates.map(candidate => (candidate.cause, candidate.other_routes))
+}
+
+test "a new block on the backup doesn't hide the link that failed" {
+  moved = first_blocks(100)
+  var watch = Watch(moved, [1, 2, 9])
+  watch.announce(0, 1, moved, [1, 3, 9])
+  watch.announce(1, 1, [b], [1, 3, 8])
+  watch.until(1000)
+  expect watch.times == [130, 130] and watch.seen.map(blocks_of) == [moved, [b]]
+  expect blame(watch.seen[0])
+    == [(lost(1, 2), 0), (lost(2, 9), 0), (gained(3, 9), 0), (gained(1, 3), 1)]
+  expect blame(watch.seen[1]) == [(gained(3, 8), 0), (gained(1, 3), 100)]
+}
+
+// Block b appears on the backup just before the others move to it.
+fn fail_over(moved: [Block]) -> Watch {
+  var watch = Watch(moved, [1, 2, 9])
+  watch.announce(0, 1, [b], [1, 3, 8])
+  watch.announce(1, 1, moved, [1, 3, 9])
+  watch.until(1000)
+  watch
+}
+
+test "nine changes in ten are cut out, and the part with the oldest change comes first" {
+  watch = fail_over(first_blocks(9))
+  expect watch.times == [130, 130] and watch.seen.map(blocks_of) == [[b], first_blocks(9)]
+  expect watch.seen[1].candidates[0].cause == lost(1, 2)
+}
+
+test "eight changes in nine aren't cut out" {
+  watch = fail_over(first_blocks(8))
+  expect watch.times == [130] and watch.seen.map(blocks_of) == [[b] + first_blocks(8)]
+  expect blame(watch.seen[0]) == [(gained(1, 3), 0)]
+}
