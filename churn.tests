@@ -85,6 +85,35 @@ test "a link that fails within a window is one incident, but for what earlier ch
   expect without_strays.all(incident => incident.causes().has(lost(5, 6)))
 }
 
+test "a link whose routes all fail over is named, though a few others join the backup" {
+  var rng = random.new(u64(each(0..100))), condenser = Condenser(settings)
+
+  // The blocks below `size` are behind the link 5-6. The others are new, or have a link each.
+  (size, blocks_each) = (rng.between(9, 200), rng.between(1, 4))
+  owners = List.filled_by(size + rng.between(0, size / 9), n => Network(100 + n / blocks_each))
+  for n, owner in owners {
+    if n < size {
+      condenser.announce(second(0), 1, [block(n)], [5, 6, owner])
+    } else if rng.chance(0.5) {
+      condenser.announce(second(0), 1, [block(n)], [5, Network(1000 + n), owner])
+    }
+  }
+
+  _ = condenser.flush()
+
+  times = owners.map(_ => rng.below(5))
+  for now in 0..5 {
+    for n, at in times {
+      if at == now {
+        condenser.announce(second(at), 1, [block(n)], [5, 7, owners[n]])
+      }
+    }
+  }
+
+  named = condenser.flush().filter(incident => incident.causes().has(lost(5, 6)))
+  expect named.map(incident => incident.changes.size) == [size]
+}
+
 test "announcing a whole table again makes no incident" {
   var condenser = loaded()
   condenser.announce(second(0), 1, [block(0), block(1), block(0)], [1, 5, 6])

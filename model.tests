@@ -158,16 +158,33 @@ fn Model.cause_backed_by(self, backer: Waiting) -> Cause? {
   best
 }
 
-// Removes the oldest change, with all that back the same cause.
-fn Model.take_group(edit self) -> List<Change> {
-  cause = @cause_backed_by(@waiting[0]) else return [@waiting.remove(0).change]
+// Removes the oldest change, with all that back the same cause, and returns each incident's share.
+fn Model.take_groups(edit self) -> List<List<Change>> {
+  cause = @cause_backed_by(@waiting[0]) else return [[@waiting.remove(0).change]]
   changes = @waiting.filter(other => @cause_backed_by(other) == cause).map(other => other.change)
   @waiting.retain(other => not changes.has(other.change))
-  changes
+  if cause is :gained(_) { @cut(changes) } else { [changes] }
 }
 
-fn Model.finish_incident(edit self) {
-  changes = @take_group()
+// Tries the largest numbers of changes first, and for each, the lowest links first.
+fn Model.cut(self, changes: [Change]) -> List<List<Change>> {
+  for size in reverse (changes.size * 9).ceil_div(10)..changes.size + 1 {
+    for link in links() {
+      losers = changes.filter(change => fits(:lost(link), change))
+      if losers.size == size and size > @routes.count((_, known) => is_on(known.settled, link)) {
+        rest = changes.filter(change => not losers.has(change))
+        parts: List<List<Change>> = [losers, rest]
+        return parts
+          .filter(part => not part.is_empty())
+          .sorted_by(part => changes.find(part[0]) else 0)
+      }
+    }
+  }
+
+  [changes]
+}
+
+fn Model.finish_incident(edit self, changes: [Change]) {
   candidates = shared_by(changes)
     .map(cause => Candidate { cause, other_routes: @other_routes(cause, changes) })
     .sorted_by(candidate => candidate.other_routes)
@@ -194,7 +211,7 @@ fn Model.finish_incident(edit self) {
 fn Model.tick(edit self) {
   @now += 1
   while @waiting.first() is some(oldest) and oldest.settled_at + @waits.window == @now {
-    @finish_incident()
+    for changes in @take_groups() { @finish_incident(changes) }
   }
 
   for key in copy @settling { @settle_if_due(key) }
@@ -207,13 +224,29 @@ fn Model.move_to(edit self, at: Int) {
   while @now < at { @tick() }
 }
 
-fn Model.update(edit self, at: Int, update: Update, path: Path?) {
-  @move_to(at)
-  for n in update.blocks { @hear(route(update.session, n), path) }
-}
-
 // The model and the condenser, which get the same calls. `time` is the true time.
 type Pair { model: Model, condenser: Condenser, time: Int = 0 }
+
+fn Pair.new(waits: Waits) -> Pair {
+  settings = Settings {
+    quiet: waits.quiet * 1s,
+    max_wait: waits.max_wait * 1s,
+    window: waits.window * 1s,
+  }
+
+  Pair { model: Model { waits }, condenser: Condenser(settings) }
+}
+
+// An announcement, or a withdrawal if `path` is none.
+fn Pair.update(edit self, at: Int, session: Int, blocks: [Int], path: Path?) {
+  @model.move_to(at)
+  for n in blocks { @model.hear(route(session, n), path) }
+  if path is some(hops) {
+    @condenser.announce(second(at), u64(session), blocks.map(n => block(n)), hops)
+  } else {
+    @condenser.withdraw(second(at), u64(session), blocks.map(n => block(n)))
+  }
+}
 
 fn Pair.advance(edit self, at: Int) {
   if @model.has_clock and at < @model.now - @model.waits.quiet {
@@ -233,18 +266,14 @@ fn Pair.flush(edit self) {
   expect @condenser.flush() == replace(edit @model.finished, [])
 }
 
+fn Pair.send(edit self, update: Update, path: Path?) {
+  @update(@time + update.skew, update.session, update.blocks.map(n => Int(n)), path)
+}
+
 fn Pair.run(edit self, step: Step, is_polled: Bool) {
   match step {
-    :announce(update, hops) => {
-      (at, path) = (@time + update.skew, hops.map(hop => Network(hop)))
-      @model.update(at, update, path)
-      @condenser.announce(second(at), u64(update.session), update.blocks.map(n => block(n)), path)
-    }
-    :withdraw(update) => {
-      at = @time + update.skew
-      @model.update(at, update, none)
-      @condenser.withdraw(second(at), u64(update.session), update.blocks.map(n => block(n)))
-    }
+    :announce(update, hops) => @send(update, hops.map(hop => Network(hop)))
+    :withdraw(update) => @send(update, none)
     :advance(skew) => @advance(@time + skew)
     :flush => @flush()
     :wait(seconds) => {
@@ -258,14 +287,8 @@ fn Pair.run(edit self, step: Step, is_polled: Bool) {
 
 // Runs the feed twice: asking for incidents every second, and only when the feed does.
 fn compare(steps: [Step], waits: Waits) {
-  settings = Settings {
-    quiet: waits.quiet * 1s,
-    max_wait: waits.max_wait * 1s,
-    window: waits.window * 1s,
-  }
-
   for is_polled in [true, false] {
-    var pair = Pair { model: Model { waits }, condenser: Condenser(settings) }
+    var pair = Pair(waits)
     for step in steps { pair.run(step, is_polled) }
     for _ in 0..waits.quiet + waits.window { pair.run(:wait(1), is_polled) }
     pair.flush()
@@ -296,4 +319,30 @@ test "the condenser keeps the rules on long, busy feeds" {
   (withdrawals, is_untidy) = (each(2, 8), each(false, true))
   steps = List.filled_by(600, _ => random_step(edit rng, withdrawals, is_untidy))
   compare(steps, each(Waits.widest, Waits.narrowest, Waits.all_equal))
+}
+
+// A cut takes ten changes or more, which is more than the feeds above have routes.
+test "the condenser keeps the rules when many routes move together" {
+  var rng = random.new(u64(each(0..150))), pair = Pair(Waits.widest)
+  (size, usual, backup) = (rng.between(9, 24), random_path(edit rng), random_path(edit rng))
+  for n in 0..size { pair.update(0, 0, [n], mostly(usual, edit rng)) }
+
+  // Another session stays on part of the usual path, with about as many routes as move, or none.
+  staying = if rng.chance(0.5) { size - rng.below(4) } else { 0 }
+  pair.update(0, 1, List.filled_by(staying, n => n), copy usual[rng.below(3)..])
+  pair.flush()
+
+  for n in 0..size { pair.update(4 * n / size, 0, [n], mostly(backup, edit rng)) }
+  pair.flush()
+}
+
+fn random_path(edit rng: random.Rng) -> Path { List.filled_by(4, _ => Network(rng.below(5))) }
+
+// Now and then there's no path, or one network is different.
+fn mostly(usual: Path, edit rng: random.Rng) -> Path? {
+  if rng.chance(0.04) { return none }
+
+  var path = copy usual
+  if rng.chance(0.1) { path[rng.below(path.size)] = Network(rng.below(5)) }
+  path
 }
