@@ -1,16 +1,8 @@
 # Notes
 
 ## Open questions about the spec
-SPEC.md is a short brief. These are the readings that were chosen, for the owner to confirm.
-
-- **How long is "settle", and what is "simultaneous"?** Both are settings. By default a route has settled after 70 s without news, and an incident takes changes that settle within 60 s of its first.
 - **What about a route that never settles?** It would never be reported, so after 10 minutes (a setting) it's taken as it stands, and its change is marked as flapping. If it's on its old path just then, there's no change. So a route that's down for 59 s of every minute can go unreported all day. The alternative is a report of flapping with no change of path.
-- **Has a route stopped using a link if it's on its way back?** Yes, until it settles. So a link can be named as lost up to a window after its routes announced it again. The alternative is to leave that link out, and so name no cause for a short outage.
-- **Does a link have a direction?** No. A route that goes from 1–2 to 2–1 still uses that link, so it's not suspected.
-- **Is a route's first announcement a change?** Yes, from no path to a path. A collector can discard the incidents from loading its first tables.
-- **Unreachable for whom?** For the whole exchange: no session has a route to that exact block. A larger block that covers it doesn't count.
 - **What about a lost block that keeps flickering back?** A route counts for as long as it's settling, even if its last news was a withdrawal. So if sessions take turns to announce and withdraw a lost block, it's only listed once they have all settled, and that has no time limit. The alternative is to go by each session's last word, which would also list blocks whose withdrawals are about to be taken back.
-- **A change may share different links with different changes. Which incident gets it?** The one whose link is the best evidence: shared by many changes, and used by few other routes. A gained link competes equally. So if 1,000 routes leave a failed link for an unused backup, and one other route joins that backup too, the incident names only the backup, as gained. The alternative is to favor lost links, which would split up the incident for a link that comes up.
 - **Should very long paths be refused?** They aren't, since the spec gives no limit. But grouping a change can take time in the square of its path's length. A hostile session with 20 routes of 16,000 networks, and a short route on each of their links, holds the condenser for over a minute. With paths of 255 networks, that takes 0.02 s.
 
 ## Rules that must always hold
@@ -21,6 +13,9 @@ SPEC.md is a short brief. These are the readings that were chosen, for the owner
 5. A block is never called unreachable while some session has a route to it, and a block that's left with no route is always reported once its routes have settled. An incident speaks of the time that it finished, however late it's collected.
 
 ## Other rules
+- A link has no direction. A route that goes from 1–2 to 2–1 still uses that link, so it's not suspected.
+- A route's first announcement is a change, from no path to a path.
+- A block is unreachable for the whole exchange, when no session has a route to that exact block. A larger block that covers it doesn't count.
 - A repeated announcement or withdrawal doesn't put off a route's settling, and isn't counted among its updates.
 - Withdrawing a route that was never announced does nothing.
 - A change that shares no cause with another is an incident of its own, however small.

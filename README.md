@@ -77,6 +77,8 @@ This prints `[lost AS64501-AS64510 (other routes on it: 0)] [192.0.2.0/24]`. Any
 
 A change's possible causes are the links that it lost and gained. If there are none, as when a network pads a path, they're the networks that it names more or fewer times. Of the causes that it shares, each change backs the weightiest. That's the number of waiting changes with that cause, times their share of the link's routes, so a busy link doesn't hide the one that failed. When the oldest change has waited for `Window`, it leaves with all that back the same cause. A burst that outlasts the window makes several incidents.
 
+A failover's changes may back the link that they gained, which would hide the one that failed. So an incident that was grouped by a gained link is cut in two if at least nine in ten of its changes lost one link, and they outnumber the settled routes still on that link. They make one incident, and the rest, if any, make another. Both finish at once, the one with the oldest change first, and neither is cut again. Of several such links, the one that most changes lost is taken, and then the lowest numbers. **Below that limit, the failed link stays hidden.** If eight routes move to a backup and one new block joins them, the incident names only the backup.
+
 An incident's candidates are the causes that fit all its changes. Those whose link the fewest other routes use come first. Only settled paths count here. So with the default settings, if a route on 1 2 3 is withdrawn at 100 s and announced again at 200 s, the incident at 230 s still names 1-2 and 2-3 as lost. The one at 330 s names them as gained.
 
 An incident speaks of the time that it finished, however late you collect it. A block is unreachable if no session has a route to it, settled or still settling. If only a new route kept a block off that list, and the route vanishes before it settles, the block gets an incident with no changes.
@@ -92,8 +94,8 @@ These are proved for every feed, of the calls that aren't aborted. Time means th
 - **Good calls aren't refused.** Settings are refused only if they're out of order, and `Advance` only if it's more than `Quiet` behind the clock, and then it changes nothing.
 
 The proofs don't say which changes go together, so these are only tested:
-- Against a slow model that works out every incident, on feeds with several blocks in a call, stamps that are off and flushes at any time: which changes are grouped, that no incident is empty or finishes early, the order of incidents and of what's in them, the networks named as causes, and the counts of updates and of other routes.
-- By examples, drawn failures and a simulated storm: that a link's failure stays together, and that its incident points to that link. NOTES.md has a case where it points to the backup link instead.
+- Against a slow model that works out every incident, on feeds with several blocks in a call, stamps that are off and flushes at any time: which changes are grouped and where a group is cut, that no incident is empty or finishes early, the order of incidents and of what's in them, the networks named as causes, and the counts of updates and of other routes.
+- By examples, drawn failures and a simulated storm: that a link's failure stays together, and that its incident points to that link, even after a failover that's within the limit above.
 - The Go package, where the proofs stop: its checks and conversions, racing sessions and running out of memory.
 
 Lookups and counters inside the library, and that each block is well formed, are checked at run time, and it's only tested that those checks pass. If one failed, or memory ran out, the call would give `ErrAborted` and that condenser would be lost, but not the process.

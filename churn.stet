@@ -292,7 +292,7 @@ fn Condenser.step(edit self, now: Moment) -> Bool {
   // On a tie the incident goes first, so that no route ever has two changes waiting.
   if @pool.next_deadline() is some(deadline) and deadline <= (timer else deadline) {
     if deadline > now { return false }
-    @close_incident()
+    @close_incidents()
   } else {
     due = timer else return false
     if due > now { return false }
@@ -325,13 +325,17 @@ fn Condenser.wake(edit self, now: Moment) {
   }
 }
 
-fn Condenser.close_incident(edit self) {
+fn Condenser.close_incidents(edit self) {
   // A link is never blamed for a route that has since settled back on it.
-  claim @ready.last() is some(incident)
-    and every change in incident.changes { @table.settled.get(change.route) == change.after }
+  claim every at in old @ready.size..@ready.size {
+    every change in @ready[at].changes { @table.settled.get(change.route) == change.after }
+  }
 
-  Group { changes, candidates } = @pool.take_group()
-  unreachable = @reach.report(changes)
   proof counts_find_every_route(@table)
-  @ready.push(Incident { changes, candidates, unreachable })
+  groups = @pool.take_groups()
+  for group in take groups {
+    Group { changes, candidates } = take group
+    unreachable = @reach.report(changes)
+    @ready.push(Incident { changes, candidates, unreachable })
+  }
 }

@@ -53,6 +53,10 @@ pub spec fn Pool.copies(self, change: Change) -> Int {
   @waiting.values().count(entry => entry.change == change)
 }
 
+pub spec fn copies_in_groups(groups: [Group], change: Change) -> Int {
+  groups.sum(group => group.changes.count(other => other == change))
+}
+
 pub spec fn Pool.has_change_to(self, block: Block) -> Bool {
   any change: Change { change.route.block == block and @copies(change) > 0 }
 }
@@ -105,10 +109,26 @@ pub fn Pool.next_deadline(self) -> Moment? {
   @waiting.get(@oldest)?.deadline
 }
 
-// Removes the oldest change and those that go with it. The rest go on waiting, so each group has a
-// window of its own, and noise on other links can't cut a burst in two.
-pub fn Pool.take_group(edit self) -> Group {
+// Removes the oldest change and those that go with it, as one group or two. The rest go on waiting,
+// so each group has a window of its own, and noise on other links can't cut a burst in two.
+pub fn Pool.take_groups(edit self) -> List<Group> {
   require @next_deadline() is not none
+  claim every group in result {
+    not group.changes.is_empty() and are_candidates_of(group.candidates, group.changes)
+  }
+
+  claim every change: Change {
+    @copies(change) + copies_in_groups(result, change) == (old self).copies(change)
+  }
+
+  claim @is_part_of(old self) and @waiting.size < old @waiting.size
+
+  var groups = List<Group>()
+  for ids in @gather(@oldest) { groups.push(@take_group(ids)) }
+  groups
+}
+
+fn Pool.take_group(edit self, ids: [Int]) -> Group {
   claim not result.changes.is_empty() and are_candidates_of(result.candidates, result.changes)
   claim every change: Change {
     @copies(change) + result.changes.count(other => other == change) == (old self).copies(change)
@@ -117,7 +137,7 @@ pub fn Pool.take_group(edit self) -> Group {
   claim @is_part_of(old self) and @waiting.size < old @waiting.size
 
   var entries = List<Entry>()
-  for id in @gather(@oldest) {
+  for id in ids {
     invariant every change: Change {
       @copies(change) + entries.count(entry => entry.change == change) == (old self).copies(change)
     }
@@ -143,13 +163,33 @@ pub fn Pool.shrink(edit self) {
   @sharers.shrink_to_fit()
 }
 
-// Returns, in order, the ids of the changes whose best cause is the same as this one's.
-fn Pool.gather(self, id: Int) -> List<Int> {
-  cause = @best_cause(@waiting[id].causes) else return [id]
+// Returns, in order, the ids of the changes whose best cause is the same as this one's. If that's a
+// gained link that hides a failed one, they're in two parts: those that lost it, and the rest.
+fn Pool.gather(self, id: Int) -> List<List<Int>> {
+  cause = @best_cause(@waiting[id].causes) else return [[id]]
   var ids = @sharers[cause].keys()
   ids.retain(other => @best_cause(@waiting[other].causes) == cause)
   ids.sort()
-  ids
+  if cause is :gained(_) and @failed_link(ids) is some(link) {
+    losers = @sharers[Cause.lost(link)]
+    return ids.group_by(other => losers.has(other)).values()
+  }
+
+  [ids]
+}
+
+// Returns a link that at least nine in ten of the changes lost, if they outnumber the routes that
+// are still on it. Of several, it's the one that most lost, and then the lowest.
+fn Pool.failed_link(self, ids: [Int]) -> Link? {
+  var losses = Map<Link, Int>()
+  for id in ids {
+    for cause in @waiting[id].causes {
+      if cause is :lost(link) { losses.increment(link) }
+    }
+  }
+
+  losses.retain((link, lost) => 10 * lost >= 9 * ids.size and lost > (@usage.get(link) else 0))
+  losses.keys().min_by(link => (-losses[link], link.low, link.high))
 }
 
 // Returns the weightiest of a waiting change's causes that it shares with another.
