@@ -36,6 +36,12 @@ fn Watch.announce(edit self, at: Int, session: u64, blocks: [Block], path: [Netw
   @until(at)
 }
 
+fn Watch.withdraw(edit self, at: Int, session: u64, blocks: [Block]) {
+  @until(at)
+  @condenser.withdraw(second(at), session, blocks)
+  @until(at)
+}
+
 fn first_blocks(count: Int) -> List<Block> { List.filled_by(count, n => block(n)) }
 
 fn blocks_of(incident: Incident) -> List<Block> {
@@ -78,4 +84,38 @@ test "eight changes in nine aren't cut out" {
   watch = fail_over(first_blocks(8))
   expect watch.times == [130] and watch.seen.map(blocks_of) == [[b] + first_blocks(8)]
   expect blame(watch.seen[0]) == [(gained(1, 3), 0)]
+}
+
+// For an hour, b is down for 59 s of every minute. Session n + 1 begins that at starts[n].
+fn flap(starts: [Int]) -> Watch {
+  var watch = Watch([b], [1, 2, 3])
+  for n in 1..starts.size {
+    watch.condenser.announce(second(0), u64(n + 1), [b], [1, 2, 3])
+  }
+
+  _ = watch.condenser.flush()
+
+  for at in 0..5000 {
+    for n, start in starts {
+      if not start <= at < start + 3600 { continue }
+      if (at - start) % 60 == 0 { watch.withdraw(at, u64(n + 1), [b]) }
+      if (at - start) % 60 == 59 { watch.announce(at, u64(n + 1), [b], [1, 2, 3]) }
+    }
+  }
+
+  watch.until(5000)
+  watch
+}
+
+test "a route that's down for 59 s of every minute is reported each time its wait runs out" {
+  watch = flap([0])
+  expect watch.times == [660, 1260, 1860, 2460, 3060, 3660]
+}
+
+test "a route that's down for 59 s just once stays silent" {
+  var watch = Watch([b], [1, 2, 3])
+  watch.withdraw(0, 1, [b])
+  watch.announce(59, 1, [b], [1, 2, 3])
+  watch.until(5000)
+  expect watch.seen.is_empty() and watch.condenser.flush().is_empty()
 }
