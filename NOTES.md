@@ -1,15 +1,14 @@
 # Notes
 
 ## Open questions about the spec
-- **What about a route that never settles?** It would never be reported, so after 10 minutes (a setting) it's taken as it stands, and its change is marked as flapping. If it's on its old path just then, there's no change. So a route that's down for 59 s of every minute can go unreported all day. The alternative is a report of flapping with no change of path.
 - **What about a lost block that keeps flickering back?** A route counts for as long as it's settling, even if its last news was a withdrawal. So if sessions take turns to announce and withdraw a lost block, it's only listed once they have all settled, and that has no time limit. The alternative is to go by each session's last word, which would also list blocks whose withdrawals are about to be taken back.
 - **Should very long paths be refused?** They aren't, since the spec gives no limit. But grouping a change can take time in the square of its path's length. A hostile session with 20 routes of 16,000 networks, and a short route on each of their links, holds the condenser for over a minute. With paths of 255 networks, that takes 0.02 s.
 
 ## Rules that must always hold
-1. Each settled change belongs to exactly one incident. None is lost, and none is reported twice.
+1. Each settled change, and each flap, belongs to exactly one incident. None is lost, and none is reported twice.
 2. Announcing an identical path again is never a change.
 3. A link is suspected of failing only if every route in that incident used it before and no longer does. "No longer does" speaks of the route's settled path, so a route may already have announced the link again, and be waiting to settle on it.
-4. The paths that a route only tries on its way are never reported, unless its wait is cut short by `MaxWait`, a flush or a stamp from ahead. No route is kept waiting forever.
+4. The paths that a route only tries on its way are never reported, unless its wait is cut short by `MaxWait`, a flush or a stamp from ahead. No route is kept waiting forever, and one that `MaxWait` cuts short is always reported, as a change or a flap.
 5. A block is never called unreachable while some session has a route to it, and a block that's left with no route is always reported once its routes have settled. An incident speaks of the time that it finished, however late it's collected.
 
 ## Other rules
@@ -19,7 +18,9 @@
 - A repeated announcement or withdrawal doesn't put off a route's settling, and isn't counted among its updates.
 - Withdrawing a route that was never announced does nothing.
 - A change that shares no cause with another is an incident of its own, however small.
-- A change that settles exactly one window after an incident's first is too late for it.
+- A change or a flap that comes exactly one window after an incident's first is too late for it.
+- If incidents of changes and one of flaps finish at the same moment, the flaps come last.
+- A route that goes quiet just as `MaxWait` runs out hasn't flapped.
 - Between causes of equal weight, a lost link comes before a gained one, and then the lower network numbers come first.
 - Every incident with a change to an unreachable block lists it, so a block can be listed more than once.
 - The replay refuses a feed, and prints no incidents, if a line after the starting tables is stamped more than 70 s before an earlier one of those lines.

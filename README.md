@@ -1,5 +1,5 @@
 # Route Churn Condenser
-A library, written in Stet and called from Go, that folds a torrent of internet route changes into a few incidents. Your collector pushes each announcement and withdrawal. The library waits for each route to settle, compares its paths before and after, and groups the changes that share a link. Each incident has its changes, its candidate causes and the blocks that are still unreachable.
+A library, written in Stet and called from Go, that folds a torrent of internet route changes into a few incidents. Your collector pushes each announcement and withdrawal. The library waits for each route to settle, compares its paths before and after, and groups the changes that share a link. Each incident has its changes, its candidate causes and the blocks that are still unreachable. Routes that keep flapping without changing get incidents of their own.
 
 ## Try it
 You need Stet, Go 1.24 or later, and a C compiler for cgo.
@@ -72,14 +72,19 @@ This prints `[lost AS64501-AS64510 (other routes on it: 0)] [192.0.2.0/24]`. Any
 | Setting | Default | Meaning |
 |-|-|-|
 | `Quiet` | 70 s | A route has settled once it has had no news for this long. If it's back on its old path, there's no change. |
-| `MaxWait` | 10 min | A route that keeps changing is taken as it stands after this long, and its change is marked as flapping. |
-| `Window` | 60 s | How long a settled change waits for others to join its incident. It can't be longer than `Quiet`. |
+| `MaxWait` | 10 min | A route that keeps changing is taken as it stands after this long, and its change is marked as flapping. If it's as it was before, that's a flap. |
+| `Window` | 60 s | How long a settled change, or a flap, waits for others to join its incident. It can't be longer than `Quiet`. |
 
 A change's possible causes are the links that it lost and gained. If there are none, as when a network pads a path, they're the networks that it names more or fewer times. Of the causes that it shares, each change backs the weightiest. That's the number of waiting changes with that cause, times their share of the link's routes, so a busy link doesn't hide the one that failed. When the oldest change has waited for `Window`, it leaves with all that back the same cause. A burst that outlasts the window makes several incidents.
 
 A failover's changes may back the link that they gained, which would hide the one that failed. So an incident that was grouped by a gained link is cut in two if at least nine in ten of its changes lost one link, and they outnumber the settled routes still on that link. They make one incident, and the rest, if any, make another. Both finish at once, the one with the oldest change first, and neither is cut again. Of several such links, the one that most changes lost is taken, and then the lowest numbers. **Below that limit, the failed link stays hidden.** If eight routes move to a backup and one new block joins them, the incident names only the backup.
 
 An incident's candidates are the causes that fit all its changes. Those whose link the fewest other routes use come first. Only settled paths count here. So with the default settings, if a route on 1 2 3 is withdrawn at 100 s and announced again at 200 s, the incident at 230 s still names 1-2 and 2-3 as lost. The one at 330 s names them as gained.
+
+If `MaxWait` runs out before `Quiet` does, and the route is just then as it was before (which may be no path), it has flapped. That isn't a change. Flaps are gathered for one `Window` from the first, and then come out as one incident that has nothing else. Its `Flaps` are in the order that they ran out, each with its session, block, path, first and last time, and count of updates. The replay prints them like this:
+
+    incident 1 (changes: 0, updates: 20)
+      flap: 192.0.2.0/24 (session: 1, path: [1 2 3], first: 0, last: 599, updates: 20)
 
 An incident speaks of the time that it finished, however late you collect it. A block is unreachable if no session has a route to it, settled or still settling. If only a new route kept a block off that list, and the route vanishes before it settles, the block gets an incident with no changes.
 

@@ -8,7 +8,7 @@ part rules/churn
 
 import ./grouping { Candidate, Group, Pool, are_candidates_of }
 import ./reach { Reach }
-import ./routes { Block, Change, Network, Route, touches }
+import ./routes { Block, Change, Flap, Network, Route, touches }
 import ./settling { Table, counts_find_every_route, has_news, path_after }
 
 // Times stop here instead of overflowing, so nothing is ever due later.
@@ -19,7 +19,7 @@ pub data Settings {
   quiet: Duration = 70s,
   // A route that keeps changing is taken as it stands this long after it began to.
   max_wait: Duration = 10m,
-  // How long a settled change waits for others to join its incident.
+  // How long a settled change, or a flap, waits for others to join its incident.
   window: Duration = 60s,
 }
 
@@ -30,13 +30,15 @@ pub data BadSettings { settings: Settings }
 pub data ClockAhead { clock: Moment }
 
 pub data Incident {
-  // In the order they settled. There are none if the incident only reports a block that an earlier
-  // one left out, because a new route to it was settling that has since come to nothing.
-  changes: List<Change>,
+  // In the order they settled. There are none if the incident only reports flaps, or a block that
+  // an earlier one left out, because a new route to it was settling that has since come to nothing.
+  changes: List<Change> = [],
   // What could have caused every one of the changes, with the likeliest first.
-  candidates: List<Candidate>,
+  candidates: List<Candidate> = [],
   // Those of the changes' blocks to which no session has a route, settled or still settling.
-  unreachable: List<Block>,
+  unreachable: List<Block> = [],
+  // In the order that their waits ran out. An incident that has flaps has nothing else.
+  flaps: List<Flap> = [],
 }
 
 pub type Condenser {
@@ -46,6 +48,8 @@ pub type Condenser {
   table: Table,
   pool: Pool,
   reach: Reach,
+  // The flaps that aren't in an incident yet, oldest first.
+  flaps: List<Flap>,
   // Finished, but not yet handed to the caller.
   ready: List<Incident>,
   // Every incident that the caller has been handed.
@@ -114,6 +118,7 @@ export fn Condenser.new(settings: Settings) -> Condenser fails BadSettings {
     table: Table.new(settings.quiet, settings.max_wait),
     pool: Pool.new(settings.window),
     reach: Reach.new(),
+    flaps: [],
     ready: [],
     reported: proof_only([]),
   }
@@ -271,7 +276,7 @@ fn Condenser.move_clock(edit self, at: Moment) -> Moment {
     invariant @table.has_waited_since(old @table, now)
 
     // A step settles a route, or else puts an early timer right, or else finishes an incident.
-    decreases (@table.settling.size, @table.early_timers(), @pool.waiting.size)
+    decreases (@table.settling.size, @table.early_timers(), @pool.waiting.size + @flaps.size)
   }
 
   now
@@ -283,23 +288,38 @@ fn Condenser.step(edit self, now: Moment) -> Bool {
   claim @table.has_waited_since(old @table, now)
   claim result or @is_done_until(now)
   claim if result {
-    (@table.settling.size, @table.early_timers(), @pool.waiting.size)
-      < (old @table.settling.size, (old @table).early_timers(), old @pool.waiting.size)
+    (@table.settling.size, @table.early_timers(), @pool.waiting.size + @flaps.size)
+      < (
+        old @table.settling.size,
+        (old @table).early_timers(),
+        old @pool.waiting.size + old @flaps.size,
+      )
   }
 
-  timer = @table.next_timer()
+  (changes_due, flaps_due) = (@pool.next_deadline(), @flaps_deadline())
+  due = earlier(earlier(changes_due, flaps_due), @table.next_timer()) else return false
+  if due > now { return false }
 
-  // On a tie the incident goes first, so that no route ever has two changes waiting.
-  if @pool.next_deadline() is some(deadline) and deadline <= (timer else deadline) {
-    if deadline > now { return false }
+  // On a tie the incidents go first, so that no route ever has two changes waiting.
+  if changes_due == due {
     @close_incidents()
+  } else if flaps_due == due {
+    @ready.push(Incident { flaps: replace(edit @flaps, []) })
   } else {
-    due = timer else return false
-    if due > now { return false }
     @wake(due)
   }
 
   true
+}
+
+fn earlier(a: Moment?, b: Moment?) -> Moment? {
+  if a is some(first) { min(first, b else first) } else { b }
+}
+
+// A window after the oldest flap's wait ran out.
+fn Condenser.flaps_deadline(self) -> Moment? {
+  oldest = try @flaps.first()
+  oldest.began + @settings.max_wait + @settings.window
 }
 
 fn Condenser.wake(edit self, now: Moment) {
@@ -317,12 +337,16 @@ fn Condenser.wake(edit self, now: Moment) {
       prove every block: Block { @reach.settling_to(block) == @table.settling_to(block) }
       @pool.add(change, now)
     }
-    :unchanged(route) => {
-      if @reach.settle_unchanged(route.block) {
-        @ready.push(Incident { changes: [], candidates: [], unreachable: [route.block] })
-      }
+    :flapped(flap) => {
+      @settle_unchanged(flap.route.block)
+      @flaps.push(flap)
     }
+    :unchanged(route) => @settle_unchanged(route.block)
   }
+}
+
+fn Condenser.settle_unchanged(edit self, block: Block) {
+  if @reach.settle_unchanged(block) { @ready.push(Incident { unreachable: [block] }) }
 }
 
 fn Condenser.close_incidents(edit self) {

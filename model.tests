@@ -6,7 +6,7 @@ import ./causes { Cause, Link }
 import ./churn { ClockAhead, Condenser, Incident, Settings }
 import ./grouping { Candidate }
 import ./helpers { block, route, second }
-import ./routes { Block, Change, Network, Path, Route }
+import ./routes { Block, Change, Flap, Network, Path, Route }
 
 // The world is small, so that steps often meet.
 type Few = Int where 0 <= it < 3
@@ -43,6 +43,9 @@ type Model {
   settling: List<Route> = [],
   // In the order they settled.
   waiting: List<Waiting> = [],
+  // In the order they ran out, and when the first of them did.
+  flaps: List<Flap> = [],
+  first_flap_at: Int = 0,
   // The blocks that an incident left out only because a new route to them was settling.
   spared: Set<Block> = Set(),
   // The blocks that have had a settled route, or been spared, since they were last listed.
@@ -67,6 +70,17 @@ fn Model.settle_if_due(edit self, key: Route) {
   @routes[key] = Known { settled: known.latest, latest: known.latest }
   @settling.retain(other => other != key)
   if known.settled == known.latest {
+    if @now - ended < @waits.quiet {
+      if @flaps.is_empty() { @first_flap_at = @now }
+      @flaps.push(Flap {
+        route: key,
+        path: known.settled,
+        began: second(began),
+        ended: second(ended),
+        updates: known.heard.size,
+      })
+    }
+
     if not @has_route_to(key.block) and @spared.swap_remove(key.block) {
       expect @thought_reachable.swap_remove(key.block)
       @finished.push(Incident { changes: [], candidates: [], unreachable: [key.block] })
@@ -214,6 +228,10 @@ fn Model.tick(edit self) {
     for changes in @take_groups() { @finish_incident(changes) }
   }
 
+  if not @flaps.is_empty() and @first_flap_at + @waits.window == @now {
+    @finished.push(Incident { flaps: replace(edit @flaps, []) })
+  }
+
   for key in copy @settling { @settle_if_due(key) }
   expect @waiting.all(other => @now < other.settled_at + @waits.window)
 }
@@ -261,7 +279,7 @@ fn Pair.advance(edit self, at: Int) {
 fn Pair.flush(edit self) {
   for _ in 0..@model.waits.quiet + @model.waits.window { @model.tick() }
   @model.has_clock = false
-  expect @model.settling.is_empty() and @model.waiting.is_empty()
+  expect @model.settling.is_empty() and @model.waiting.is_empty() and @model.flaps.is_empty()
   expect @model.thought_reachable.all(target => @model.has_route_to(target))
   expect @condenser.flush() == replace(edit @model.finished, [])
 }

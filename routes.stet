@@ -1,4 +1,4 @@
-// What the library talks about: blocks, routes, paths and changes.
+// What the library talks about: blocks, routes, paths, changes and flaps.
 
 import addr { Addr }
 
@@ -27,6 +27,10 @@ pub data Change {
   // The route never went quiet, so `after` is just where it stood when the wait ran out.
   is_flapping: Bool,
 } where before != after
+
+// A route that never went quiet, and was just as it had been when its wait ran out. That isn't a
+// change. The fields are as in a Change, and `path` stands for both its `before` and its `after`.
+pub data Flap { route: Route, path: Path?, began: Moment, ended: Moment, updates: Int }
 
 pub spec fn touches(changes: [Change], block: Block) -> Bool {
   any change in changes { change.route.block == block }

@@ -2,7 +2,7 @@
 
 part rules/settling
 
-import ./routes { Block, Change, Network, Path, Route }
+import ./routes { Block, Change, Flap, Network, Path, Route }
 
 pub type Table {
   pub readonly quiet: Duration,
@@ -35,7 +35,7 @@ pub data Episode { latest: Path?, began: Moment, ended: Moment, updates: Int }
 type Timer { due: Moment, order: Int, route: Route }
 
 // How an episode ended.
-pub type Outcome = changed(Change) | unchanged(Route)
+pub type Outcome = changed(Change) | flapped(Flap) | unchanged(Route)
 
 pub fn Table.new(quiet: Duration, max_wait: Duration) -> Table {
   Table {
@@ -162,9 +162,12 @@ fn Table.settle(edit self, route: Route, take episode: Episode) -> Outcome {
     @settled.swap_remove(route)
   }
 
-  if before == episode.latest { return :unchanged(route) }
-
   Episode { latest, began, ended, updates } = take episode
+  if before == latest {
+    if not is_flapping { return :unchanged(route) }
+    return :flapped(Flap { route, path: latest, began, ended, updates })
+  }
+
   change = Change { route, before, after: latest, began, ended, updates, is_flapping }
   @history = proof_only(@history + [change])
   :changed(change)

@@ -3,7 +3,7 @@
 import ./causes { Cause }
 import ./churn { Condenser, Incident, default_settings }
 import ./helpers { block, gained, lost, second }
-import ./routes { Block, Network }
+import ./routes { Block, Flap, Network, Route }
 
 // 192.0.2.0/24
 const b = block(0xC0_0002)
@@ -87,7 +87,7 @@ test "eight changes in nine aren't cut out" {
 }
 
 // For an hour, b is down for 59 s of every minute. Session n + 1 begins that at starts[n].
-fn flap(starts: [Int]) -> Watch {
+fn flapping(starts: [Int]) -> Watch {
   var watch = Watch([b], [1, 2, 3])
   for n in 1..starts.size {
     watch.condenser.announce(second(0), u64(n + 1), [b], [1, 2, 3])
@@ -108,8 +108,46 @@ fn flap(starts: [Int]) -> Watch {
 }
 
 test "a route that's down for 59 s of every minute is reported each time its wait runs out" {
-  watch = flap([0])
+  watch = flapping([0])
   expect watch.times == [660, 1260, 1860, 2460, 3060, 3660]
+  expect watch.seen == List.filled_by(6, n => Incident { flaps: [flap_of(1, began: 600 * n)] })
+}
+
+fn flap_of(session: u64, began: Int) -> Flap {
+  Flap {
+    route: Route { session, block: b },
+    path: [1, 2, 3],
+    began: second(began),
+    ended: second(began + 599),
+    updates: 20,
+  }
+}
+
+test "flaps that run out within a window of the first are one incident" {
+  later = each(30, 59)
+  watch = flapping([0, later])
+  expect watch.times[0] == 660
+  expect watch.seen[0] == Incident { flaps: [flap_of(1, began: 0), flap_of(2, began: later)] }
+}
+
+test "a flap that runs out a whole window after the first is in another incident" {
+  watch = flapping([0, 60])
+  expect watch.times[..2] == [660, 720]
+  expect watch.seen[..2].map(incident => incident.flaps)
+    == [[flap_of(1, began: 0)], [flap_of(2, began: 60)]]
+}
+
+test "a route with no path flaps too, unless it's quiet by the time that its wait runs out" {
+  var watch = Watch([], [])
+  for at in 0..=480 by 60 {
+    watch.announce(at, 1, [b], [1, 2, 3])
+    if at < 480 { watch.withdraw(at + 1, 1, [b]) }
+  }
+
+  last = each(530, 531)
+  watch.withdraw(last, 1, [b])
+  flap = Flap { ..flap_of(1, began: 0), path: none, ended: second(last), updates: 18 }
+  expect watch.condenser.flush() == if last == 530 { [] } else { [Incident { flaps: [flap] }] }
 }
 
 test "a route that's down for 59 s just once stays silent" {

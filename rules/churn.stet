@@ -54,7 +54,8 @@ spec fn Condenser.has_kept_time(self, before: Condenser, at: Moment) -> Bool {
 
 spec fn Condenser.is_done_until(self, now: Moment) -> Bool {
   (if @table.next_timer() is some(timer) { now < timer })
-    and if @pool.next_deadline() is some(deadline) { now < deadline }
+    and (if @pool.next_deadline() is some(deadline) { now < deadline })
+    and if @flaps_deadline() is some(deadline) { now < deadline }
 }
 
 // Earlier incidents stand, and the new ones only list blocks that had no route before the call.

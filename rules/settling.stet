@@ -121,6 +121,7 @@ proof fn counts_none<V>(routes: Map<Route, V>, block: Block) {
 pub spec fn is_about(outcome: Outcome?, block: Block) -> Bool {
   match outcome {
     some(:changed(change)) => change.route.block == block
+    some(:flapped(flap)) => flap.route.block == block
     some(:unchanged(route)) => route.block == block
     none => false
   }

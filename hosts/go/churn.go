@@ -55,7 +55,7 @@ var (
 type Settings struct {
 	Quiet   time.Duration // A route has settled once it has had no news for this long.
 	MaxWait time.Duration // A route that keeps changing is taken as it stands after this long.
-	Window  time.Duration // How long a settled change waits for others to join its incident.
+	Window  time.Duration // How long a settled change, or a flap, waits for others to join its incident.
 }
 
 // DefaultSettings suits the public internet.

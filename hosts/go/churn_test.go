@@ -65,6 +65,7 @@ func TestAnIncidentArrivesWhole(t *testing.T) {
 		},
 		Candidates:  []Candidate{{Kind: LinkLost, Link: Link{1, 2}}, {Kind: LinkLost, Link: Link{2, far}}},
 		Unreachable: both[1:],
+		Flaps:       []Flap{},
 	}})
 }
 
@@ -98,5 +99,28 @@ func TestAFlappingRouteArrivesOnTimeToTheMicrosecond(t *testing.T) {
 			{Kind: LinkLost, Link: Link{1, 2}, OtherRoutes: 1},
 		},
 		Unreachable: []netip.Prefix{},
+		Flaps:       []Flap{},
+	}})
+}
+
+func TestFlapsArriveWhole(t *testing.T) {
+	c, known, unknown := open(t), blocks("192.0.2.0/24"), blocks("2001:db8::/32")
+	check(t, c.Announce(second(0), 1, known, []uint32{1, 2, 3}))
+	flush(t, c)
+
+	for at := 0; at < 600; at += 60 {
+		check(t, c.Withdraw(second(at), 1, known))
+		check(t, c.Announce(second(at+1), 2, unknown, []uint32{4}))
+		check(t, c.Withdraw(second(at+2), 2, unknown))
+		check(t, c.Announce(second(at+59), 1, known, []uint32{1, 2, 3}))
+	}
+	same(t, flush(t, c), []Incident{{
+		Changes:     []Change{},
+		Candidates:  []Candidate{},
+		Unreachable: []netip.Prefix{},
+		Flaps: []Flap{
+			{1, known[0], []uint32{1, 2, 3}, second(0), second(599), 20},
+			{2, unknown[0], nil, second(1), second(542), 20},
+		},
 	}})
 }

@@ -101,6 +101,17 @@ func goChange(change *C.churn_Change) Change {
 	}
 }
 
+func goFlap(flap *C.churn_Flap) Flap {
+	return Flap{
+		Session: uint64(flap.route.session),
+		Block:   goBlock(&flap.route.block),
+		Path:    goPath(&flap.path),
+		Began:   goTime(flap.began),
+		Ended:   goTime(flap.ended),
+		Updates: int(flap.updates),
+	}
+}
+
 func goCandidate(candidate *C.churn_Candidate) Candidate {
 	out := Candidate{OtherRoutes: int(candidate.other_routes)}
 	switch cause := &candidate.cause; cause.kind {
@@ -123,5 +134,6 @@ func goIncident(incident *C.churn_Incident) Incident {
 		Changes:     convert(&incident.changes.data, incident.changes.size, goChange),
 		Candidates:  convert(&incident.candidates.data, incident.candidates.size, goCandidate),
 		Unreachable: convert(&incident.unreachable.data, incident.unreachable.size, goBlock),
+		Flaps:       convert(&incident.flaps.data, incident.flaps.size, goFlap),
 	}
 }

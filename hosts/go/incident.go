@@ -6,15 +6,17 @@ import (
 	"time"
 )
 
-// An Incident is a group of changes that settled together and share a cause.
+// An Incident is a group of changes that settled together and share a cause, or a group of flaps.
 type Incident struct {
-	// In the order they settled. There are none if the incident only reports a block that an
-	// earlier one left out, because a new route to it was settling that has since come to nothing.
+	// In the order they settled. There are none if the incident only reports flaps, or a block that
+	// an earlier one left out, because a new route to it was settling that has since come to nothing.
 	Changes []Change
 	// What could have caused every one of the changes, with the likeliest first.
 	Candidates []Candidate
 	// Those of the changes' blocks to which no session has a route, settled or still settling.
 	Unreachable []netip.Prefix
+	// In the order that their waits ran out. An incident that has flaps has nothing else.
+	Flaps []Flap
 }
 
 // A Change is a route that settled on something other than what it had.
@@ -28,6 +30,17 @@ type Change struct {
 	Updates      int
 	// The route never went quiet, so After is just where it stood when MaxWait ran out.
 	IsFlapping bool
+}
+
+// A Flap is a route that never went quiet, and was just as it had been when MaxWait ran out.
+type Flap struct {
+	Session uint64
+	Block   netip.Prefix
+	// The path that it began and ended on, or nil for no route.
+	Path []uint32
+	// The times of the first and the last of its updates, and how many there were.
+	Began, Ended time.Time
+	Updates      int
 }
 
 // A Candidate is a cause that fits every change of an incident.

@@ -138,12 +138,23 @@ func describe(number int, incident churn.Incident) string {
 	for _, change := range incident.Changes {
 		updates += change.Updates
 	}
+	for _, flap := range incident.Flaps {
+		updates += flap.Updates
+	}
 	fmt.Fprintf(&text, "incident %d (changes: %d, updates: %d)\n", number, len(incident.Changes), updates)
 	for _, candidate := range incident.Candidates {
 		fmt.Fprintf(&text, "  candidate: %v\n", candidate)
 	}
 	for _, block := range incident.Unreachable {
 		fmt.Fprintf(&text, "  unreachable: %v\n", block)
+	}
+	for _, flap := range incident.Flaps {
+		path := "none"
+		if flap.Path != nil {
+			path = fmt.Sprint(flap.Path)
+		}
+		fmt.Fprintf(&text, "  flap: %v (session: %d, path: %s, first: %d, last: %d, updates: %d)\n",
+			flap.Block, flap.Session, path, flap.Began.Unix(), flap.Ended.Unix(), flap.Updates)
 	}
 	return text.String()
 }

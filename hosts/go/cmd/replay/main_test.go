@@ -29,6 +29,24 @@ incident 2 (changes: 6, updates: 6)
 	}
 }
 
+func TestFlapsArePrinted(t *testing.T) {
+	feed := "0 announce 1 192.0.2.0/24 1 2 3\nloaded\n"
+	for at := 0; at < 600; at += 60 {
+		feed += fmt.Sprintln(at, "withdraw 1 192.0.2.0/24")
+		feed += fmt.Sprintln(at+1, "announce 2 10.0.0.0/8 4")
+		feed += fmt.Sprintln(at+2, "withdraw 2 10.0.0.0/8")
+		feed += fmt.Sprintln(at+59, "announce 1 192.0.2.0/24 1 2 3")
+	}
+	const want = `incident 1 (changes: 0, updates: 40)
+  flap: 192.0.2.0/24 (session: 1, path: [1 2 3], first: 0, last: 599, updates: 20)
+  flap: 10.0.0.0/8 (session: 2, path: none, first: 1, last: 542, updates: 20)
+`
+	var out strings.Builder
+	if err := replay(strings.NewReader(feed), &out); err != nil || out.String() != want {
+		t.Fatalf("got %v and\n%s", err, &out)
+	}
+}
+
 func TestABadLineIsNamed(t *testing.T) {
 	for _, line := range []string{
 		"0 announce 1",
