@@ -157,3 +157,26 @@ test "a route that's down for 59 s just once stays silent" {
   watch.until(5000)
   expect watch.seen.is_empty() and watch.condenser.flush().is_empty()
 }
+
+test "a lost block is listed on time, though two sessions take turns to announce it all day" {
+  var watch = Watch([b], [1, 2, 3])
+  watch.withdraw(0, 1, [b])
+  for minute in 1..=24 * 60 {
+    session = u64(3 - minute % 2)
+    watch.announce(60 * minute, session, [b], [5, 3])
+    watch.withdraw(60 * minute + 1, session, [b])
+  }
+
+  expect watch.times == [130] and watch.seen[0].unreachable == [b]
+  expect watch.condenser.flush().is_empty()
+}
+
+test "a block that a tried route kept off the list is listed as that route is withdrawn" {
+  var watch = Watch([b], [1, 2, 3])
+  watch.withdraw(0, 1, [b])
+  watch.announce(120, 2, [b], [5, 3])
+  watch.withdraw(140, 2, [b])
+  watch.until(5000)
+  expect watch.times == [130, 140] and watch.seen[0].unreachable.is_empty()
+  expect watch.seen[1] == Incident { unreachable: [b] }
+}
