@@ -46,7 +46,7 @@ type Model {
   // In the order they ran out, and when the first of them did.
   flaps: List<Flap> = [],
   first_flap_at: Int = 0,
-  // The blocks that an incident left out only because a new route to them was settling.
+  // The blocks that an incident left out only because routes to them were being tried.
   spared: Set<Block> = Set(),
   // The blocks that have had a settled route, or been spared, since they were last listed.
   thought_reachable: Set<Block> = Set(),
@@ -59,6 +59,11 @@ fn Model.hear(edit self, key: Route, path: Path?) {
     known.latest = path
     known.heard.push(@now)
     _ = @settling.push_unique(key)
+  }
+
+  if not @has_route_to(key.block) and @spared.swap_remove(key.block) {
+    expect @thought_reachable.swap_remove(key.block)
+    @finished.push(Incident { unreachable: [key.block] })
   }
 }
 
@@ -81,11 +86,6 @@ fn Model.settle_if_due(edit self, key: Route) {
       })
     }
 
-    if not @has_route_to(key.block) and @spared.swap_remove(key.block) {
-      expect @thought_reachable.swap_remove(key.block)
-      @finished.push(Incident { changes: [], candidates: [], unreachable: [key.block] })
-    }
-
     return
   }
 
@@ -106,7 +106,7 @@ fn Model.settle_if_due(edit self, key: Route) {
 
 fn Model.has_route_to(self, target: Block) -> Bool {
   @routes.any(
-    (key, known) => key.block == target and (known.settled is not none or known.heard.size > 0)
+    (key, known) => key.block == target and (known.settled is not none or known.latest is not none)
   )
 }
 
@@ -234,6 +234,11 @@ fn Model.tick(edit self) {
 
   for key in copy @settling { @settle_if_due(key) }
   expect @waiting.all(other => @now < other.settled_at + @waits.window)
+
+  // Whatever the rules choose, a block with no route has been listed, or soon will be.
+  expect @thought_reachable.all(target => {
+    @has_route_to(target) or @waiting.any(other => other.change.route.block == target)
+  })
 }
 
 fn Model.move_to(edit self, at: Int) {

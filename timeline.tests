@@ -1,5 +1,6 @@
 // Feeds with the default settings, and the second at which each of their incidents finishes.
 
+import random
 import ./causes { Cause }
 import ./churn { Condenser, Incident, default_settings }
 import ./helpers { block, gained, lost, second }
@@ -179,4 +180,36 @@ test "a block that a tried route kept off the list is listed as that route is wi
   watch.until(5000)
   expect watch.times == [130, 140] and watch.seen[0].unreachable.is_empty()
   expect watch.seen[1] == Incident { unreachable: [b] }
+}
+
+test "however a lost block flickers, it's listed once, as soon as it's both due and dark" {
+  var rng = random.new(u64(each(0..100))), watch = Watch([b], [1, 2, 3])
+  watch.withdraw(0, 1, [b])
+
+  // Each of these sessions announces the block once, and withdraws it before it can settle.
+  starts = List.filled_by(rng.below(20), _ => rng.below(300))
+  ends = starts.map(start => start + rng.below(70))
+  var lit = 0, dark_at: Int? = none
+  for now in 0..500 {
+    if now == 130 and lit == 0 { dark_at = now }
+    for n in 0..starts.size {
+      if starts[n] == now {
+        watch.announce(now, u64(2 + n), [b], [5, 3])
+        lit += 1
+      }
+
+      if ends[n] == now {
+        watch.withdraw(now, u64(2 + n), [b])
+        lit -= 1
+        if now >= 130 and lit == 0 and dark_at is none { dark_at = now }
+      }
+    }
+  }
+
+  watch.until(1000)
+  [listing] = watch.seen.filter(incident => incident.unreachable.has(b)) else {
+    panic("expected one listing")
+  }
+
+  expect watch.seen.last() == listing and watch.times.last() == dark_at
 }
