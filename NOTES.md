@@ -1,7 +1,6 @@
 # Notes
 
 ## Open questions about the spec
-- **What about a lost block that keeps flickering back?** A route counts for as long as it's settling, even if its last news was a withdrawal. So if sessions take turns to announce and withdraw a lost block, it's only listed once they have all settled, and that has no time limit. The alternative is to go by each session's last word, which would also list blocks whose withdrawals are about to be taken back.
 - **Should very long paths be refused?** They aren't, since the spec gives no limit. But grouping a change can take time in the square of its path's length. A hostile session with 20 routes of 16,000 networks, and a short route on each of their links, holds the condenser for over a minute. With paths of 255 networks, that takes 0.02 s.
 
 ## Rules that must always hold
@@ -9,7 +8,7 @@
 2. Announcing an identical path again is never a change.
 3. A link is suspected of failing only if every route in that incident used it before and no longer does. "No longer does" speaks of the route's settled path, so a route may already have announced the link again, and be waiting to settle on it.
 4. The paths that a route only tries on its way are never reported, unless its wait is cut short by `MaxWait`, a flush or a stamp from ahead. No route is kept waiting forever, and one that `MaxWait` cuts short is always reported, as a change or a flap.
-5. A block is never called unreachable while some session has a route to it, and a block that's left with no route is always reported once its routes have settled. An incident speaks of the time that it finished, however late it's collected.
+5. A block is never called unreachable while some session has a route to it, and flickering can't put off its listing. A session has a route if it has a settled path, or its last word on the block was an announcement. A block that's left with no route is listed at once, or else by the incident of a change that's already waiting. An incident speaks of the time that it finished, however late it's collected.
 
 ## Other rules
 - A link has no direction. A route that goes from 1–2 to 2–1 still uses that link, so it's not suspected.
@@ -23,5 +22,7 @@
 - A route that goes quiet just as `MaxWait` runs out hasn't flapped.
 - Between causes of equal weight, a lost link comes before a gained one, and then the lower network numbers come first.
 - Every incident with a change to an unreachable block lists it, so a block can be listed more than once.
+- A block that tried routes kept off a list gets an incident to itself, even if one withdrawal ends the trials of several blocks. A route that's first tried after that list puts the incident off until it too is withdrawn. If any route to the block settles on a path, there's no such incident, and that route's changes tell of the block.
+- A flickering route that `MaxWait` finds announced has a settled path, and so counts as a route until a withdrawal settles.
 - The replay refuses a feed, and prints no incidents, if a line after the starting tables is stamped more than 70 s before an earlier one of those lines.
 - An IPv4 block and its IPv4-mapped IPv6 spelling are different blocks. The length counts from the start of the IPv6 address, so ::ffff:192.0.2.0/24 is the block ::/24, and a Go caller should `Unmap` such an address first.

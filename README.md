@@ -86,7 +86,7 @@ If `MaxWait` runs out before `Quiet` does, and the route is just then as it was 
     incident 1 (changes: 0, updates: 20)
       flap: 192.0.2.0/24 (session: 1, path: [1 2 3], first: 0, last: 599, updates: 20)
 
-An incident speaks of the time that it finished, however late you collect it. A block is unreachable if no session has a route to it, settled or still settling. If only a new route kept a block off that list, and the route vanishes before it settles, the block gets an incident with no changes.
+An incident speaks of the time that it finished, however late you collect it. A block is unreachable if no session has a route to it. A session has one if it has a settled path to the block, or its last word on it was an announcement. So a settled route counts while its withdrawal is settling, but a route that was only tried and withdrawn doesn't. If only tried routes kept a block off an incident's list, and none has settled on a path since, the block gets an incident with no changes at the moment that the last is withdrawn.
 
 ## What's proved, and what's tested
 These are proved for every feed, of the calls that aren't aborted. Time means the calls' stamps, and a flush counts as letting all time pass.
@@ -95,7 +95,7 @@ These are proved for every feed, of the calls that aren't aborted. Time means th
 - **Links are blamed fairly.** A link is a candidate for having failed exactly when every change in the incident used it before and doesn't after. The same goes, the other way around, for a link that was gained. When the incident finishes, each "after" is still its route's settled path, though a newer path may be settling.
 - **Paths that are only tried aren't reported.** A change has the last path that was heard, and isn't made until the route has been quiet for `Quiet` or changing for `MaxWait`. It's marked as flapping exactly when `MaxWait` ran out first.
 - **No route is kept waiting.** After `Advance`, every route that was due has settled, and every change that settled a `Window` ago is in an incident. News never restarts `MaxWait`, and every announcement, withdrawal, advance and flush comes to an end.
-- **Unreachable blocks are reported truly.** An incident never lists a block to which some session has a route as it finishes. Once none of a block's routes is settling and none of its changes is waiting, as after any flush, the last incident to mention it lists it exactly if no session has a route to it. There's no limit on that wait if sessions take turns to announce and withdraw the block.
+- **Unreachable blocks are reported truly.** An incident never lists a block to which some session has a route as it finishes. After `Advance`, a block that has lost its last route has been listed, unless one of its changes is still waiting, which takes a `Window` at most. Routes that were tried and withdrawn make no difference to that. After a flush, the last incident to list a block or have a change to it lists it exactly if no session has a route to it.
 - **Good calls aren't refused.** Settings are refused only if they're out of order, and `Advance` only if it's more than `Quiet` behind the clock, and then it changes nothing.
 
 The proofs don't say which changes go together, so these are only tested:

@@ -31,11 +31,12 @@ pub data ClockAhead { clock: Moment }
 
 pub data Incident {
   // In the order they settled. There are none if the incident only reports flaps, or a block that
-  // an earlier one left out, because a new route to it was settling that has since come to nothing.
+  // an earlier one left out, because routes to it were being tried that have since been withdrawn.
   changes: List<Change> = [],
   // What could have caused every one of the changes, with the likeliest first.
   candidates: List<Candidate> = [],
-  // Those of the changes' blocks to which no session has a route, settled or still settling.
+  // Those of the changes' blocks to which no session has a route. A session has one if it has a
+  // settled path, or its last word on the block was an announcement.
   unreachable: List<Block> = [],
   // In the order that their waits ran out. An incident that has flaps has nothing else.
   flaps: List<Flap> = [],
@@ -82,7 +83,7 @@ pub type Condenser {
   // The rest say that the parts agree on the routes, the settings and the time.
   claim every block: Block {
     @reach.settled_to(block) == @table.settled_to(block)
-      and @reach.settling_to(block) == @table.settling_to(block)
+      and @reach.tried_to(block) == @table.tried_to(block)
   }
   claim every method { @settings == old @settings }
   claim @table.quiet == @settings.quiet and @table.max_wait == @settings.max_wait
@@ -216,7 +217,6 @@ export fn Condenser.flush(edit self) -> List<Incident> {
   @table.shrink()
   @pool.shrink()
   proof always_tells_of_blocks(self)
-  prove every block: Block { @table.settling_to(block) == 0 }
   prove every block: Block { not @pool.has_change_to(block) }
   @hand_over()
 }
@@ -258,7 +258,13 @@ fn Condenser.record(edit self, now: Moment, session: u64, blocks: [Block], path:
     invariant has_noted(@table, old @table, session, blocks[..at], path)
       and has_timed(@table, old @table, now)
 
-    if @table.record(Route { session, block }, path, now) { @reach.unsettle(block) }
+    match @table.record(Route { session, block }, path, now) {
+      some(:begun) => @reach.begin_trial(block)
+      some(:abandoned) => {
+        if @reach.abandon_trial(block) { @ready.push(Incident { unreachable: [block] }) }
+      }
+      none => {}
+    }
   }
 }
 
@@ -331,22 +337,15 @@ fn Condenser.wake(edit self, now: Moment) {
   proof counts_find_every_route(@table)
   match take outcome {
     :changed(change) => {
-      @reach.settle_changed(change)
+      @reach.settle(change)
       prove @reach.settled_to(change.route.block) == @table.settled_to(change.route.block)
       prove every block: Block { @reach.settled_to(block) == @table.settled_to(block) }
-      prove every block: Block { @reach.settling_to(block) == @table.settling_to(block) }
+      prove every block: Block { @reach.tried_to(block) == @table.tried_to(block) }
       @pool.add(change, now)
     }
-    :flapped(flap) => {
-      @settle_unchanged(flap.route.block)
-      @flaps.push(flap)
-    }
-    :unchanged(route) => @settle_unchanged(route.block)
+    :flapped(flap) => @flaps.push(flap)
+    :unchanged => {}
   }
-}
-
-fn Condenser.settle_unchanged(edit self, block: Block) {
-  if @reach.settle_unchanged(block) { @ready.push(Incident { unreachable: [block] }) }
 }
 
 fn Condenser.close_incidents(edit self) {

@@ -241,7 +241,7 @@ test "a block that was listed, and then left out for a route that vanishes, is l
   condenser.withdraw(second(0), 1, [block(0)])
   condenser.withdraw(second(2), 2, [block(0)])
   condenser.announce(second(15), 3, [block(0)], [3])
-  condenser.withdraw(second(15), 3, [block(0)])
+  condenser.withdraw(second(17), 3, [block(0)])
   sizes = condenser.flush().map(incident => (incident.changes.size, incident.unreachable.size))
   expect sizes == [(1, 1), (1, 0), (0, 1)]
 }
@@ -253,7 +253,7 @@ test "an incident says what was unreachable when it finished, however late it's 
   expect condenser.advance(second(16)).map(incident => incident.unreachable) == [[block(0)]]
 }
 
-test "a lost block is reported only once none of its routes is settling" {
+test "routes that were tried and withdrawn don't keep a lost block off the list" {
   var condenser = with_late_rescue()
   condenser.withdraw(second(14), 3, [block(0)])
   for n in 0..20 {
@@ -262,8 +262,25 @@ test "a lost block is reported only once none of its routes is settling" {
     condenser.withdraw(at, session, [block(0)])
   }
 
-  expect condenser.advance(second(143)).map(incident => incident.unreachable.size) == [0]
-  expect condenser.advance(second(144)).map(incident => incident.unreachable) == [[block(0)]]
+  expect condenser.advance(second(134)).map(incident => incident.unreachable) == [[block(0)]]
+  expect condenser.flush().is_empty()
+}
+
+test "a settled route counts while its withdrawal is settling" {
+  var condenser = with_late_rescue()
+  condenser.withdraw(second(24), 3, [block(0)])
+  expect condenser.advance(second(38)).map(incident => incident.unreachable.size) == [0, 0]
+  expect condenser.advance(second(39)).map(incident => incident.unreachable) == [[block(0)]]
+}
+
+test "each block that one withdrawal leaves dark gets its own incident" {
+  var condenser = loaded()
+  both = [block(1), block(0)]
+  for session in [u64(1), 2] { condenser.withdraw(second(0), session, both) }
+  condenser.announce(second(14), 3, both, [3, 6])
+  condenser.withdraw(second(16), 3, both)
+  listed = condenser.advance(second(16)).map(incident => incident.unreachable)
+  expect listed == [[], [block(1)], [block(0)]]
 }
 
 test "a block that only flickers into view is never reported" {

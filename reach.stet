@@ -1,22 +1,23 @@
-// Keeps track of which blocks any session has a route to.
+// Keeps track of which blocks any session has a route to. A session has one if it has a settled
+// path, or else is trying one, which means that its last word on the block was an announcement.
 
 import ./routes { Block, Change, touches }
 
 // A block is unreachable exactly when it isn't in the map.
 pub type Reach { blocks: Map<Block, Routes> }
-  claim every _, routes in @blocks { routes.settled + routes.settling > 0 }
+  claim every _, routes in @blocks { routes.settled + routes.tried > 0 }
 
 type Routes {
-  // How many of the block's routes have a settled path, and how many are settling. One can be both.
+  // How many of the block's routes have a settled path, and how many others are being tried.
   settled: Size = 0,
-  settling: Size = 0,
-  // An incident left the block out only because a new route to it was still settling.
+  tried: Size = 0,
+  // An incident left the block out only because routes to it were being tried.
   is_in_doubt: Bool = false,
 }
 
 pub spec fn Reach.settled_to(self, block: Block) -> Int { @blocks.get(block)?.settled else 0 }
 
-pub spec fn Reach.settling_to(self, block: Block) -> Int { @blocks.get(block)?.settling else 0 }
+pub spec fn Reach.tried_to(self, block: Block) -> Int { @blocks.get(block)?.tried else 0 }
 
 // The block has a settled route, or was given the benefit of the doubt.
 pub spec fn Reach.is_trusted(self, block: Block) -> Bool {
@@ -31,38 +32,22 @@ pub spec fn Reach.differs_only_at(self, before: Reach, block: Block) -> Bool {
 
 pub fn Reach.new() -> Reach { Reach { blocks: Map() } }
 
-// Notes that a route to the block has begun to settle.
-pub fn Reach.unsettle(edit self, block: Block) {
-  @blocks.get_or_insert(block, Routes {}).settling += 1
+// Notes that a route to the block is being tried.
+pub fn Reach.begin_trial(edit self, block: Block) {
+  @blocks.get_or_insert(block, Routes {}).tried += 1
 }
 
-// Notes that a route has settled on something new.
-pub fn Reach.settle_changed(edit self, change: Change) {
-  spec block = change.route.block
-  claim @differs_only_at(old self, block)
-    and @settling_to(block) == (old self).settling_to(block) - 1
-  claim @settled_to(block)
-    == (old self).settled_to(block) + Int(change.after is not none) - Int(change.before is not none)
-
-  edit routes = @blocks[change.route.block]
-  routes.settling -= 1
-  routes.settled += Int(change.after is not none) - Int(change.before is not none)
-  routes.is_in_doubt = false  // This change's incident will look at the block again.
-  if routes.are_gone() { @blocks.swap_remove(change.route.block) }
-}
-
-// Notes that a route to the block has settled back to what it was. Returns true if that leaves the
-// block unreachable after an incident gave it the benefit of the doubt. No change will report that,
-// so the caller has to.
-pub fn Reach.settle_unchanged(edit self, block: Block) -> Bool {
-  claim @differs_only_at(old self, block)
-    and @settling_to(block) == (old self).settling_to(block) - 1
+// Notes that a route that was being tried has been withdrawn. Returns true if that leaves the block
+// unreachable after an incident gave it the benefit of the doubt. No change will report that, so
+// the caller has to.
+pub fn Reach.abandon_trial(edit self, block: Block) -> Bool {
+  claim @differs_only_at(old self, block) and @tried_to(block) == (old self).tried_to(block) - 1
   claim @settled_to(block) == (old self).settled_to(block)
-  claim result == ((old self).is_trusted(block) and @settled_to(block) + @settling_to(block) == 0)
+  claim result == ((old self).is_trusted(block) and @settled_to(block) + @tried_to(block) == 0)
   claim @is_trusted(block) == ((old self).is_trusted(block) and not result)
 
   edit routes = @blocks[block]
-  routes.settling -= 1
+  routes.tried -= 1
   if not routes.are_gone() { return false }
 
   was_in_doubt = routes.is_in_doubt
@@ -70,15 +55,30 @@ pub fn Reach.settle_unchanged(edit self, block: Block) -> Bool {
   was_in_doubt
 }
 
+// Notes that a route has settled on something new.
+pub fn Reach.settle(edit self, change: Change) {
+  spec block = change.route.block
+  claim @differs_only_at(old self, block)
+    and @tried_to(block) == (old self).tried_to(block) - Int(change.before is none)
+  claim @settled_to(block)
+    == (old self).settled_to(block) + Int(change.after is not none) - Int(change.before is not none)
+
+  edit routes = @blocks[change.route.block]
+  if change.before is none { routes.tried -= 1 }
+  routes.settled += Int(change.after is not none) - Int(change.before is not none)
+  routes.is_in_doubt = false  // This change's incident will look at the block again.
+  if routes.are_gone() { @blocks.swap_remove(change.route.block) }
+}
+
 // Returns the unreachable blocks of an incident's changes, once each.
 pub fn Reach.report(edit self, changes: [Change]) -> List<Block> {
   claim every block: Block {
     @settled_to(block) == (old self).settled_to(block)
-      and @settling_to(block) == (old self).settling_to(block)
+      and @tried_to(block) == (old self).tried_to(block)
   }
 
   claim every block: Block {
-    result.has(block) == (touches(changes, block) and @settled_to(block) + @settling_to(block) == 0)
+    result.has(block) == (touches(changes, block) and @settled_to(block) + @tried_to(block) == 0)
   }
 
   claim every block: Block {
@@ -90,7 +90,7 @@ pub fn Reach.report(edit self, changes: [Change]) -> List<Block> {
   for at, change in changes {
     invariant every block: Block {
       @settled_to(block) == (old self).settled_to(block)
-        and @settling_to(block) == (old self).settling_to(block)
+        and @tried_to(block) == (old self).tried_to(block)
     }
 
     invariant every block: Block {
@@ -116,4 +116,4 @@ pub fn Reach.report(edit self, changes: [Change]) -> List<Block> {
   unreachable.into_list()
 }
 
-fn Routes.are_gone(self) -> Bool { @settled == 0 and @settling == 0 }
+fn Routes.are_gone(self) -> Bool { @settled == 0 and @tried == 0 }

@@ -35,7 +35,10 @@ pub data Episode { latest: Path?, began: Moment, ended: Moment, updates: Int }
 type Timer { due: Moment, order: Int, route: Route }
 
 // How an episode ended.
-pub type Outcome = changed(Change) | flapped(Flap) | unchanged(Route)
+pub type Outcome = changed(Change) | flapped(Flap) | unchanged
+
+// A route is being tried while it has no settled path, and its last update was an announcement.
+pub type Trial = begun | abandoned
 
 pub fn Table.new(quiet: Duration, max_wait: Duration) -> Table {
   Table {
@@ -49,11 +52,11 @@ pub fn Table.new(quiet: Duration, max_wait: Duration) -> Table {
   }
 }
 
-// Notes an announcement, or a withdrawal if `path` is none. Returns whether it unsettled a route
-// that was at rest.
-pub fn Table.record(edit self, route: Route, path: [Network]?, now: Moment) -> Bool {
+// Notes an announcement, or a withdrawal if `path` is none. Returns what that did to the route's
+// trial, if anything.
+pub fn Table.record(edit self, route: Route, path: [Network]?, now: Moment) -> Trial? {
   proved require every _, episode in @settling { episode.ended <= now }
-  claim if (old self).latest(route) == path { not result and identical(self, old self) }
+  claim if (old self).latest(route) == path { result is none and identical(self, old self) }
   claim every other: Route {
     @latest(other) == if other == route { path } else { (old self).latest(other) }
   }
@@ -66,26 +69,29 @@ pub fn Table.record(edit self, route: Route, path: [Network]?, now: Moment) -> B
 
   claim every block: Block {
     @settled_to(block) == (old self).settled_to(block)
-      and @settling_to(block)
-        == (old self).settling_to(block) + Int(result and block == route.block)
+      and @tried_to(block)
+        == (old self).tried_to(block) + if block == route.block { trials_gained(result) } else { 0 }
   }
 
   if edit @settling.get(route) is some(episode) {
-    if episode.latest == path { return false }
+    if episode.latest == path { return none }
 
+    was_withdrawn = episode.latest is none
     episode.latest = path
     episode.ended = now
     episode.updates += 1
-    return false
+    if was_withdrawn == (path is none) or @settled.has(route) { return none }
+    return if was_withdrawn { :begun } else { :abandoned }
   }
 
-  if @settled.get(route) == path { return false }
+  settled = @settled.get(route)
+  if settled == path { return none }
 
   episode = Episode { latest: path, began: now, ended: now, updates: 1 }
   @timers.push(Timer { due: @due(episode), order: @episodes_begun, route }, is_sooner)
   @settling[route] = episode
   @episodes_begun += 1
-  true
+  if settled is none { :begun } else { none }
 }
 
 // When `wake` should next be called. No route settles before then.
@@ -123,7 +129,7 @@ pub fn Table.wake(edit self) -> Outcome? {
 
   claim every block: Block {
     @settled_to(block) == (old self).settled_to(block) + routes_gained(result, block)
-      and @settling_to(block) == (old self).settling_to(block) - Int(is_about(result, block))
+      and @tried_to(block) == (old self).tried_to(block) - Int(is_first_path(result, block))
   }
 
   // Each call makes progress.
@@ -164,7 +170,7 @@ fn Table.settle(edit self, route: Route, take episode: Episode) -> Outcome {
 
   Episode { latest, began, ended, updates } = take episode
   if before == latest {
-    if not is_flapping { return :unchanged(route) }
+    if not is_flapping { return :unchanged }
     return :flapped(Flap { route, path: latest, began, ended, updates })
   }
 

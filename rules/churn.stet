@@ -58,12 +58,23 @@ spec fn Condenser.is_done_until(self, now: Moment) -> Bool {
     and if @flaps_deadline() is some(deadline) { now < deadline }
 }
 
-// Earlier incidents stand, and the new ones only list blocks that had no route before the call.
+// Earlier incidents stand, and the new ones only list blocks that no session has a route to. An
+// update's call first lets time pass, so its own word may come just after a listing or just before.
 spec fn lists_truly(after: Condenser, before: Condenser) -> Bool {
   before.finished().is_prefix_of(after.finished())
     and every at in before.finished().size..after.finished().size {
-      every block in after.finished()[at].unreachable { before.table.has_no_route_to(block) }
+      every block in after.finished()[at].unreachable {
+        has_lacked_routes(after.table, before.table, block)
+      }
     }
+}
+
+spec fn has_lacked_routes(after: Table, before: Table, block: Block) -> Bool {
+  every route: Route {
+    route.block != block
+      or (not after.settled.has(route)
+        and (before.latest(route) is none or after.latest(route) is none))
+  }
 }
 
 // What a reader of the incidents believes: the last one to mention the block didn't list it.
@@ -73,11 +84,16 @@ spec fn seems_reachable(incidents: [Incident], block: Block) -> Bool {
   touches(last.changes, block) or seems_reachable(incidents[..incidents.size - 1], block)
 }
 
-// Once nothing about a block is pending, the incidents say truly whether it can be reached.
+// Unless one of a block's changes is waiting, it has been listed if it has no route, whatever is
+// still settling. And it doesn't stand listed if it has a settled path.
 spec fn Condenser.has_told_of_blocks(self) -> Bool {
   every block: Block {
-    if @table.settling_to(block) == 0 and not @pool.has_change_to(block) {
-      seems_reachable(@finished(), block) != @table.has_no_route_to(block)
+    if not @pool.has_change_to(block) {
+      if seems_reachable(@finished(), block) {
+        not @table.has_no_route_to(block)
+      } else {
+        @table.settled_to(block) == 0
+      }
     }
   }
 }

@@ -86,9 +86,11 @@ spec fn Table.is_early(self, timer: Timer) -> Bool {
   @settling.get(timer.route) is some(episode) and timer.due < @settles_at(episode)
 }
 
-// No session's last word on the block was an announcement.
+// No session has a settled path to the block, and no session's last word on it was an announcement.
 pub spec fn Table.has_no_route_to(self, block: Block) -> Bool {
-  every route: Route { route.block != block or @latest(route) is none }
+  every route: Route {
+    route.block != block or (not @settled.has(route) and @latest(route) is none)
+  }
 }
 
 // How many of the block's routes have a settled path.
@@ -96,35 +98,28 @@ pub spec fn Table.settled_to(self, block: Block) -> Int {
   @settled.keys().count(route => route.block == block)
 }
 
-pub spec fn Table.settling_to(self, block: Block) -> Int {
-  @settling.keys().count(route => route.block == block)
+// How many have none, but were last announced.
+pub spec fn Table.tried_to(self, block: Block) -> Int {
+  @settling.keys().count(route => route.block == block and @is_tried(route))
+}
+
+spec fn Table.is_tried(self, route: Route) -> Bool {
+  not @settled.has(route) and @latest(route) is not none
 }
 
 pub proof fn counts_find_every_route(table: Table) {
   claim every block: Block {
-    if table.settling_to(block) == 0 {
-      table.has_no_route_to(block) == (table.settled_to(block) == 0)
-    }
-  } by {
-    // A count is 0 exactly when the map has no such route.
-    counts_none(table.settled, block)
-    counts_none(table.settling, block)
+    table.has_no_route_to(block) == (table.settled_to(block) + table.tried_to(block) == 0)
   }
 }
 
-proof fn counts_none<V>(routes: Map<Route, V>, block: Block) {
-  claim (routes.keys().count(route => route.block == block) == 0)
-    == every route: Route { route.block != block or not routes.has(route) }
+pub spec fn trials_gained(trial: Trial?) -> Int {
+  Int(trial is some(:begun)) - Int(trial is some(:abandoned))
 }
 
-// The outcome ended an episode of one of the block's routes.
-pub spec fn is_about(outcome: Outcome?, block: Block) -> Bool {
-  match outcome {
-    some(:changed(change)) => change.route.block == block
-    some(:flapped(flap)) => flap.route.block == block
-    some(:unchanged(route)) => route.block == block
-    none => false
-  }
+// The outcome gave a settled path to one of the block's routes that had none.
+pub spec fn is_first_path(outcome: Outcome?, block: Block) -> Bool {
+  outcome is some(:changed(change)) and change.route.block == block and change.before is none
 }
 
 // How many settled routes the outcome gives the block, which is -1 if it takes one away.

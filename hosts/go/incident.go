@@ -9,11 +9,12 @@ import (
 // An Incident is a group of changes that settled together and share a cause, or a group of flaps.
 type Incident struct {
 	// In the order they settled. There are none if the incident only reports flaps, or a block that
-	// an earlier one left out, because a new route to it was settling that has since come to nothing.
+	// an earlier one left out, because routes to it were being tried that have since been withdrawn.
 	Changes []Change
 	// What could have caused every one of the changes, with the likeliest first.
 	Candidates []Candidate
-	// Those of the changes' blocks to which no session has a route, settled or still settling.
+	// Those of the changes' blocks to which no session has a route. A session has one if it has a
+	// settled path, or its last word on the block was an announcement.
 	Unreachable []netip.Prefix
 	// In the order that their waits ran out. An incident that has flaps has nothing else.
 	Flaps []Flap
