@@ -125,3 +125,22 @@ func TestALineMayBeUpToAQuietTimeLate(t *testing.T) {
 		}
 	}
 }
+
+// A short route on each link of a path of 16,000 networks, last link first, and then 20 on the path.
+func TestAHostilePathStopsTheReplayInsteadOfStallingIt(t *testing.T) {
+	const networks = 16_000
+	var feed, path, out strings.Builder
+	for n := 1; n <= networks; n++ {
+		fmt.Fprint(&path, " ", n)
+	}
+	for n := networks - 1; n >= 1; n-- {
+		fmt.Fprintf(&feed, "0 announce 1 10.%d.%d.0/24 %d %d\n", n/256, n%256, n, n+1)
+	}
+	for n := range 20 {
+		fmt.Fprintf(&feed, "0 announce 1 11.0.%d.0/24%s\n", n, &path)
+	}
+	err := replay(strings.NewReader(feed.String()), &out)
+	if err == nil || !strings.HasPrefix(err.Error(), "line 16000: ") || out.Len() > 0 {
+		t.Fatalf("got %v and %d bytes", err, out.Len())
+	}
+}
