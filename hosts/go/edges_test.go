@@ -2,7 +2,9 @@ package churn
 
 import (
 	"errors"
+	"math/rand/v2"
 	"net/netip"
+	"slices"
 	"sync"
 	"testing"
 	"time"
@@ -65,6 +67,31 @@ func TestBadArgumentsChangeNothing(t *testing.T) {
 	_, err = c.Advance(second(-71))
 	fails(t, err, ErrClockAhead)
 	same(t, flush(t, c)[0].Candidates, []Candidate{{Kind: LinkGained, Link: Link{1, 2}}})
+}
+
+// Grouping takes time in the square of a path's networks. The twin never hears of the long paths.
+func TestLongPathsLeaveNoTraceAndTheRestAreKept(t *testing.T) {
+	c, twin, rng := open(t), open(t), rand.New(rand.NewPCG(1, 2))
+	for step := range 300 {
+		// Paths may loop through a few networks, and any network may be padded.
+		networks := []int{rng.IntN(5), 254, 255, 256, 257 + rng.IntN(1000)}[rng.IntN(5)]
+		variety, padding := []int{2, 3, 5000}[rng.IntN(3)], 1+rng.IntN(4)
+		var path []uint32
+		for n := range networks {
+			path = append(path, slices.Repeat([]uint32{uint32(n % variety)}, 1+rng.IntN(padding))...)
+		}
+
+		at, session, targets := second(20*step), uint64(rng.IntN(2)), nth(rng.IntN(3))[:min(1, rng.IntN(10))]
+		if networks > 255 {
+			if c.Announce(at.Add(time.Hour), session, targets, path) == nil {
+				t.Fatalf("a path of %d networks was accepted", networks)
+			}
+		} else {
+			check(t, c.Announce(at, session, targets, path))
+			check(t, twin.Announce(at, session, targets, path))
+		}
+	}
+	same(t, flush(t, c), flush(t, twin))
 }
 
 func TestTheFirstAndLastTimesAreAccepted(t *testing.T) {
