@@ -1,7 +1,7 @@
 # Notes
 
 ## Open questions about the spec
-- **Should very long paths be refused?** They aren't, since the spec gives no limit. But grouping a change can take time in the square of its path's length. A hostile session with 20 routes of 16,000 networks, and a short route on each of their links, holds the condenser for over a minute. With paths of 255 networks, that takes 0.02 s.
+- **Should a session's routes be limited too?** They aren't, since the owner gave no limit. With a short route on each link of a path of 255 networks, each route on that path takes about 1 ms to group. So 20 take 0.03 s, but the 15,000 that fit in one BGP message hold the condenser for about 14 s.
 
 ## Rules that must always hold
 1. Each settled change, and each flap, belongs to exactly one incident. None is lost, and none is reported twice.

@@ -64,7 +64,7 @@ func check(err error) {
 This prints `[lost AS64501-AS64510 (other routes on it: 0)] [192.0.2.0/24]`. Any number of goroutines may share a condenser, and `go doc -all` in hosts/go describes every call and error.
 
 - **A route** is one session's way to one block. You number the sessions. When one goes down, withdraw its routes.
-- **A path** is a list of AS numbers, nearest first, so leave out an AS_SET. Put the exchange's own number first if a member's connection to it should count as a link. Drop paths of thousands of networks, which the library accepts but can take minutes to group.
+- **A path** is a list of AS numbers, nearest first, so leave out an AS_SET. Put the exchange's own number first if a member's connection to it should count as a link. A path of more than 255 networks is refused with `ErrPathTooLong`, where a network that's repeated next to itself counts once. That changes nothing, not even the clock, so **withdraw those blocks instead**, or the session's old routes to them will stand. The replay stops at such a line, and names it.
 - **Time** passes only as your calls say. An update that's stamped before an earlier call counts as coming at that call's time, unless there's been a `Flush` between them. So one stamp from far ahead settles every route as it stands, and then stops the clock. `Advance` gives `ErrClockAhead`, and `Flush` recovers, but an outage that came and went in the meantime is missed. Only `Advance` notices, so call it when you replay a recording too.
 - **Incidents** pile up until you collect them. Nothing is saved, so `Flush` before you stop.
 
@@ -96,7 +96,7 @@ These are proved for every feed, of the calls that aren't aborted. Time means th
 - **Paths that are only tried aren't reported.** A change has the last path that was heard, and isn't made until the route has been quiet for `Quiet` or changing for `MaxWait`. It's marked as flapping exactly when `MaxWait` ran out first.
 - **No route is kept waiting.** After `Advance`, every route that was due has settled, and every change that settled a `Window` ago is in an incident. News never restarts `MaxWait`, and every announcement, withdrawal, advance and flush comes to an end.
 - **Unreachable blocks are reported truly.** An incident never lists a block to which some session has a route as it finishes. After `Advance`, a block that has lost its last route has been listed, unless one of its changes is still waiting, which takes a `Window` at most. Routes that were tried and withdrawn make no difference to that. After a flush, the last incident to list a block or have a change to it lists it exactly if no session has a route to it.
-- **Good calls aren't refused.** Settings are refused only if they're out of order, and `Advance` only if it's more than `Quiet` behind the clock, and then it changes nothing.
+- **Good calls aren't refused.** Settings are refused only if they're out of order, an announcement only if its path is too long, and `Advance` only if it's more than `Quiet` behind the clock. A refused call changes nothing. Counting a path's networks is only tested.
 
 The proofs don't say which changes go together, so these are only tested:
 - Against a slow model that works out every incident, on feeds with several blocks in a call, stamps that are off and flushes at any time: which changes are grouped and where a group is cut, that no incident is empty or finishes early, the order of incidents and of what's in them, the networks named as causes, and the counts of updates and of other routes.

@@ -8,7 +8,7 @@ part rules/churn
 
 import ./grouping { Candidate, Group, Pool, are_candidates_of }
 import ./reach { Reach }
-import ./routes { Block, Change, Flap, Network, Route, touches }
+import ./routes { Block, Change, Flap, Network, Route, is_too_long, touches }
 import ./settling { Table, counts_find_every_route, has_news, path_after }
 
 // Times stop here instead of overflowing, so nothing is ever due later.
@@ -28,6 +28,9 @@ pub data BadSettings { settings: Settings }
 
 // The condenser has been given a time that's more than `quiet` after the caller's present one.
 pub data ClockAhead { clock: Moment }
+
+// The path has more than 255 networks. One that's repeated next to itself counts once.
+pub data PathTooLong {}
 
 pub data Incident {
   // In the order they settled. There are none if the incident only reports flaps, or a block that
@@ -126,16 +129,18 @@ export fn Condenser.new(settings: Settings) -> Condenser fails BadSettings {
 }
 
 // Notes that a session now reaches each of the blocks by this path.
-export fn Condenser.announce(
-  edit self,
-  at: Moment,
-  session: u64,
-  blocks: [Block],
-  path: [Network],
-) {
-  claim has_noted(@table, old @table, session, blocks, path)
-  claim @has_kept_time(old self, at)
+export fn Condenser.announce(edit self, at: Moment, session: u64, blocks: [Block], path: [Network])
+    fails PathTooLong {
+  claim fails == is_too_long(path)
+  claim if succeeds {
+    has_noted(@table, old @table, session, blocks, path) and @has_kept_time(old self, at)
+  } else {
+    identical(self, old self)
+  }
+
   claim terminates
+
+  if is_too_long(path) { fail PathTooLong {} }
 
   now = @move_clock(at)
   @record(now, session, blocks, path)
@@ -231,7 +236,7 @@ pub fn repeats_do_nothing(
   path: [Network],
 ) -> ProofOnly<Bool> {
   proved require every block in blocks { start.table.latest(Route { session, block }) == path }
-  claim result
+  claim if is_too_long(path) { fails } else { succeeds and result }
 
   var told = copy start, untold = copy start
   told.announce(at, session, blocks, path)

@@ -278,7 +278,7 @@ fn keep_common(edit common: List<Cause>, causes: [Cause]) {
     common.has(cause) == ((old common).has(cause) and causes.has(cause))
   }
 
-  // A burst soon has few causes in common, but a hostile path can have thousands.
+  // A burst soon has few causes in common, but a hostile path can have hundreds.
   if common.size <= 16 {
     common.retain(cause => causes.has(cause))
   } else {

@@ -15,6 +15,19 @@ pub type Network = u32
 // The networks that lead to a block, nearest first.
 pub type Path = List<Network>
 
+// Grouping a change can take time in the square of its path's networks, so longer ones are refused.
+const max_networks = 255
+
+// Real paths are padded, so a network that's repeated next to itself counts once.
+pub fn is_too_long(path: [Network]) -> Bool {
+  var networks = 0
+  for at, network in path {
+    if at == 0 or network != path[at - 1] { networks += 1 }
+  }
+
+  networks > max_networks
+}
+
 // A route that settled on something other than what it had. A path of none means no route.
 pub data Change {
   route: Route,

@@ -8,3 +8,9 @@ test "a block has no bits set after its length" {
 test "an IPv6 block that's spelled like an IPv4 one is still a block" {
   expect is_block(:v6(0, 0xFFFF_0000_0000), each(96, 104, 128))
 }
+
+test "a path may have 255 networks, however it's padded, and a loop counts each time" {
+  (variety, padding) = (each(2, 1000), each(1, 3))
+  longer = List.filled_by(256 * padding, n => Network(n / padding % variety))
+  expect is_too_long(longer) and not is_too_long(longer[padding..]) and not is_too_long([])
+}

@@ -2,7 +2,7 @@
 
 import random
 import ./causes { Cause }
-import ./churn { Condenser, Incident, default_settings }
+import ./churn { Condenser, Incident, PathTooLong, default_settings }
 import ./helpers { block, gained, lost, second }
 import ./routes { Block, Flap, Network, Route }
 
@@ -212,4 +212,18 @@ test "however a lost block flickers, it's listed once, as soon as it's both due 
   }
 
   expect watch.seen.last() == listing and watch.times.last() == dark_at
+}
+
+test "a path of 256 networks is refused, and doesn't even move the clock" {
+  var condenser = Watch([b], [1, 2, 3]).condenser
+  path = List.filled_by(256, n => Network(n + 1))
+  expect condenser.announce(second(1000), 1, [b], path) fails PathTooLong {}
+  expect condenser.advance(second(0)).is_empty() and condenser.flush().is_empty()
+}
+
+test "a path of 255 networks is kept whole, with all its padding" {
+  var condenser = Watch([b], [1, 2, 3]).condenser
+  path = List.filled_by(1255, n => Network(min(n + 1, 255)))
+  condenser.announce(second(0), 1, [b], path)
+  expect condenser.flush().map(incident => incident.changes[0].after) == [some(path)]
 }

@@ -17,6 +17,7 @@ package churn
 typedef struct {
   churn_Heap heap;
   churn_CondenserOrBadSettings made;
+  churn_NothingOrPathTooLong announced;
   churn_IncidentListOrClockAhead advanced;
   churn_IncidentList flushed;
 } state;
@@ -40,10 +41,11 @@ import (
 var _ string
 
 var (
-	// These four change nothing, and the condenser can still be used.
+	// These five change nothing, and the condenser can still be used.
 	ErrBadSettings = errors.New("churn: settings need 1µs <= Window <= Quiet <= MaxWait")
 	ErrBadBlock    = errors.New("churn: invalid address block")
 	ErrBadTime     = errors.New("churn: time is over 18,000 years from 1970")
+	ErrPathTooLong = errors.New("churn: path has more than 255 networks")
 	ErrClockAhead  = errors.New("churn: an earlier call gave a much later time (Flush recovers)")
 
 	ErrClosed = errors.New("churn: condenser is closed")
@@ -98,6 +100,9 @@ func New(settings Settings) (*Condenser, error) {
 
 // Announce notes that a session now reaches each block by this path of AS numbers, nearest first.
 // Neither slice is kept. As in BGP, a block's bits after its length are ignored.
+//
+// It gives ErrPathTooLong if the path has more than 255 networks, where one that's repeated next to
+// itself counts once. The session's old routes then stand, so withdraw those blocks instead.
 func (c *Condenser) Announce(at time.Time, session uint64, blocks []netip.Prefix, path []uint32) error {
 	moment, checked, err := cUpdate(at, blocks)
 	if err != nil {
@@ -107,9 +112,13 @@ func (c *Condenser) Announce(at time.Time, session uint64, blocks []netip.Prefix
 
 	c.mutex.Lock()
 	defer c.mutex.Unlock()
-	return c.call(func(heap *C.churn_Heap) C.churn_TryStatus {
-		return C.churn_try_Condenser_announce(heap, c.handle, moment, C.uint64_t(session), cSlice(checked), hops)
+	err = c.call(func(heap *C.churn_Heap) C.churn_TryStatus {
+		return C.churn_try_Condenser_announce(heap, c.handle, moment, C.uint64_t(session), cSlice(checked), hops, &c.state.announced)
 	})
+	if err == nil && c.state.announced.kind != C.churn_NothingOrPathTooLong_ok {
+		return ErrPathTooLong
+	}
+	return err
 }
 
 // Withdraw notes that a session no longer reaches any of the blocks.

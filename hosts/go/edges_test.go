@@ -83,9 +83,7 @@ func TestLongPathsLeaveNoTraceAndTheRestAreKept(t *testing.T) {
 
 		at, session, targets := second(20*step), uint64(rng.IntN(2)), nth(rng.IntN(3))[:min(1, rng.IntN(10))]
 		if networks > 255 {
-			if c.Announce(at.Add(time.Hour), session, targets, path) == nil {
-				t.Fatalf("a path of %d networks was accepted", networks)
-			}
+			fails(t, c.Announce(at.Add(time.Hour), session, targets, path), ErrPathTooLong)
 		} else {
 			check(t, c.Announce(at, session, targets, path))
 			check(t, twin.Announce(at, session, targets, path))

@@ -111,17 +111,18 @@ func TestAStormAmidNoiseIsOneIncident(t *testing.T) {
 	}
 }
 
-// A BGP message has room for about 16,000 networks.
+// A BGP message has room for about 16,000 networks, of which all but 255 have to be padding.
 func TestTheLongestPaths(t *testing.T) {
 	c, path := open(t), make([]uint32, 16_000)
 	for i := range path {
-		path[i] = uint32(i)
+		path[i] = uint32(i * 255 / len(path))
 	}
 	for n := range 20 {
 		check(t, c.Announce(second(0), 1, nth(n), path))
 	}
 	incidents := flush(t, c)
-	same(t, []int{len(incidents), len(incidents[0].Candidates)}, []int{1, len(path) - 1})
+	same(t, []int{len(incidents), len(incidents[0].Candidates)}, []int{1, 254})
+	same(t, incidents[0].Changes[0].After, path)
 }
 
 func TestMemoryIsReusedAndAFlushGivesSomeBack(t *testing.T) {

@@ -140,7 +140,7 @@ func TestAHostilePathStopsTheReplayInsteadOfStallingIt(t *testing.T) {
 		fmt.Fprintf(&feed, "0 announce 1 11.0.%d.0/24%s\n", n, &path)
 	}
 	err := replay(strings.NewReader(feed.String()), &out)
-	if err == nil || !strings.HasPrefix(err.Error(), "line 16000: ") || out.Len() > 0 {
+	if !errors.Is(err, churn.ErrPathTooLong) || !strings.HasPrefix(err.Error(), "line 16000: ") || out.Len() > 0 {
 		t.Fatalf("got %v and %d bytes", err, out.Len())
 	}
 }
