@@ -262,10 +262,12 @@ fn Condenser.record(edit self, now: Moment, session: u64, blocks: [Block], path:
     // A block that's named twice is news only the first time.
     invariant has_noted(@table, old @table, session, blocks[..at], path)
       and has_timed(@table, old @table, now)
+    invariant lists_truly(self, old self)
 
     match @table.record(Route { session, block }, path, now) {
       some(:begun) => @reach.begin_trial(block)
       some(:abandoned) => {
+        proof counts_find_every_route(@table)
         if @reach.abandon_trial(block) { @ready.push(Incident { unreachable: [block] }) }
       }
       none => {}
@@ -361,7 +363,19 @@ fn Condenser.close_incidents(edit self) {
 
   proof counts_find_every_route(@table)
   groups = @pool.take_groups()
-  for group in take groups {
+  spec taken = groups
+  for at, group in take groups {
+    invariant @ready.size == old @ready.size + at and lists_truly(self, old self)
+    invariant every n in old @ready.size..@ready.size {
+      every change in @ready[n].changes { (old @pool).copies(change) > 0 }
+    }
+
+    invariant every block: Block {
+      @pool.has_change_to(block)
+        or taken[at..].any(later => touches(later.changes, block))
+        or seems_reachable(@finished(), block) == @reach.is_trusted(block)
+    }
+
     Group { changes, candidates } = take group
     unreachable = @reach.report(changes)
     @ready.push(Incident { changes, candidates, unreachable })

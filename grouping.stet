@@ -1,7 +1,7 @@
 // Holds settled changes for a while, and groups those that share a cause.
 
 import ./causes { Cause, Link, are_causes_of, causes_of, has_gained, has_lost }
-import ./routes { Block, Change }
+import ./routes { Block, Change, touches }
 
 // A cause that fits every change of a group. `other_routes` counts the settled routes outside the
 // group that use its link, so the fewer there are, the likelier it is that the whole link went down
@@ -121,10 +121,20 @@ pub fn Pool.take_groups(edit self) -> List<Group> {
     @copies(change) + copies_in_groups(result, change) == (old self).copies(change)
   }
 
+  claim every block: Block {
+    (old self).has_change_to(block)
+      == (@has_change_to(block) or result.any(group => touches(group.changes, block)))
+  }
+
   claim @is_part_of(old self) and @waiting.size < old @waiting.size
 
   var groups = List<Group>()
-  for ids in @gather(@oldest) { groups.push(@take_group(ids)) }
+  for at, ids in @gather(@oldest) {
+    invariant @waiting.size <= old @waiting.size - at
+
+    groups.push(@take_group(ids))
+  }
+
   groups
 }
 
@@ -166,6 +176,8 @@ pub fn Pool.shrink(edit self) {
 // Returns, in order, the ids of the changes whose best cause is the same as this one's. If that's a
 // gained link that hides a failed one, they're in two parts: those that lost it, and the rest.
 fn Pool.gather(self, id: Int) -> List<List<Int>> {
+  claim not result.is_empty()
+
   cause = @best_cause(@waiting[id].causes) else return [[id]]
   var ids = @sharers[cause].keys()
   ids.retain(other => @best_cause(@waiting[other].causes) == cause)
@@ -181,6 +193,8 @@ fn Pool.gather(self, id: Int) -> List<List<Int>> {
 // Returns a link that at least nine in ten of the changes lost, if they outnumber the routes that
 // are still on it. Of several, it's the one that most lost, and then the lowest.
 fn Pool.failed_link(self, ids: [Int]) -> Link? {
+  claim if ids.is_empty() { result is none }
+
   var losses = Map<Link, Int>()
   for id in ids {
     for cause in @waiting[id].causes {
