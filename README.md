@@ -91,15 +91,16 @@ An incident speaks of the time that it finished, however late you collect it. A 
 ## What's proved, and what's tested
 These are proved for every feed, of the calls that aren't aborted. Time means the calls' stamps, and a flush counts as letting all time pass.
 - **No change is lost or reported twice.** A route that settles on a new path makes a change, which starts from where its last one ended. Each change is either still waiting or in exactly one incident, and an incident has no other changes. Only `Advance` and `Flush` hand incidents over, and they hand over all that have finished. After a flush, nothing is waiting, and each route's changes lead to the last path that it was given.
+- **Nor is any flap.** A route makes a flap exactly when `MaxWait` runs out before `Quiet` and finds it as it was, and the flap has its path, times and count of updates. Each flap is either still waiting or in exactly one incident, and an incident has no other flaps. After a flush, none is waiting.
 - **A repeat is never a change.** Announcing the path that a route already has does nothing but let time pass, and a change's paths before and after always differ. An update gives its path to all the routes that it names, and to no others.
 - **Links are blamed fairly.** A link is a candidate for having failed exactly when every change in the incident used it before and doesn't after. The same goes, the other way around, for a link that was gained. When the incident finishes, each "after" is still its route's settled path, though a newer path may be settling.
 - **Paths that are only tried aren't reported.** A change has the last path that was heard, and isn't made until the route has been quiet for `Quiet` or changing for `MaxWait`. It's marked as flapping exactly when `MaxWait` ran out first.
-- **No route is kept waiting.** After `Advance`, every route that was due has settled, and every change that settled a `Window` ago is in an incident. News never restarts `MaxWait`, and every announcement, withdrawal, advance and flush comes to an end.
-- **Unreachable blocks are reported truly.** An incident never lists a block to which some session has a route as it finishes. After `Advance`, a block that has lost its last route has been listed, unless one of its changes is still waiting, which takes a `Window` at most. Routes that were tried and withdrawn make no difference to that. After a flush, the last incident to list a block or have a change to it lists it exactly if no session has a route to it.
+- **No route is kept waiting.** After `Advance`, every route that was due has settled, and every change or flap from a `Window` ago is in an incident. News never restarts `MaxWait`, and every announcement, withdrawal, advance and flush comes to an end.
+- **Unreachable blocks are reported truly.** An incident never lists a block to which some session has a route as it finishes. After `Advance`, if a block has no route, then the last incident to list it or have a change to it does list it, unless another of its changes is waiting, which takes a `Window` at most. So routes that were tried and withdrawn can't put that off. After a flush, that incident lists the block exactly if it has no route.
 - **Good calls aren't refused.** Settings are refused only if they're out of order, an announcement only if its path is too long, and `Advance` only if it's more than `Quiet` behind the clock. A refused call changes nothing. Counting a path's networks is only tested.
 
 The proofs don't say which changes go together, so these are only tested:
-- Against a slow model that works out every incident, on feeds with several blocks in a call, stamps that are off and flushes at any time: which changes are grouped and where a group is cut, that no incident is empty or finishes early, the order of incidents and of what's in them, the networks named as causes, and the counts of updates and of other routes.
+- Against a slow model that works out every incident, on feeds with several blocks in a call, stamps that are off and flushes at any time: which changes are grouped and where a group is cut, which flaps go together and that their incident has nothing else, that no incident is empty or finishes early, the order of incidents and of what's in them, the networks named as causes, and the counts of updates and of other routes.
 - By examples, drawn failures and a simulated storm: that a link's failure stays together, and that its incident points to that link, even after a failover that's within the limit above.
 - The Go package, where the proofs stop: its checks and conversions, racing sessions and running out of memory.
 

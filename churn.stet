@@ -9,7 +9,7 @@ part rules/churn
 import ./grouping { Candidate, Group, Pool, are_candidates_of }
 import ./reach { Reach }
 import ./routes { Block, Change, Flap, Network, Route, is_too_long, touches }
-import ./settling { Table, counts_find_every_route, has_news, path_after }
+import ./settling { Table, copies_of, counts_find_every_route, has_news, path_after }
 
 // Times stop here instead of overflowing, so nothing is ever due later.
 const end_of_time = Moment.epoch() + Duration.from_seconds(Int.max_value())
@@ -64,6 +64,11 @@ pub type Condenser {
     @table.history.count(other => other == change)
       == @pool.copies(change) + copies_in(@ready, change) + copies_in(@reported, change)
   }
+  // So is each flap.
+  claim every flap: Flap {
+    copies_of(@table.flap_history, flap)
+      == copies_of(@flaps, flap) + flaps_in(@ready, flap) + flaps_in(@reported, flap)
+  }
   // An incident only counts as reported when a call returns it.
   claim every method except [advance, flush, hand_over] { @reported == old @reported }
   // Only an update can change what a session last said of a route.
@@ -76,6 +81,10 @@ pub type Condenser {
   // A path that a route only tries on its way is never reported.
   claim every method {
     @table.has_ripened_since(old @table, @clock else end_of_time)
+  }
+  // A route flaps exactly when its wait runs out before it's quiet, and finds it as it was.
+  claim every method {
+    @table.has_flapped_since(old @table, @clock else end_of_time)
   }
   // An incident never lists a block to which some session has a route as the incident finishes.
   claim every method { lists_truly(self, old self) }
@@ -97,6 +106,16 @@ pub type Condenser {
       and @clock is some(clock)
       and @table.settled_at(entry.change) <= clock
   }
+  claim every flap in @flaps {
+    @flaps[0].began + @settings.max_wait <= flap.began + @settings.max_wait
+      and @clock is some(clock)
+      and flap.began + @settings.max_wait <= clock
+  }
+  claim if @flaps.first() is some(oldest) {
+    every _, episode in @table.settling {
+      oldest.began + @settings.max_wait <= @table.settles_at(episode)
+    }
+  }
 
 export fn default_settings() -> Settings { Settings {} }
 
@@ -107,6 +126,7 @@ export fn Condenser.new(settings: Settings) -> Condenser fails BadSettings {
       and result.clock is none
       and result.finished().is_empty()
       and result.table.history.is_empty()
+      and result.table.flap_history.is_empty()
       and result.table.is_at_rest()
   }
 
@@ -185,6 +205,11 @@ export fn Condenser.advance(edit self, now: Moment) -> List<Incident> fails Cloc
     every _, entry in @pool.waiting { now < @table.settled_at(entry.change) + @settings.window }
   }
 
+  // Nor is any flap.
+  claim if succeeds {
+    every flap in @flaps { now < flap.began + @settings.max_wait + @settings.window }
+  }
+
   claim if succeeds { @has_told_of_blocks() }
 
   if @clock is some(clock) and clock - now > @settings.quiet { fail ClockAhead { clock } }
@@ -204,7 +229,11 @@ export fn Condenser.flush(edit self) -> List<Incident> {
     @table.history.count(other => other == change) == copies_in(@reported, change)
   }
 
-  // Those changes lead each route to the last path that was announced for it.
+  claim every flap: Flap {
+    copies_of(@table.flap_history, flap) == flaps_in(@reported, flap)
+  }
+
+  // The changes lead each route to the last path that was announced for it.
   claim every route: Route {
     path_after(@table.history, route) == (old @table).latest(route)
   }
@@ -287,6 +316,7 @@ fn Condenser.move_clock(edit self, at: Moment) -> Moment {
   while @step(now) {
     // No step brings news, so each route is as it was when the call began, until it settles.
     invariant @table.has_waited_since(old @table, now)
+    invariant @table.has_flapped_since(old @table, now)
 
     // A step settles a route, or else puts an early timer right, or else finishes an incident.
     decreases (@table.settling.size, @table.early_timers(), @pool.waiting.size + @flaps.size)

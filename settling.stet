@@ -14,6 +14,8 @@ pub type Table {
   episodes_begun: Int,
   // Every change that has ever settled.
   pub readonly history: ProofOnly<List<Change>>,
+  // Every flap that there has ever been.
+  pub readonly flap_history: ProofOnly<List<Flap>>,
 }
   // No route is forgotten while it settles, and no timer goes off late.
   claim every route: Route {
@@ -49,6 +51,7 @@ pub fn Table.new(quiet: Duration, max_wait: Duration) -> Table {
     timers: Heap(),
     episodes_begun: 0,
     history: proof_only([]),
+    flap_history: proof_only([]),
   }
 }
 
@@ -127,6 +130,16 @@ pub fn Table.wake(edit self) -> Outcome? {
   claim @history
     == if result is some(:changed(change)) { old @history + [change] } else { old @history }
 
+  claim @flap_history
+    == if result is some(:flapped(flap)) { old @flap_history + [flap] } else { old @flap_history }
+
+  claim if (old self).next_timer() is some(now) {
+    every flap: Flap {
+      (result is some(:flapped(found)) and found == flap)
+        == ((old self).is_flap(flap, now) and not @settling.has(flap.route))
+    }
+  }
+
   claim every block: Block {
     @settled_to(block) == (old self).settled_to(block) + routes_gained(result, block)
       and @tried_to(block) == (old self).tried_to(block) - Int(is_first_path(result, block))
@@ -151,7 +164,9 @@ pub fn Table.wake(edit self) -> Outcome? {
   }
 
   episode = @settling.swap_remove(timer.route) else panic("each timer has an episode")
-  @settle(timer.route, episode)
+  outcome = @settle(timer.route, episode)
+  proof trials_ignore(timer.route, @settling, old @settled, @settled)
+  outcome
 }
 
 // Frees the room that a burst took.
@@ -171,7 +186,10 @@ fn Table.settle(edit self, route: Route, take episode: Episode) -> Outcome {
   Episode { latest, began, ended, updates } = take episode
   if before == latest {
     if not is_flapping { return :unchanged }
-    return :flapped(Flap { route, path: latest, began, ended, updates })
+
+    flap = Flap { route, path: latest, began, ended, updates }
+    @flap_history = proof_only(@flap_history + [flap])
+    return :flapped(flap)
   }
 
   change = Change { route, before, after: latest, began, ended, updates, is_flapping }

@@ -9,6 +9,10 @@ spec fn copies_in(incidents: [Incident], change: Change) -> Int {
   incidents.sum(incident => incident.changes.count(other => other == change))
 }
 
+spec fn flaps_in(incidents: [Incident], flap: Flap) -> Int {
+  incidents.sum(incident => copies_of(incident.flaps, flap))
+}
+
 spec fn blames_fairly(incident: Incident) -> Bool {
   if incident.changes.is_empty() {
     incident.candidates.is_empty()

@@ -79,6 +79,29 @@ pub spec fn Table.has_ripened_since(self, before: Table, now: Moment) -> Bool {
     and every at in before.history.size..@history.size { before.is_ripe(@history[at], now) }
 }
 
+// By `now` the route's wait has run out before it went quiet, and found it as it was before.
+pub spec fn Table.is_flap(self, flap: Flap, now: Moment) -> Bool {
+  @settling.get(flap.route) is some(episode)
+    and flap.path == @settled.get(flap.route)
+    and flap.path == episode.latest
+    and flap.began == episode.began
+    and flap.ended == episode.ended
+    and flap.updates == episode.updates
+    and episode.began + @max_wait <= now
+    and episode.began + @max_wait < episode.ended + @quiet
+}
+
+// Each episode that has ended in a flap has been noted once, and nothing else has.
+pub spec fn Table.has_flapped_since(self, before: Table, now: Moment) -> Bool {
+  every flap: Flap {
+    has_ended = @settling.get(flap.route) != before.settling.get(flap.route)
+    copies_of(@flap_history, flap)
+      == copies_of(before.flap_history, flap) + Int(has_ended and before.is_flap(flap, now))
+  }
+}
+
+pub spec fn copies_of(flaps: [Flap], flap: Flap) -> Int { flaps.count(other => other == flap) }
+
 // How many timers will go off early, because their routes have had news since they were set.
 pub spec fn Table.early_timers(self) -> Int { @timers.items().count(timer => @is_early(timer)) }
 
@@ -99,12 +122,34 @@ pub spec fn Table.settled_to(self, block: Block) -> Int {
 }
 
 // How many have none, but were last announced.
-pub spec fn Table.tried_to(self, block: Block) -> Int {
-  @settling.keys().count(route => route.block == block and @is_tried(route))
+pub spec fn Table.tried_to(self, block: Block) -> Int { trials(@settling, @settled, block) }
+
+spec fn trials(settling: Map<Route, Episode>, settled: Map<Route, Path>, block: Block) -> Int {
+  settling.entry_list().count(entry => is_trial(entry.key, entry.value, settled, block))
 }
 
-spec fn Table.is_tried(self, route: Route) -> Bool {
-  not @settled.has(route) and @latest(route) is not none
+spec fn is_trial(route: Route, episode: Episode, settled: Map<Route, Path>, block: Block) -> Bool {
+  route.block == block and episode.latest is not none and not settled.has(route)
+}
+
+// The settled path of a route that's at rest makes no difference to the count.
+proof fn trials_ignore(
+  route: Route,
+  settling: Map<Route, Episode>,
+  before: Map<Route, Path>,
+  after: Map<Route, Path>,
+) {
+  require not settling.has(route)
+  require every other: Route { other == route or before.has(other) == after.has(other) }
+  claim every block: Block {
+    trials(settling, before, block) == trials(settling, after, block)
+  } by {
+    count_same(
+      settling.entry_list(),
+      entry => is_trial(entry.key, entry.value, before, block),
+      entry => is_trial(entry.key, entry.value, after, block),
+    )
+  }
 }
 
 pub proof fn counts_find_every_route(table: Table) {
