@@ -318,6 +318,11 @@ fn Condenser.move_clock(edit self, at: Moment) -> Moment {
     invariant @table.has_waited_since(old @table, now)
     invariant @table.has_flapped_since(old @table, now)
 
+    // So a block that had no route at one step has none at the next.
+    invariant every n in (old self).finished().size..@finished().size {
+      every block in @finished()[n].unreachable { @table.has_no_route_to(block) }
+    }
+
     // A step settles a route, or else puts an early timer right, or else finishes an incident.
     decreases (@table.settling.size, @table.early_timers(), @pool.waiting.size + @flaps.size)
   }

@@ -143,12 +143,6 @@ proof fn trials_ignore(
   require every other: Route { other == route or before.has(other) == after.has(other) }
   claim every block: Block {
     trials(settling, before, block) == trials(settling, after, block)
-  } by {
-    count_same(
-      settling.entry_list(),
-      entry => is_trial(entry.key, entry.value, before, block),
-      entry => is_trial(entry.key, entry.value, after, block),
-    )
   }
 }
 
