@@ -196,7 +196,10 @@ fn Pool.failed_link(self, ids: [Int]) -> Link? {
   claim if ids.is_empty() { result is none }
 
   var losses = Map<Link, Int>()
-  for id in ids {
+  for at, id in ids {
+    // Once more than a tenth have lost nothing, as in the first tables, no link can qualify.
+    if losses.is_empty() and 10 * at > ids.size { return none }
+
     for cause in @waiting[id].causes {
       if cause is :lost(link) { losses.increment(link) }
     }

@@ -169,3 +169,8 @@ test "a group that shares a lost link isn't cut" {
   for n, path in paths { pool.add(change(n, path, none), second(0)) }
   expect sizes(pool.take_all()) == [10]
 }
+
+test "a group is cut even if its whole first tenth lost nothing" {
+  expect sizes(fail_over(times(3, []) + times(27, [1, 2]))) == [3, 27]
+  expect sizes(fail_over(times(3, []) + times(26, [1, 2]))) == [29]
+}

@@ -87,14 +87,13 @@ pub fn Table.record(edit self, route: Route, path: [Network]?, now: Moment) -> T
     return if was_withdrawn { :begun } else { :abandoned }
   }
 
-  settled = @settled.get(route)
-  if settled == path { return none }
+  if @settled.get(route) == path { return none }
 
   episode = Episode { latest: path, began: now, ended: now, updates: 1 }
   @timers.push(Timer { due: @due(episode), order: @episodes_begun, route }, is_sooner)
   @settling[route] = episode
   @episodes_begun += 1
-  if settled is none { :begun } else { none }
+  if @settled.has(route) { none } else { :begun }
 }
 
 // When `wake` should next be called. No route settles before then.
