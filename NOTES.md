@@ -8,7 +8,7 @@
 2. Announcing an identical path again is never a change.
 3. A link is suspected of failing only if every route in that incident used it before and no longer does. "No longer does" speaks of the route's settled path, so a route may already have announced the link again, and be waiting to settle on it.
 4. The paths that a route only tries on its way are never reported, unless its wait is cut short by `MaxWait`, a flush or a stamp from ahead. No route is kept waiting forever, and one that `MaxWait` cuts short is always reported, as a change or a flap.
-5. A block is never called unreachable while some session has a route to it, and flickering can't put off its listing. A session has a route if it has a settled path, or its last word on the block was an announcement. A block that's left with no route is listed at once, or else by the incident of a change that's already waiting. An incident speaks of the time that it finished, however late it's collected.
+5. A block is never called unreachable while some session has a route to it, and flickering can't put off its listing. A session has a route if it has a settled path, or its last word on the block was an announcement. A block that the incidents have left as reachable, and that has no route, is listed at once, unless one of its changes is waiting for an incident that will look at it again. An incident speaks of the time that it finished, however late it's collected.
 
 ## Other rules
 - A link has no direction. A route that goes from 1–2 to 2–1 still uses that link, so it's not suspected.

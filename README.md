@@ -91,7 +91,7 @@ An incident speaks of the time that it finished, however late you collect it. A 
 ## What's proved, and what's tested
 These are proved for every feed, of the calls that aren't aborted. Time means the calls' stamps, and a flush counts as letting all time pass.
 - **No change is lost or reported twice.** A route that settles on a new path makes a change, which starts from where its last one ended. Each change is either still waiting or in exactly one incident, and an incident has no other changes. Only `Advance` and `Flush` hand incidents over, and they hand over all that have finished. After a flush, nothing is waiting, and each route's changes lead to the last path that it was given.
-- **Nor is any flap.** A route makes a flap exactly when `MaxWait` runs out before `Quiet` and finds it as it was, and the flap has its path, times and count of updates. Each flap is either still waiting or in exactly one incident, and an incident has no other flaps. After a flush, none is waiting.
+- **Nor is any flap.** A route makes a flap exactly when `MaxWait` runs out before `Quiet` and finds it as it was, and the flap has that path. Each flap is either still waiting or in exactly one incident, and an incident has no other flaps. After a flush, none is waiting.
 - **A repeat is never a change.** Announcing the path that a route already has does nothing but let time pass, and a change's paths before and after always differ. An update gives its path to all the routes that it names, and to no others.
 - **Links are blamed fairly.** A link is a candidate for having failed exactly when every change in the incident used it before and doesn't after. The same goes, the other way around, for a link that was gained. When the incident finishes, each "after" is still its route's settled path, though a newer path may be settling.
 - **Paths that are only tried aren't reported.** A change has the last path that was heard, and isn't made until the route has been quiet for `Quiet` or changing for `MaxWait`. It's marked as flapping exactly when `MaxWait` ran out first.
