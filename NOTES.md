@@ -1,21 +1,25 @@
 # Notes
 
 ## Open questions about the spec
-- **Should a session's routes be limited too?** They aren't, since the owner gave no limit. With a short route on each link of a path of 255 networks, each route on that path takes about 1 ms to group. So 20 take 0.03 s, but the 15,000 that fit in one BGP message hold the condenser for about 14 s.
+- **May a session's incident come between the two parts of a cut one?** It doesn't. Incidents that finish together come oldest change first, but a cut incident's second part has always come straight after its first, even if another that finishes then has an older change. Feeds without session calls have to stay as they are, so the same goes for a session's incident.
 
 ## Rules that must always hold
 1. Each settled change, and each flap, belongs to exactly one incident. None is lost, and none is reported twice.
 2. Announcing an identical path again is never a change.
 3. A link is suspected of failing only if every route in that incident used it before and no longer does. "No longer does" speaks of the route's settled path, so a route may already have announced the link again, and be waiting to settle on it.
-4. The paths that a route only tries on its way are never reported, unless its wait is cut short by `MaxWait`, a flush or a stamp from ahead. No route is kept waiting forever, and one that `MaxWait` cuts short is always reported, as a change or a flap.
+4. The paths that a route only tries on its way are never reported, unless its wait is cut short by `MaxWait`, a flush or a stamp from ahead. No route waits beyond `MaxWait`, even if its session is loading. If `MaxWait` runs out less than `Quiet` after the route's own last update, it's always reported, as a flap or as a change that's marked as flapping, and no other route is reported in those ways. Being held isn't an update, so a held route that `MaxWait` finds quiet on its old path stays silent.
 5. A block is never called unreachable while some session has a route to it, and flickering can't put off its listing. A session has a route if it has a settled path, or its last word on the block was an announcement. A block that the incidents have left as reachable, and that has no route, is listed at once, unless one of its changes is waiting for an incident that will look at it again. An incident speaks of the time that it finished, however late it's collected.
+6. An incident names a session only if every change in it is that session's own, of that kind, and every such change is in an incident that does.
+7. Down, and the down within an up, leaves the session no announced route, and touches no other session's. One session's loading never holds another's routes.
 
 ## Other rules
 - A link has no direction. A route that goes from 1–2 to 2–1 still uses that link, so it's not suspected.
 - A route's first announcement is a change, from no path to a path.
 - A block is unreachable for the whole exchange, when no session has a route to that exact block. A larger block that covers it doesn't count.
-- A repeated announcement or withdrawal doesn't put off a route's settling, and isn't counted among its updates.
+- A repeated announcement or withdrawal doesn't put off a route's settling, and isn't counted among its updates. Nor is it the route's last update, so withdrawing a route that a down has withdrawn leaves the change the session's own.
 - Withdrawing a route that was never announced does nothing.
+- A down doesn't withdraw a route twice. So a route that a complete table left out stays an ordinary change, even if the session goes down again before it settles.
+- An up while the session is loading withdraws what it has loaded, and gives it a whole `MaxWait` to load again. Each route's own `MaxWait` runs on.
 - A change that shares no cause with another is an incident of its own, however small.
 - A change or a flap that comes exactly one window after an incident's first is too late for it.
 - If incidents of changes and one of flaps finish at the same moment, the flaps come last.
