@@ -72,7 +72,7 @@ pub type Condenser {
   // An incident only counts as reported when a call returns it.
   claim every method except [advance, flush, hand_over] { @reported == old @reported }
   // Only an update can change what a session last said of a route.
-  claim every method except [announce, withdraw, record] {
+  claim every method except [announce, withdraw, down, record] {
     every route: Route { @table.latest(route) == (old @table).latest(route) }
   }
   claim every incident in @ready { blames_fairly(incident) }
@@ -174,6 +174,13 @@ export fn Condenser.withdraw(edit self, at: Moment, session: u64, blocks: [Block
 
   now = @move_clock(at)
   @record(now, session, blocks, none)
+}
+
+// Notes that a session has gone down. That withdraws each of its routes whose last word was an
+// announcement: IPv4 first, then by address, then shortest first.
+export fn Condenser.down(edit self, at: Moment, session: u64) {
+  now = @move_clock(at)
+  @record(now, session, @table.announced.blocks_of(session), none)
 }
 
 // Lets time pass until `now`, and returns the incidents that have finished since the last call.

@@ -307,3 +307,20 @@ test "the caller may be up to a quiet time behind the clock" {
   expect condenser.advance(second(90)).is_empty()
   expect condenser.advance(second(89)) fails ClockAhead { .. }
 }
+
+test "a down withdraws what the session last announced, settled or not, and nothing else" {
+  var condenser = loaded()
+  condenser.withdraw(second(0), 1, [block(1)])
+  condenser.announce(second(0), 1, [block(2)], [1, 5, 6])
+  condenser.down(second(1), 1)
+  [incident] = condenser.flush() else panic("expected one incident")
+  expect incident.changes.map(change => (change.route, change.ended, change.updates))
+    == [(route(1, 1), second(0), 1), (route(1, 0), second(1), 1)]
+}
+
+test "an announcement after a down is accepted, even without an up" {
+  var condenser = loaded()
+  condenser.down(second(0), 1)
+  condenser.announce(second(1), 1, [block(0)], [1, 5, 6])
+  expect condenser.flush().map(incident => incident.routes()) == [[route(1, 1)]]
+}

@@ -8,6 +8,8 @@ import ./grouping { Candidate }
 import ./helpers { block, route, second }
 import ./routes { Block, Change, Flap, Network, Path, Route }
 
+const most_blocks = 24
+
 // The world is small, so that steps often meet.
 type Few = Int where 0 <= it < 3
 type Hop = u32 where it < 5
@@ -16,7 +18,15 @@ type Pause = Int where 1 <= it <= 6
 // How many seconds a call's stamp is ahead of the true time. A late one is behind.
 type Skew = Int where -6 <= it <= 6
 type Update { skew: Skew, session: Few, blocks: List<Few> }
-type Step = announce(Update, List<Hop>) | withdraw(Update) | advance(Skew) | flush | wait(Pause)
+type Event = down
+
+type Step =
+  | announce(Update, List<Hop>)
+  | withdraw(Update)
+  | tell(Event, Skew, Few)
+  | advance(Skew)
+  | flush
+  | wait(Pause)
 
 // The settings, in seconds.
 table Waits | window: Int | quiet: Int | max_wait: Int {
@@ -64,6 +74,13 @@ fn Model.hear(edit self, key: Route, path: Path?) {
   if not @has_route_to(key.block) and @spared.swap_remove(key.block) {
     expect @thought_reachable.swap_remove(key.block)
     @finished.push(Incident { unreachable: [key.block] })
+  }
+}
+
+// Every block here is `block(n)` for a small n, so this takes them in order.
+fn Model.go_down(edit self, session: Int) {
+  for n in 0..most_blocks {
+    if @routes.get(route(session, n))?.latest is not none { @hear(route(session, n), none) }
   }
 }
 
@@ -271,6 +288,16 @@ fn Pair.update(edit self, at: Int, session: Int, blocks: [Int], path: Path?) {
   }
 }
 
+fn Pair.tell(edit self, at: Int, session: Int, event: Event) {
+  @model.move_to(at)
+  match event {
+    :down => {
+      @model.go_down(session)
+      @condenser.down(second(at), u64(session))
+    }
+  }
+}
+
 fn Pair.advance(edit self, at: Int) {
   if @model.has_clock and at < @model.now - @model.waits.quiet {
     expect @condenser.advance(second(at)) fails ClockAhead { .. }
@@ -297,6 +324,7 @@ fn Pair.run(edit self, step: Step, is_polled: Bool) {
   match step {
     :announce(update, hops) => @send(update, hops.map(hop => Network(hop)))
     :withdraw(update) => @send(update, none)
+    :tell(event, skew, session) => @tell(@time + skew, session, event)
     :advance(skew) => @advance(@time + skew)
     :flush => @flush()
     :wait(seconds) => {
@@ -347,7 +375,8 @@ test "the condenser keeps the rules on long, busy feeds" {
 // A cut takes ten changes or more, which is more than the feeds above have routes.
 test "the condenser keeps the rules when many routes move together" {
   var rng = random.new(u64(each(0..150))), pair = Pair(Waits.widest)
-  (size, usual, backup) = (rng.between(9, 24), random_path(edit rng), random_path(edit rng))
+  size = rng.between(9, most_blocks)
+  (usual, backup) = (random_path(edit rng), random_path(edit rng))
   for n in 0..size { pair.update(0, 0, [n], mostly(usual, edit rng)) }
 
   // Another session stays on part of the usual path, with about as many routes as move, or none.

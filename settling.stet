@@ -2,6 +2,7 @@
 
 part rules/settling
 
+import ./route_set { RouteSet }
 import ./routes { Block, Change, Flap, Network, Path, Route }
 
 pub type Table {
@@ -9,6 +10,8 @@ pub type Table {
   pub readonly max_wait: Duration,
   pub readonly settled: Map<Route, Path>,
   pub readonly settling: Map<Route, Episode>,
+  // The routes whose last word was an announcement.
+  pub readonly announced: RouteSet,
   // One for each episode. An update doesn't move its route's timer, so a timer may go off early.
   timers: Heap<Timer>,
   episodes_begun: Int,
@@ -48,6 +51,7 @@ pub fn Table.new(quiet: Duration, max_wait: Duration) -> Table {
     max_wait,
     settled: Map(),
     settling: Map(),
+    announced: RouteSet(),
     timers: Heap(),
     episodes_begun: 0,
     history: proof_only([]),
@@ -83,7 +87,10 @@ pub fn Table.record(edit self, route: Route, path: [Network]?, now: Moment) -> T
     episode.latest = path
     episode.ended = now
     episode.updates += 1
-    if was_withdrawn == (path is none) or @settled.has(route) { return none }
+    if was_withdrawn == (path is none) { return none }
+
+    if was_withdrawn { @announced.add(route) } else { @announced.remove(route) }
+    if @settled.has(route) { return none }
     return if was_withdrawn { :begun } else { :abandoned }
   }
 
@@ -93,7 +100,11 @@ pub fn Table.record(edit self, route: Route, path: [Network]?, now: Moment) -> T
   @timers.push(Timer { due: @due(episode), order: @episodes_begun, route }, is_sooner)
   @settling[route] = episode
   @episodes_begun += 1
-  if @settled.has(route) { none } else { :begun }
+  if path is none { @announced.remove(route) }
+  if @settled.has(route) { return none }
+
+  @announced.add(route)
+  :begun
 }
 
 // When `wake` should next be called. No route settles before then.
