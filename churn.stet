@@ -72,7 +72,7 @@ pub type Condenser {
   // An incident only counts as reported when a call returns it.
   claim every method except [advance, flush, hand_over] { @reported == old @reported }
   // Only an update can change what a session last said of a route.
-  claim every method except [announce, withdraw, down, record] {
+  claim every method except [announce, withdraw, down, up, record] {
     every route: Route { @table.latest(route) == (old @table).latest(route) }
   }
   claim every incident in @ready { blames_fairly(incident) }
@@ -112,8 +112,8 @@ pub type Condenser {
       and flap.began + @settings.max_wait <= clock
   }
   claim if @flaps.first() is some(oldest) {
-    every _, episode in @table.settling {
-      oldest.began + @settings.max_wait <= @table.settles_at(episode)
+    every route, episode in @table.settling {
+      oldest.began + @settings.max_wait <= @table.settles_at(route, episode)
     }
   }
 
@@ -181,6 +181,22 @@ export fn Condenser.withdraw(edit self, at: Moment, session: u64, blocks: [Block
 export fn Condenser.down(edit self, at: Moment, session: u64) {
   now = @move_clock(at)
   @record(now, session, @table.announced.blocks_of(session), none)
+  @table.stop_loading(session, now)
+}
+
+// Notes that a session has come up. That does all that `down` does, and the session is then loading
+// until its table is complete, it goes down or `max_wait` has passed. Meanwhile none of its routes
+// settles by going quiet.
+export fn Condenser.up(edit self, at: Moment, session: u64) {
+  now = max(@clock else at, at)
+  @down(now, session)
+  @table.begin_loading(session, now)
+}
+
+// Notes that a session has sent its whole table. If it isn't loading, this only lets time pass.
+export fn Condenser.complete(edit self, at: Moment, session: u64) {
+  now = @move_clock(at)
+  if @table.loads.is_loading(session, now) { @table.stop_loading(session, now) }
 }
 
 // Lets time pass until `now`, and returns the incidents that have finished since the last call.
@@ -204,7 +220,7 @@ export fn Condenser.advance(edit self, now: Moment) -> List<Incident> fails Cloc
 
   // No route is kept waiting past its time.
   claim if succeeds {
-    every _, episode in @table.settling { now < @table.settles_at(episode) }
+    every route, episode in @table.settling { now < @table.settles_at(route, episode) }
   }
 
   // Nor is any change.
@@ -255,7 +271,7 @@ export fn Condenser.flush(edit self) -> List<Incident> {
   @clock = none
 
   // A flush usually follows the first tables, which are a far larger burst than any that's to come.
-  @table.shrink()
+  @table.restart()
   @pool.shrink()
   proof always_tells_of_blocks(self)
   prove every block: Block { not @pool.has_change_to(block) }
@@ -287,7 +303,7 @@ fn Condenser.hand_over(edit self) -> List<Incident> {
 
 fn Condenser.record(edit self, now: Moment, session: u64, blocks: [Block], path: [Network]?) {
   proved require @clock == now
-  proved require every _, episode in @table.settling { now < @table.settles_at(episode) }
+  proved require every route, episode in @table.settling { now < @table.settles_at(route, episode) }
   claim has_timed(@table, old @table, now)
   claim has_noted(@table, old @table, session, blocks, path)
   claim if blocks.all(block => (old @table).latest(Route { session, block }) == path) {
@@ -330,8 +346,8 @@ fn Condenser.move_clock(edit self, at: Moment) -> Moment {
       every block in @finished()[n].unreachable { @table.has_no_route_to(block) }
     }
 
-    // A step settles a route, or else puts an early timer right, or else finishes an incident.
-    decreases (@table.settling.size, @table.early_timers(), @pool.waiting.size + @flaps.size)
+    // A step settles a route, or else deals with an idle timer, or else finishes an incident.
+    decreases (@table.settling.size, @table.idle_timers(), @pool.waiting.size + @flaps.size)
   }
 
   now
@@ -343,10 +359,10 @@ fn Condenser.step(edit self, now: Moment) -> Bool {
   claim @table.has_waited_since(old @table, now)
   claim result or @is_done_until(now)
   claim if result {
-    (@table.settling.size, @table.early_timers(), @pool.waiting.size + @flaps.size)
+    (@table.settling.size, @table.idle_timers(), @pool.waiting.size + @flaps.size)
       < (
         old @table.settling.size,
-        (old @table).early_timers(),
+        (old @table).idle_timers(),
         old @pool.waiting.size + old @flaps.size,
       )
   }

@@ -324,3 +324,14 @@ test "an announcement after a down is accepted, even without an up" {
   condenser.announce(second(1), 1, [block(0)], [1, 5, 6])
   expect condenser.flush().map(incident => incident.routes()) == [[route(1, 1)]]
 }
+
+test "a flush lets loading run out, however long that is, and time then starts afresh" {
+  max_wait = each(30s, Duration.from_seconds(Int.max_value()))
+  var condenser = Condenser(Settings { quiet: 1us, max_wait, window: 1us })
+  condenser.up(second(1000), 1)
+  condenser.announce(second(1000), 1, [block(0)], [1, 2])
+  expect condenser.flush().size == 1
+
+  condenser.withdraw(second(0), 1, [block(0)])
+  expect condenser.advance(second(1)).size == 1
+}

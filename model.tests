@@ -18,7 +18,7 @@ type Pause = Int where 1 <= it <= 6
 // How many seconds a call's stamp is ahead of the true time. A late one is behind.
 type Skew = Int where -6 <= it <= 6
 type Update { skew: Skew, session: Few, blocks: List<Few> }
-type Event = down
+type Event = down | up | complete
 
 type Step =
   | announce(Update, List<Hop>)
@@ -35,10 +35,17 @@ table Waits | window: Int | quiet: Int | max_wait: Int {
   narrow    | 2           | 4          | 9
   narrowest | 1           | 4          | 9
   all_equal | 3           | 3          | 3
+  patient   | 2           | 2          | 20
 }
 
-// `heard` has the times of the updates since the route last settled.
-type Known { settled: Path? = none, latest: Path? = none, heard: List<Int> = [] }
+type Known {
+  settled: Path? = none,
+  latest: Path? = none,
+  // The times of the updates since the route last settled.
+  heard: List<Int> = [],
+  // The last of those, or when its session stopped loading, if that was later.
+  quiet_from: Int = 0,
+}
 
 // A change that no incident has had yet.
 type Waiting { change: Change, settled_at: Int, causes: List<Cause> }
@@ -49,6 +56,8 @@ type Model {
   has_clock: Bool = false,
   now: Int = 0,
   routes: Map<Route, Known> = Map(),
+  // The sessions that are loading, and when each came up.
+  loading: Map<u64, Int> = Map(),
   // In the order they began to change.
   settling: List<Route> = [],
   // In the order they settled.
@@ -68,6 +77,7 @@ fn Model.hear(edit self, key: Route, path: Path?) {
   if known.latest != path {
     known.latest = path
     known.heard.push(@now)
+    known.quiet_from = @now
     _ = @settling.push_unique(key)
   }
 
@@ -82,12 +92,23 @@ fn Model.go_down(edit self, session: Int) {
   for n in 0..most_blocks {
     if @routes.get(route(session, n))?.latest is not none { @hear(route(session, n), none) }
   }
+
+  @stop_loading(u64(session))
+}
+
+fn Model.stop_loading(edit self, session: u64) {
+  if @loading.swap_remove(session) is none { return }
+
+  for key in @settling {
+    if key.session == session { @routes[key].quiet_from = @now }
+  }
 }
 
 fn Model.settle_if_due(edit self, key: Route) {
   known = copy @routes[key]
   (began, ended) = (known.heard[0], known.heard[known.heard.size - 1])
-  if @now - ended < @waits.quiet and @now - began < @waits.max_wait { return }
+  is_quiet = not @loading.has(key.session) and @now - known.quiet_from >= @waits.quiet
+  if not is_quiet and @now - began < @waits.max_wait { return }
 
   @routes[key] = Known { settled: known.latest, latest: known.latest }
   @settling.retain(other => other != key)
@@ -249,6 +270,10 @@ fn Model.tick(edit self) {
     @finished.push(Incident { flaps: replace(edit @flaps, []) })
   }
 
+  for session, came_up in copy @loading {
+    if came_up + @waits.max_wait == @now { @stop_loading(session) }
+  }
+
   for key in copy @settling { @settle_if_due(key) }
   expect @waiting.all(other => @now < other.settled_at + @waits.window)
 
@@ -295,6 +320,15 @@ fn Pair.tell(edit self, at: Int, session: Int, event: Event) {
       @model.go_down(session)
       @condenser.down(second(at), u64(session))
     }
+    :up => {
+      @model.go_down(session)
+      @model.loading[u64(session)] = @model.now
+      @condenser.up(second(at), u64(session))
+    }
+    :complete => {
+      @model.stop_loading(u64(session))
+      @condenser.complete(second(at), u64(session))
+    }
   }
 }
 
@@ -309,6 +343,7 @@ fn Pair.advance(edit self, at: Int) {
 }
 
 fn Pair.flush(edit self) {
+  while not @model.loading.is_empty() { @model.tick() }
   for _ in 0..@model.waits.quiet + @model.waits.window { @model.tick() }
   @model.has_clock = false
   expect @model.settling.is_empty() and @model.waiting.is_empty() and @model.flaps.is_empty()
@@ -370,6 +405,27 @@ test "the condenser keeps the rules on long, busy feeds" {
   (withdrawals, is_untidy) = (each(2, 8), each(false, true))
   steps = List.filled_by(600, _ => random_step(edit rng, withdrawals, is_untidy))
   compare(steps, each(Waits.widest, Waits.narrowest, Waits.all_equal))
+}
+
+// Few paths are used, so that a table is often sent again as it was, and links are often shared.
+fn session_step(edit rng: random.Rng, is_untidy: Bool) -> Step {
+  paths: List<List<Hop>> = [[0, 1, 2], [0, 1, 3], [4]]
+  match random_step(edit rng, withdrawals: 4, is_untidy: is_untidy) {
+    :announce(update, _) => :announce(update, paths[rng.below(paths.size)])
+    :withdraw(update) if rng.chance(0.7) =>
+      :tell(Event.all[rng.below(3)], update.skew, update.session)
+    other => other
+  }
+}
+
+test "the condenser keeps the rules as sessions go down and come back" {
+  var rng = random.new(u64(each(0..15)))
+  (pauses, is_untidy) = (each(0.0, 0.3), each(false, true))
+  steps = List.filled_by(600, _ => {
+    if rng.chance(pauses) { Step.wait(1) } else { session_step(edit rng, is_untidy) }
+  })
+
+  compare(steps, each(Waits.widest, Waits.narrowest, Waits.all_equal, Waits.patient))
 }
 
 // A cut takes ten changes or more, which is more than the feeds above have routes.

@@ -2,6 +2,7 @@
 
 part rules/settling
 
+import ./loading { Loads }
 import ./route_set { RouteSet }
 import ./routes { Block, Change, Flap, Network, Path, Route }
 
@@ -12,8 +13,13 @@ pub type Table {
   pub readonly settling: Map<Route, Episode>,
   // The routes whose last word was an announcement.
   pub readonly announced: RouteSet,
-  // One for each episode. An update doesn't move its route's timer, so a timer may go off early.
+  // While a session is loading, none of its routes settles by going quiet.
+  pub readonly loads: Loads,
+  // At least one for each episode. A timer is never moved, so it may go off early, or after its
+  // episode has ended.
   timers: Heap<Timer>,
+  // The routes whose timers count on loading's running out. If it stops sooner, they need new ones.
+  put_off: RouteSet,
   episodes_begun: Int,
   // Every change that has ever settled.
   pub readonly history: ProofOnly<List<Change>>,
@@ -21,11 +27,8 @@ pub type Table {
   pub readonly flap_history: ProofOnly<List<Flap>>,
 }
   // No route is forgotten while it settles, and no timer goes off late.
-  claim every route: Route {
-    @timers.items().count(timer => timer.route == route) == Int(@settling.has(route))
-  }
-  claim every timer in @timers.items() {
-    @settling.get(timer.route) is some(episode) and timer.due <= @settles_at(episode)
+  claim every route, _ in @settling {
+    any timer in @timers.items() { timer.route == route and @is_in_time(timer) }
   }
   claim is_heap(@timers.items(), is_sooner)
   claim every _, episode in @settling { episode.began <= episode.ended }
@@ -33,8 +36,8 @@ pub type Table {
   claim every route: Route { @settled.get(route) == path_after(@history, route) }
   claim is_unbroken(@history)
 
-// The updates that a route has had since it last settled.
-pub data Episode { latest: Path?, began: Moment, ended: Moment, updates: Int }
+// The updates that a route has had since it last settled. No two episodes have the same `order`.
+pub data Episode { latest: Path?, began: Moment, ended: Moment, updates: Int, order: Int }
 
 // `order` makes routes that are due together settle in the order in which they began to change.
 type Timer { due: Moment, order: Int, route: Route }
@@ -52,7 +55,9 @@ pub fn Table.new(quiet: Duration, max_wait: Duration) -> Table {
     settled: Map(),
     settling: Map(),
     announced: RouteSet(),
+    loads: Loads(max_wait),
     timers: Heap(),
+    put_off: RouteSet(),
     episodes_begun: 0,
     history: proof_only([]),
     flap_history: proof_only([]),
@@ -96,8 +101,11 @@ pub fn Table.record(edit self, route: Route, path: [Network]?, now: Moment) -> T
 
   if @settled.get(route) == path { return none }
 
-  episode = Episode { latest: path, began: now, ended: now, updates: 1 }
-  @timers.push(Timer { due: @due(episode), order: @episodes_begun, route }, is_sooner)
+  episode = Episode { latest: path, began: now, ended: now, updates: 1, order: @episodes_begun }
+  @timers.push(
+    Timer { due: @due(episode, held_until: none), order: episode.order, route },
+    is_sooner,
+  )
   @settling[route] = episode
   @episodes_begun += 1
   if path is none { @announced.remove(route) }
@@ -107,18 +115,34 @@ pub fn Table.record(edit self, route: Route, path: [Network]?, now: Moment) -> T
   :begun
 }
 
+// Holds the session's routes until `stop_loading`, or else for `max_wait`.
+pub fn Table.begin_loading(edit self, session: u64, now: Moment) { @loads.begin(session, now) }
+
+// If the session is loading, its routes' quiet time starts now.
+pub fn Table.stop_loading(edit self, session: u64, now: Moment) {
+  @loads.stop(session, now)
+  for block in @put_off.blocks_of(session) {
+    route = Route { session, block }
+    episode = @settling.get(route) else continue
+    due = @due(episode, @loads.end_of(session))
+    @timers.push(Timer { due, order: episode.order, route }, is_sooner)
+  }
+
+  @put_off.remove_session(session)
+}
+
 // When `wake` should next be called. No route settles before then.
 pub fn Table.next_timer(self) -> Moment? {
   claim if result is none { @is_at_rest() }
   claim if result is some(due) {
-    every _, episode in @settling { due <= @settles_at(episode) }
+    every route, episode in @settling { due <= @settles_at(route, episode) }
   }
 
   proof heap_root_is_minimum(@timers.items(), is_sooner)
   @timers.peek()?.due
 }
 
-// Handles the next timer. Returns none if its route has had news since, and has to wait longer.
+// Handles the next timer. Returns none if its episode has to wait longer, or has already ended.
 pub fn Table.wake(edit self) -> Outcome? {
   claim every route: Route { @latest(route) == (old self).latest(route) }
   claim if (old self).next_timer() is some(now) {
@@ -158,18 +182,22 @@ pub fn Table.wake(edit self) -> Outcome? {
   // Each call makes progress.
   claim if result is none {
     identical(@settling, old @settling)
-      and (@is_at_rest() or @early_timers() < (old self).early_timers())
+      and (@is_at_rest() or @idle_timers() < (old self).idle_timers())
   } else {
     @settling.size < old @settling.size
   }
 
   timer = copy try @timers.peek()
-  due = @due(@settling[timer.route])
   @timers.pop(is_sooner)
+  waiting = try @settling.get(timer.route)
+  if waiting.order != timer.order { return none }
+
+  due = @due(waiting, @loads.end_of(timer.route.session))
   if due > timer.due {
+    if @loads.is_loading(timer.route.session, waiting.ended) { @put_off.add(timer.route) }
     @timers.push(Timer { ..timer, due }, is_sooner)
-    prove @timers.items().count(each => (old self).is_early(each)) < (old self).early_timers()
-    proof count_same(@timers.items(), each => @is_early(each), each => (old self).is_early(each))
+    prove @timers.items().count(each => (old self).is_idle(each)) < (old self).idle_timers()
+    proof count_same(@timers.items(), each => @is_idle(each), each => (old self).is_idle(each))
     return none
   }
 
@@ -179,21 +207,26 @@ pub fn Table.wake(edit self) -> Outcome? {
   outcome
 }
 
-// Frees the room that a burst took.
-pub fn Table.shrink(edit self) {
+// Forgets when sessions loaded, so that time can start afresh, and frees the room that a burst
+// took.
+pub fn Table.restart(edit self) {
+  proved require @is_at_rest()
+
+  @loads = Loads(@max_wait)
+  @put_off = RouteSet()
   @settling.shrink_to_fit()
   @timers.shrink_to_fit()
 }
 
 fn Table.settle(edit self, route: Route, take episode: Episode) -> Outcome {
-  is_flapping = @due(episode) < episode.ended + @quiet
+  is_flapping = episode.began + @max_wait < episode.ended + @quiet
   before = if episode.latest is some(path) {
     @settled.put(route, path)
   } else {
     @settled.swap_remove(route)
   }
 
-  Episode { latest, began, ended, updates } = take episode
+  Episode { latest, began, ended, updates, .. } = take episode
   if before == latest {
     if not is_flapping { return :unchanged }
 
@@ -207,8 +240,9 @@ fn Table.settle(edit self, route: Route, take episode: Episode) -> Outcome {
   :changed(change)
 }
 
-fn Table.due(self, episode: Episode) -> Moment {
-  min(episode.ended + @quiet, episode.began + @max_wait)
+fn Table.due(self, episode: Episode, held_until: Moment?) -> Moment {
+  quiet_from = max(episode.ended, held_until else episode.ended)
+  min(quiet_from + @quiet, episode.began + @max_wait)
 }
 
 fn is_sooner(a: Timer, b: Timer) -> Bool { (a.due, a.order) < (b.due, b.order) }

@@ -88,3 +88,28 @@ test "routes that are due together settle in the order they began" {
   for n in [5, 3, 4] { table.hear(n, [1], at: 0) }
   expect table.changes_by(10).map(change => change.route) == [route(1, 5), route(1, 3), route(1, 4)]
 }
+
+test "a held route goes quiet from when loading stops, or runs out of its own wait" {
+  var table = loaded()
+  table.begin_loading(1, second(0))
+  table.hear(0, none, at: 0)
+  (stop, due) = each((5, 15), (15, 25), (25, 30))
+  expect table.changes_by(stop).is_empty()
+
+  table.stop_loading(1, second(stop))
+  expect table.changes_by(due - 1).is_empty()
+  expect table.changes_by(due).map(change => change.is_flapping) == [false]
+}
+
+test "a timer that's left over from a hold doesn't move its route's next change up the order" {
+  var table = Table.new(10s, 100s)
+  table.begin_loading(1, second(0))
+  table.hear(0, [1], at: 0)
+  expect table.changes_by(20).is_empty()
+
+  // The hold has set route 0's timer for 100, which is when its next change is due too.
+  table.stop_loading(1, second(20))
+  expect table.changes_by(90).size == 1
+  for n in [1, 0] { table.hear(n, [2], at: 90) }
+  expect table.changes_by(100).map(change => change.route) == [route(1, 1), route(1, 0)]
+}

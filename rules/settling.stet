@@ -24,9 +24,14 @@ pub spec fn is_unbroken(changes: [Change]) -> Bool {
   last.before == path_after(earlier, last.route) and is_unbroken(earlier)
 }
 
-// A route settles when it has been quiet for long enough, or else when its wait runs out.
-pub spec fn Table.settles_at(self, episode: Episode) -> Moment {
-  min(episode.ended + @quiet, episode.began + @max_wait)
+// A route settles when it has been quiet for long enough, or else when its wait runs out. The time
+// before its session's loading stops doesn't count as quiet.
+pub spec fn Table.settles_at(self, route: Route, episode: Episode) -> Moment {
+  if @loads.end_of(route.session) is some(end) and episode.ended < end {
+    min(end + @quiet, episode.began + @max_wait)
+  } else {
+    min(episode.ended + @quiet, episode.began + @max_wait)
+  }
 }
 
 pub spec fn Table.settled_at(self, change: Change) -> Moment {
@@ -35,7 +40,11 @@ pub spec fn Table.settled_at(self, change: Change) -> Moment {
 
 // The route's episode, unless it will have settled by `now`.
 pub spec fn Table.episode_at(self, route: Route, now: Moment) -> Episode? {
-  if @settling.get(route) is some(episode) and now < @settles_at(episode) { episode } else { none }
+  if @settling.get(route) is some(episode) and now < @settles_at(route, episode) {
+    episode
+  } else {
+    none
+  }
 }
 
 // News at `now` restarts a route's quiet time, but never the wait that began with its first update.
@@ -51,15 +60,15 @@ pub spec fn Table.is_ripe(self, change: Change, now: Moment) -> Bool {
     and change.before != change.after
     and change.began == episode.began
     and change.ended == episode.ended
-    and @settles_at(episode) <= now
-    and change.is_flapping == (@settles_at(episode) < episode.ended + @quiet)
+    and @settles_at(change.route, episode) <= now
+    and change.is_flapping == (episode.began + @max_wait < episode.ended + @quiet)
 }
 
 // The change still gives its route's settled path, and it came before all that's still to settle.
 pub spec fn Table.is_current(self, change: Change) -> Bool {
   @settled.get(change.route) == change.after
     and (if @settling.get(change.route) is some(next) { @settled_at(change) <= next.began })
-    and every _, episode in @settling { @settled_at(change) <= @settles_at(episode) }
+    and every route, episode in @settling { @settled_at(change) <= @settles_at(route, episode) }
 }
 
 // All that has happened is that some routes have settled, each no sooner than it was due by `now`.
@@ -102,11 +111,18 @@ pub spec fn Table.has_flapped_since(self, before: Table, now: Moment) -> Bool {
 
 pub spec fn copies_of(flaps: [Flap], flap: Flap) -> Int { flaps.count(other => other == flap) }
 
-// How many timers will go off early, because their routes have had news since they were set.
-pub spec fn Table.early_timers(self) -> Int { @timers.items().count(timer => @is_early(timer)) }
+// How many timers will go off with nothing to settle.
+pub spec fn Table.idle_timers(self) -> Int { @timers.items().count(timer => @is_idle(timer)) }
 
-spec fn Table.is_early(self, timer: Timer) -> Bool {
-  @settling.get(timer.route) is some(episode) and timer.due < @settles_at(episode)
+spec fn Table.is_idle(self, timer: Timer) -> Bool {
+  episode = @settling.get(timer.route) else return true
+  timer.order != episode.order or timer.due < @settles_at(timer.route, episode)
+}
+
+spec fn Table.is_in_time(self, timer: Timer) -> Bool {
+  @settling.get(timer.route) is some(episode)
+    and timer.order == episode.order
+    and timer.due <= @settles_at(timer.route, episode)
 }
 
 // No session has a settled path to the block, and no session's last word on it was an announcement.
