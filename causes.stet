@@ -13,6 +13,9 @@ pub type Cause =
   // No link was lost or gained, but the path names this network more or fewer times. That happens
   // when a network pads a path with its own number, or is the only one on it.
   | network(Network)
+  // The change is this session's own, and of this kind.
+  | went_down(u64)
+  | came_up(u64)
 
 pub spec fn crosses(path: [Network], link: Link) -> Bool {
   any i in 1..path.size {
@@ -73,7 +76,17 @@ pub fn causes_of(change: Change) -> List<Cause> {
     }
   }
 
+  if own_cause(change) is some(cause) { causes.push(cause) }
   causes
+}
+
+// Returns the change's session, if the change is its own.
+pub fn own_cause(change: Change) -> Cause? {
+  match change.kind {
+    :ordinary => none
+    :went_down => :went_down(change.route.session)
+    :came_up => :came_up(change.route.session)
+  }
 }
 
 fn hops_of(path: Path?) -> [Network] {

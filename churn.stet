@@ -10,6 +10,7 @@ import ./grouping { Candidate, Group, Pool, are_candidates_of }
 import ./reach { Reach }
 import ./routes { Block, Change, Flap, Network, Route, is_too_long, touches }
 import ./settling { Table, copies_of, counts_find_every_route, has_news, path_after }
+import ./loading { Source }
 
 // Times stop here instead of overflowing, so nothing is ever due later.
 const end_of_time = Moment.epoch() + Duration.from_seconds(Int.max_value())
@@ -36,7 +37,8 @@ pub data Incident {
   // In the order they settled. There are none if the incident only reports flaps, or a block that
   // an earlier one left out, because routes to it were being tried that have since been withdrawn.
   changes: List<Change> = [],
-  // What could have caused every one of the changes, with the likeliest first.
+  // What could have caused every one of the changes, with the likeliest first. If they're a
+  // session's own, that's the session.
   candidates: List<Candidate> = [],
   // Those of the changes' blocks to which no session has a route. A session has one if it has a
   // settled path, or its last word on the block was an announcement.
@@ -163,7 +165,7 @@ export fn Condenser.announce(edit self, at: Moment, session: u64, blocks: [Block
   if is_too_long(path) { fail PathTooLong {} }
 
   now = @move_clock(at)
-  @record(now, session, blocks, path)
+  @record(now, session, blocks, path, @table.loads.source(session, now))
 }
 
 // Notes that a session no longer reaches any of the blocks.
@@ -173,15 +175,16 @@ export fn Condenser.withdraw(edit self, at: Moment, session: u64, blocks: [Block
   claim terminates
 
   now = @move_clock(at)
-  @record(now, session, blocks, none)
+  @record(now, session, blocks, none, @table.loads.source(session, now))
 }
 
 // Notes that a session has gone down. That withdraws each of its routes whose last word was an
 // announcement: IPv4 first, then by address, then shortest first.
 export fn Condenser.down(edit self, at: Moment, session: u64) {
   now = @move_clock(at)
-  @record(now, session, @table.announced.blocks_of(session), none)
-  @table.stop_loading(session, now)
+  blocks = @table.announced.blocks_of(session)
+  @record(now, session, blocks, none, :down(@table.loads.tables(session)))
+  @table.stop_loading(session, now, is_complete: false)
 }
 
 // Notes that a session has come up. That does all that `down` does, and the session is then loading
@@ -196,7 +199,7 @@ export fn Condenser.up(edit self, at: Moment, session: u64) {
 // Notes that a session has sent its whole table. If it isn't loading, this only lets time pass.
 export fn Condenser.complete(edit self, at: Moment, session: u64) {
   now = @move_clock(at)
-  if @table.loads.is_loading(session, now) { @table.stop_loading(session, now) }
+  if @table.loads.is_loading(session, now) { @table.stop_loading(session, now, is_complete: true) }
 }
 
 // Lets time pass until `now`, and returns the incidents that have finished since the last call.
@@ -301,7 +304,14 @@ fn Condenser.hand_over(edit self) -> List<Incident> {
   replace(edit @ready, [])
 }
 
-fn Condenser.record(edit self, now: Moment, session: u64, blocks: [Block], path: [Network]?) {
+fn Condenser.record(
+  edit self,
+  now: Moment,
+  session: u64,
+  blocks: [Block],
+  path: [Network]?,
+  source: Source,
+) {
   proved require @clock == now
   proved require every route, episode in @table.settling { now < @table.settles_at(route, episode) }
   claim has_timed(@table, old @table, now)
@@ -316,7 +326,7 @@ fn Condenser.record(edit self, now: Moment, session: u64, blocks: [Block], path:
       and has_timed(@table, old @table, now)
     invariant lists_truly(self, old self)
 
-    match @table.record(Route { session, block }, path, now) {
+    match @table.record(Route { session, block }, path, now, source) {
       some(:begun) => @reach.begin_trial(block)
       some(:abandoned) => {
         proof counts_find_every_route(@table)

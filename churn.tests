@@ -313,9 +313,10 @@ test "a down withdraws what the session last announced, settled or not, and noth
   condenser.withdraw(second(0), 1, [block(1)])
   condenser.announce(second(0), 1, [block(2)], [1, 5, 6])
   condenser.down(second(1), 1)
-  [incident] = condenser.flush() else panic("expected one incident")
-  expect incident.changes.map(change => (change.route, change.ended, change.updates))
-    == [(route(1, 1), second(0), 1), (route(1, 0), second(1), 1)]
+  [withdrawal, down] = condenser.flush() else panic("expected two incidents")
+  expect (withdrawal.changes + down.changes).map(
+    change => (change.route, change.ended, change.updates)
+  ) == [(route(1, 1), second(0), 1), (route(1, 0), second(1), 1)]
 }
 
 test "an announcement after a down is accepted, even without an up" {

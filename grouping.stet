@@ -1,11 +1,11 @@
 // Holds settled changes for a while, and groups those that share a cause.
 
-import ./causes { Cause, Link, are_causes_of, causes_of, has_gained, has_lost }
+import ./causes { Cause, Link, are_causes_of, causes_of, has_gained, has_lost, own_cause }
 import ./routes { Block, Change, touches }
 
 // A cause that fits every change of a group. `other_routes` counts the settled routes outside the
 // group that use its link, so the fewer there are, the likelier it is that the whole link went down
-// or came up. It's 0 for a network.
+// or came up. It's 0 for a network or a session.
 pub data Candidate { cause: Cause, other_routes: Int }
 
 // The changes are in the order they settled, and the likeliest candidate is first.
@@ -17,7 +17,7 @@ pub type Pool {
   pub readonly waiting: Map<Int, Entry>,
   oldest: Int,
   next_id: Int,
-  // The ids of the waiting changes that have each cause.
+  // The ids of the waiting changes that can be grouped by each cause.
   sharers: Map<Cause, Set<Int>>,
   // How many settled routes use each link.
   usage: Map<Link, Int>,
@@ -81,20 +81,23 @@ pub fn Pool.add(edit self, take change: Change, now: Moment) {
 
   causes = causes_of(change)
   for cause in causes {
-    @sharers.get_or_insert(cause, Set()).add(@next_id)
+    if can_group(cause, change) { @sharers.get_or_insert(cause, Set()).add(@next_id) }
     match cause {
       :lost(link) => {
         @usage[link] -= 1
         if @usage[link] == 0 { @usage.swap_remove(link) }
       }
       :gained(link) => @usage.increment(link)
-      :network(_) => {}
+      :network(_) | :went_down(_) | :came_up(_) => {}
     }
   }
 
   @waiting[@next_id] = Entry { change, causes, deadline: now + @window }
   @next_id += 1
 }
+
+// A session's own change has other causes too, but shares them with nobody.
+fn can_group(cause: Cause, change: Change) -> Bool { cause == (own_cause(change) else cause) }
 
 // When the oldest change has waited long enough for others to join it.
 pub fn Pool.next_deadline(self) -> Moment? {
@@ -175,8 +178,11 @@ pub fn Pool.shrink(edit self) {
 
 // Returns, in order, the ids of the changes whose best cause is the same as this one's. If that's a
 // gained link that hides a failed one, they're in two parts: those that lost it, and the rest.
+// A session's own change goes with all of its session and kind.
 fn Pool.gather(self, id: Int) -> List<List<Int>> {
   claim not result.is_empty()
+
+  if own_cause(@waiting[id].change) is some(own) { return [@sharers[own].keys().sorted()] }
 
   cause = @best_cause(@waiting[id].causes) else return [[id]]
   var ids = @sharers[cause].keys()
@@ -238,13 +244,14 @@ fn Pool.other_routes(self, cause: Cause, changes: Int) -> Int {
   match cause {
     :lost(link) => @usage.get(link) else 0
     :gained(link) => @usage[link] - changes
-    :network(_) => 0
+    :network(_) | :went_down(_) | :came_up(_) => 0
   }
 }
 
-// Breaks ties between causes.
+// Breaks ties between causes. No change has two that name a session.
 fn rank(cause: Cause) -> (Int, u32, u32) {
   match cause {
+    :went_down(_) | :came_up(_) => (-1, 0, 0)
     :lost(link) => (0, link.low, link.high)
     :gained(link) => (1, link.low, link.high)
     :network(network) => (2, network, 0)
@@ -261,6 +268,8 @@ fn Pool.remove(edit self, id: Int) -> Entry {
   entry = @waiting.swap_remove(id) else panic("only waiting changes are gathered")
   while @oldest < @next_id and not @waiting.has(@oldest) { @oldest += 1 }
   for cause in entry.causes {
+    if not can_group(cause, entry.change) { continue }
+
     edit sharers = @sharers[cause]
     sharers.swap_remove(id)
     if sharers.is_empty() { @sharers.swap_remove(cause) }

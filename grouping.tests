@@ -1,5 +1,5 @@
 import ./helpers { change, gained, lost, route, second }
-import ./routes { Network, Path }
+import ./routes { Kind, Network, Path }
 
 // A pool that has seen block n announced with paths[n], and has nothing waiting.
 fn pool_with(paths: [Path]) -> Pool {
@@ -173,4 +173,35 @@ test "a group that shares a lost link isn't cut" {
 test "a group is cut even if its whole first tenth lost nothing" {
   expect sizes(fail_over(times(3, []) + times(27, [1, 2]))) == [3, 27]
   expect sizes(fail_over(times(3, []) + times(26, [1, 2]))) == [29]
+}
+
+fn own(kind: Kind, n: Int, before: Path?, after: Path?) -> Change {
+  Change { ..change(n, before, after), kind }
+}
+
+test "a session's own changes go together by session and kind, whatever their links" {
+  var pool = pool_with([[1, 2], [1, 2], [3, 4]])
+  pool.add(own(:went_down, 0, [1, 2], none), second(0))
+  pool.add(change(1, [1, 2], none), second(0))
+  pool.add(own(:came_up, 3, none, [5, 6]), second(0))
+  pool.add(Change { ..own(:came_up, 3, none, [5, 6]), route: route(2, 3) }, second(0))
+  pool.add(own(:went_down, 2, [3, 4], none), second(9))
+  groups = pool.take_all()
+  expect groups[0].is_of([0, 2]) and pool.sharers.is_empty()
+  expect groups.map(group => group.causes()) == [
+    [Cause.went_down(1)],
+    [lost(1, 2)],
+    [Cause.came_up(1), gained(5, 6)],
+    [Cause.came_up(2), gained(5, 6)],
+  ]
+
+  expect groups[2].candidates[1].other_routes == 1
+}
+
+test "a session's own changes add no weight to a cause of ordinary ones" {
+  paths: List<Path> = [[1, 2, 3], [1, 2], [2, 3], [2, 3], [2, 3]]
+  var pool = pool_with(paths)
+  for n in 0..3 { pool.add(change(n, paths[n], none), second(0)) }
+  for n in 3..5 { pool.add(own(:went_down, n, paths[n], none), second(0)) }
+  expect pool.take_one().is_of([0, 1])
 }

@@ -24,5 +24,6 @@ pub fn change(n: Int, before: Path?, after: Path?) -> Change {
     ended: second(0),
     updates: 1,
     is_flapping: false,
+    kind: :ordinary,
   }
 }

@@ -6,7 +6,7 @@ import ./causes { Cause, Link }
 import ./churn { ClockAhead, Condenser, Incident, Settings }
 import ./grouping { Candidate }
 import ./helpers { block, route, second }
-import ./routes { Block, Change, Flap, Network, Path, Route }
+import ./routes { Block, Change, Flap, Kind, Network, Path, Route }
 
 const most_blocks = 24
 
@@ -45,6 +45,10 @@ type Known {
   heard: List<Int> = [],
   // The last of those, or when its session stopped loading, if that was later.
   quiet_from: Int = 0,
+  // Its last update was made by a down, and its session hasn't completed a table since.
+  is_downed: Bool = false,
+  // Its last update came while its session was loading.
+  is_loaded: Bool = false,
 }
 
 // A change that no incident has had yet.
@@ -78,6 +82,8 @@ fn Model.hear(edit self, key: Route, path: Path?) {
     known.latest = path
     known.heard.push(@now)
     known.quiet_from = @now
+    known.is_downed = false
+    known.is_loaded = @loading.has(key.session)
     _ = @settling.push_unique(key)
   }
 
@@ -90,10 +96,23 @@ fn Model.hear(edit self, key: Route, path: Path?) {
 // Every block here is `block(n)` for a small n, so this takes them in order.
 fn Model.go_down(edit self, session: Int) {
   for n in 0..most_blocks {
-    if @routes.get(route(session, n))?.latest is not none { @hear(route(session, n), none) }
+    key = route(session, n)
+    if @routes.get(key)?.latest is not none {
+      @hear(key, none)
+      @routes[key].is_downed = true
+    }
   }
 
   @stop_loading(u64(session))
+}
+
+fn Model.complete(edit self, session: u64) {
+  if not @loading.has(session) { return }
+
+  @stop_loading(session)
+  for key in @settling {
+    if key.session == session { @routes[key].is_downed = false }
+  }
 }
 
 fn Model.stop_loading(edit self, session: u64) {
@@ -127,6 +146,14 @@ fn Model.settle_if_due(edit self, key: Route) {
     return
   }
 
+  kind: Kind = if known.is_downed {
+    :went_down
+  } else if known.is_loaded and known.settled is none {
+    :came_up
+  } else {
+    :ordinary
+  }
+
   change = Change {
     route: key,
     before: known.settled,
@@ -135,6 +162,7 @@ fn Model.settle_if_due(edit self, key: Route) {
     ended: second(ended),
     updates: known.heard.size,
     is_flapping: @now - ended < @waits.quiet,
+    kind,
   }
 
   @waiting.push(Waiting { change, settled_at: @now, causes: shared_by([change]) })
@@ -159,9 +187,10 @@ fn times_on(path: Path?, network: Network) -> Int {
   hops.count(hop => hop == network)
 }
 
-// Both lists of causes are in the order that breaks ties.
+// These lists of causes are in the order that breaks ties.
 const link_causes = links().map(link => Cause.lost(link)) + links().map(link => Cause.gained(link))
-const all_causes = link_causes + List.filled_by(5, n => Cause.network(u32(n)))
+const session_causes = [u64(0), 1, 2].flat_map(n => [Cause.went_down(n), Cause.came_up(n)])
+const all_causes = session_causes + link_causes + List.filled_by(5, n => Cause.network(u32(n)))
 
 fn links() -> List<Link> {
   var all = List<Link>()
@@ -178,6 +207,8 @@ fn fits(cause: Cause, change: Change) -> Bool {
     :gained(link) => is_on(change.after, link) and not is_on(change.before, link)
     :network(n) => times_on(change.before, n) != times_on(change.after, n)
       and not link_causes.any(other => fits(other, change))
+    :went_down(session) => change.route.session == session and change.kind is :went_down
+    :came_up(session) => change.route.session == session and change.kind is :came_up
   }
 }
 
@@ -190,15 +221,20 @@ fn Model.other_routes(self, cause: Cause, changes: [Change]) -> Int {
     :lost(link) | :gained(link) => @routes.count((key, known) => {
       is_on(known.settled, link) and not changes.any(change => change.route == key)
     })
-    :network(_) => 0
+    :network(_) | :went_down(_) | :came_up(_) => 0
   }
 }
 
 // The first of the weightiest causes that the change shares. Weights are exact fractions here.
+// A session's own change backs just its session, and shares nothing with an ordinary one.
 fn Model.cause_backed_by(self, backer: Waiting) -> Cause? {
+  if backer.change.kind is not :ordinary { return backer.causes[0] }
+
   var best: Cause? = none, best_top = 0, best_bottom = 1
   for cause in backer.causes {
-    sharers = @waiting.filter(other => other.causes.has(cause)).map(other => other.change)
+    sharers = @waiting
+      .filter(other => other.change.kind is :ordinary and other.causes.has(cause))
+      .map(other => other.change)
     (top, bottom) = (sharers.size * sharers.size, sharers.size + @other_routes(cause, sharers))
     if sharers.size > 1 and top * best_bottom > best_top * bottom {
       best = cause
@@ -326,7 +362,7 @@ fn Pair.tell(edit self, at: Int, session: Int, event: Event) {
       @condenser.up(second(at), u64(session))
     }
     :complete => {
-      @model.stop_loading(u64(session))
+      @model.complete(u64(session))
       @condenser.complete(second(at), u64(session))
     }
   }

@@ -28,6 +28,14 @@ pub fn is_too_long(path: [Network]) -> Bool {
   networks > max_networks
 }
 
+// Whether a change is its session's own. That's decided as it settles.
+pub type Kind =
+  | ordinary
+  // Its last update was made by a down, and the session hasn't completed a table since.
+  | went_down
+  // It starts from no path, and its last update came while the session was loading.
+  | came_up
+
 // A route that settled on something other than what it had. A path of none means no route.
 pub data Change {
   route: Route,
@@ -39,6 +47,7 @@ pub data Change {
   updates: Int,
   // The route never went quiet, so `after` is just where it stood when the wait ran out.
   is_flapping: Bool,
+  kind: Kind,
 } where before != after
 
 // A route that never went quiet, and was just as it had been when its wait ran out. That isn't a

@@ -2,7 +2,7 @@
 
 part rules/settling
 
-import ./loading { Loads }
+import ./loading { Loads, Source }
 import ./route_set { RouteSet }
 import ./routes { Block, Change, Flap, Network, Path, Route }
 
@@ -36,8 +36,17 @@ pub type Table {
   claim every route: Route { @settled.get(route) == path_after(@history, route) }
   claim is_unbroken(@history)
 
-// The updates that a route has had since it last settled. No two episodes have the same `order`.
-pub data Episode { latest: Path?, began: Moment, ended: Moment, updates: Int, order: Int }
+// The updates that a route has had since it last settled.
+pub data Episode {
+  // The last update's path, and where it came from.
+  latest: Path?,
+  source: Source,
+  began: Moment,
+  ended: Moment,
+  updates: Int,
+  // How many episodes began before this one.
+  order: Int,
+}
 
 // `order` makes routes that are due together settle in the order in which they began to change.
 type Timer { due: Moment, order: Int, route: Route }
@@ -66,7 +75,13 @@ pub fn Table.new(quiet: Duration, max_wait: Duration) -> Table {
 
 // Notes an announcement, or a withdrawal if `path` is none. Returns what that did to the route's
 // trial, if anything.
-pub fn Table.record(edit self, route: Route, path: [Network]?, now: Moment) -> Trial? {
+pub fn Table.record(
+  edit self,
+  route: Route,
+  path: [Network]?,
+  now: Moment,
+  source: Source,
+) -> Trial? {
   proved require every _, episode in @settling { episode.ended <= now }
   claim if (old self).latest(route) == path { result is none and identical(self, old self) }
   claim every other: Route {
@@ -90,6 +105,7 @@ pub fn Table.record(edit self, route: Route, path: [Network]?, now: Moment) -> T
 
     was_withdrawn = episode.latest is none
     episode.latest = path
+    episode.source = source
     episode.ended = now
     episode.updates += 1
     if was_withdrawn == (path is none) { return none }
@@ -101,7 +117,15 @@ pub fn Table.record(edit self, route: Route, path: [Network]?, now: Moment) -> T
 
   if @settled.get(route) == path { return none }
 
-  episode = Episode { latest: path, began: now, ended: now, updates: 1, order: @episodes_begun }
+  episode = Episode {
+    latest: path,
+    source,
+    began: now,
+    ended: now,
+    updates: 1,
+    order: @episodes_begun,
+  }
+
   @timers.push(
     Timer { due: @due(episode, held_until: none), order: episode.order, route },
     is_sooner,
@@ -119,8 +143,8 @@ pub fn Table.record(edit self, route: Route, path: [Network]?, now: Moment) -> T
 pub fn Table.begin_loading(edit self, session: u64, now: Moment) { @loads.begin(session, now) }
 
 // If the session is loading, its routes' quiet time starts now.
-pub fn Table.stop_loading(edit self, session: u64, now: Moment) {
-  @loads.stop(session, now)
+pub fn Table.stop_loading(edit self, session: u64, now: Moment, is_complete: Bool) {
+  @loads.stop(session, now, is_complete)
   for block in @put_off.blocks_of(session) {
     route = Route { session, block }
     episode = @settling.get(route) else continue
@@ -226,7 +250,7 @@ fn Table.settle(edit self, route: Route, take episode: Episode) -> Outcome {
     @settled.swap_remove(route)
   }
 
-  Episode { latest, began, ended, updates, .. } = take episode
+  Episode { latest, source, began, ended, updates, .. } = take episode
   if before == latest {
     if not is_flapping { return :unchanged }
 
@@ -235,7 +259,8 @@ fn Table.settle(edit self, route: Route, take episode: Episode) -> Outcome {
     return :flapped(flap)
   }
 
-  change = Change { route, before, after: latest, began, ended, updates, is_flapping }
+  kind = @loads.kind_of(route.session, source, is_new: before is none)
+  change = Change { route, before, after: latest, began, ended, updates, is_flapping, kind }
   @history = proof_only(@history + [change])
   :changed(change)
 }

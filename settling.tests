@@ -9,7 +9,7 @@ fn loaded() -> Table {
 }
 
 fn Table.hear(edit self, n: Int, path: Path?, at: Int) {
-  _ = @record(route(1, n), path, second(at))
+  _ = @record(route(1, n), path, second(at), :feed)
 }
 
 fn Table.changes_by(edit self, at: Int) -> List<Change> {
@@ -36,6 +36,7 @@ test "only the path that a route ends on is reported, once it has been quiet" {
     ended: second(9),
     updates: 3,
     is_flapping: false,
+    kind: :ordinary,
   }
 
   expect table.changes_by(19) == [expected]
@@ -96,7 +97,7 @@ test "a held route goes quiet from when loading stops, or runs out of its own wa
   (stop, due) = each((5, 15), (15, 25), (25, 30))
   expect table.changes_by(stop).is_empty()
 
-  table.stop_loading(1, second(stop))
+  table.stop_loading(1, second(stop), is_complete: true)
   expect table.changes_by(due - 1).is_empty()
   expect table.changes_by(due).map(change => change.is_flapping) == [false]
 }
@@ -108,7 +109,7 @@ test "a timer that's left over from a hold doesn't move its route's next change 
   expect table.changes_by(20).is_empty()
 
   // The hold has set route 0's timer for 100, which is when its next change is due too.
-  table.stop_loading(1, second(20))
+  table.stop_loading(1, second(20), is_complete: true)
   expect table.changes_by(90).size == 1
   for n in [1, 0] { table.hear(n, [2], at: 90) }
   expect table.changes_by(100).map(change => change.route) == [route(1, 1), route(1, 0)]
