@@ -1,8 +1,9 @@
 // Package churn folds a torrent of route changes into a few incidents.
 //
 // Push each update with Announce or Withdraw, and call Advance every second or so to collect the
-// incidents that have finished. All the logic is in the Stet library. This package only checks
-// arguments, takes a lock and converts values.
+// incidents that have finished. Follow each session with Down, Up and Complete, which treat time as
+// updates do. All the logic is in the Stet library. This package only checks arguments, takes a
+// lock and converts values.
 package churn
 
 /*
@@ -135,6 +136,31 @@ func (c *Condenser) Withdraw(at time.Time, session uint64, blocks []netip.Prefix
 	})
 }
 
+// Down notes that a session has gone down. That withdraws each of its routes whose last word was an
+// announcement: IPv4 first, then by address, then shortest first.
+func (c *Condenser) Down(at time.Time, session uint64) error {
+	return c.callAt(at, func(heap *C.churn_Heap, moment C.churn_Moment) C.churn_TryStatus {
+		return C.churn_try_Condenser_down(heap, c.handle, moment, C.uint64_t(session))
+	})
+}
+
+// Up notes that a session has come up, so call it before you push the session's table. It does all
+// that Down does, and the session is then loading until Complete or Down, or until MaxWait has
+// passed. Meanwhile none of its routes settles by going quiet.
+func (c *Condenser) Up(at time.Time, session uint64) error {
+	return c.callAt(at, func(heap *C.churn_Heap, moment C.churn_Moment) C.churn_TryStatus {
+		return C.churn_try_Condenser_up(heap, c.handle, moment, C.uint64_t(session))
+	})
+}
+
+// Complete notes that a session has sent its whole table, as BGP's End-of-RIB says. If the session
+// isn't loading, it only lets time pass.
+func (c *Condenser) Complete(at time.Time, session uint64) error {
+	return c.callAt(at, func(heap *C.churn_Heap, moment C.churn_Moment) C.churn_TryStatus {
+		return C.churn_try_Condenser_complete(heap, c.handle, moment, C.uint64_t(session))
+	})
+}
+
 // Advance lets time pass until now, and returns the incidents that have finished since the last
 // call. It gives ErrClockAhead if now is more than Quiet before a time that was given earlier. No
 // other call notices that, so call it when replaying a recording too.
@@ -159,8 +185,8 @@ func (c *Condenser) Advance(now time.Time) ([]Incident, error) {
 	return c.take(as[C.churn_IncidentList](&result.anon0))
 }
 
-// Flush returns all the incidents that would come if no more updates did. The routes are kept, and
-// the clock starts afresh from the next call.
+// Flush returns all the incidents that would come if no more updates did, so it lets any loading
+// run out. The routes are kept, and the clock starts afresh from the next call.
 func (c *Condenser) Flush() ([]Incident, error) {
 	c.mutex.Lock()
 	defer c.mutex.Unlock()
@@ -192,6 +218,18 @@ func (c *Condenser) take(list *C.churn_IncidentList) ([]Incident, error) {
 	return incidents, c.call(func(heap *C.churn_Heap) C.churn_TryStatus {
 		return C.churn_try_drop_IncidentList(heap, list)
 	})
+}
+
+// callAt checks a time, takes the mutex and makes one call of the library.
+func (c *Condenser) callAt(at time.Time, f func(*C.churn_Heap, C.churn_Moment) C.churn_TryStatus) error {
+	moment, err := cMoment(at)
+	if err != nil {
+		return err
+	}
+
+	c.mutex.Lock()
+	defer c.mutex.Unlock()
+	return c.call(func(heap *C.churn_Heap) C.churn_TryStatus { return f(heap, moment) })
 }
 
 // call makes one call of the library. Its caller holds the mutex.

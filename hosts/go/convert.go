@@ -121,6 +121,10 @@ func goCandidate(candidate *C.churn_Candidate) Candidate {
 		out.Kind, out.Link = LinkGained, goLink(as[C.churn_Link](&cause.anon0))
 	case C.churn_Cause_network:
 		out.Kind, out.Network = NetworkChanged, *as[uint32](&cause.anon0)
+	case C.churn_Cause_went_down:
+		out.Kind, out.Session = SessionWentDown, *as[uint64](&cause.anon0)
+	case C.churn_Cause_came_up:
+		out.Kind, out.Session = SessionCameUp, *as[uint64](&cause.anon0)
 	default:
 		panic("churn: the library has a kind of cause that this package doesn't know")
 	}

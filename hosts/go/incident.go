@@ -11,7 +11,8 @@ type Incident struct {
 	// In the order they settled. There are none if the incident only reports flaps, or a block that
 	// an earlier one left out, because routes to it were being tried that have since been withdrawn.
 	Changes []Change
-	// What could have caused every one of the changes, with the likeliest first.
+	// What could have caused every one of the changes, with the likeliest first. If they're a
+	// session's own, that's the session.
 	Candidates []Candidate
 	// Those of the changes' blocks to which no session has a route. A session has one if it has a
 	// settled path, or its last word on the block was an announcement.
@@ -49,6 +50,7 @@ type Candidate struct {
 	Kind    Kind
 	Link    Link   // for LinkLost and LinkGained
 	Network uint32 // for NetworkChanged
+	Session uint64 // for SessionWentDown and SessionCameUp
 	// How many settled routes outside the incident use the link. The fewer there are, the likelier
 	// it is that the whole link went down or came up.
 	OtherRoutes int
@@ -68,11 +70,21 @@ const (
 	LinkGained
 	// No link was lost or gained, but every path names the network more or fewer times.
 	NetworkChanged
+	// Every route was last withdrawn by the session's Down or Up, and settled before the session
+	// completed another table.
+	SessionWentDown
+	// Every route had no path, and was last announced while the session was loading.
+	SessionCameUp
 )
 
 func (c Candidate) String() string {
-	if c.Kind == NetworkChanged {
+	switch c.Kind {
+	case NetworkChanged:
 		return fmt.Sprintf("AS%d changed its paths", c.Network)
+	case SessionWentDown:
+		return fmt.Sprintf("session %d went down", c.Session)
+	case SessionCameUp:
+		return fmt.Sprintf("session %d came up", c.Session)
 	}
 	verb := "lost"
 	if c.Kind == LinkGained {
