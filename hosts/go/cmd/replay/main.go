@@ -3,6 +3,9 @@
 //
 //	SECONDS announce SESSION BLOCK[,BLOCK...] [AS...]
 //	SECONDS withdraw SESSION BLOCK[,BLOCK...]
+//	SECONDS down SESSION
+//	SECONDS up SESSION
+//	SECONDS complete SESSION
 //	loaded
 //
 // The line "loaded" says that all before it was the starting tables, and isn't news. The news
@@ -76,6 +79,12 @@ func replay(feed io.Reader, out io.Writer) error {
 	return nil
 }
 
+var sessionCalls = map[string]func(*churn.Condenser, time.Time, uint64) error{
+	"down":     (*churn.Condenser).Down,
+	"up":       (*churn.Condenser).Up,
+	"complete": (*churn.Condenser).Complete,
+}
+
 func (c *collector) handle(words []string) error {
 	switch {
 	case len(words) == 0 || strings.HasPrefix(words[0], "#"):
@@ -84,6 +93,10 @@ func (c *collector) handle(words []string) error {
 		c.incidents, c.disorder = nil, nil
 		_, err := c.condenser.Flush()
 		return err
+	case len(words) > 1 && sessionCalls[words[1]] != nil:
+		if len(words) != 3 {
+			return fmt.Errorf("expected just a session after %s", words[1])
+		}
 	case len(words) < 4:
 		return errors.New("expected a time, an action, a session and blocks")
 	}
@@ -96,6 +109,25 @@ func (c *collector) handle(words []string) error {
 	if err != nil {
 		return err
 	}
+
+	at := time.Unix(seconds, 0)
+	if call := sessionCalls[words[1]]; call != nil {
+		err = call(c.condenser, at, session)
+	} else {
+		err = c.update(at, session, words)
+	}
+	if err != nil {
+		return err
+	}
+
+	// Only Advance notices that an earlier stamp was far ahead of this one.
+	finished, err := c.condenser.Advance(at)
+	c.incidents = append(c.incidents, finished...)
+	return err
+}
+
+// update pushes a line that announces or withdraws blocks.
+func (c *collector) update(at time.Time, session uint64, words []string) error {
 	var blocks []netip.Prefix
 	for _, word := range strings.Split(words[3], ",") {
 		block, err := netip.ParsePrefix(word)
@@ -113,23 +145,14 @@ func (c *collector) handle(words []string) error {
 		path = append(path, uint32(network))
 	}
 
-	at := time.Unix(seconds, 0)
 	switch {
 	case words[1] == "announce":
-		err = c.condenser.Announce(at, session, blocks, path)
+		return c.condenser.Announce(at, session, blocks, path)
 	case words[1] == "withdraw" && path == nil:
-		err = c.condenser.Withdraw(at, session, blocks)
+		return c.condenser.Withdraw(at, session, blocks)
 	default:
-		err = errors.New("expected announce, or withdraw with no path")
+		return errors.New("expected announce, or withdraw with no path")
 	}
-	if err != nil {
-		return err
-	}
-
-	// Only Advance notices that an earlier stamp was far ahead of this one.
-	finished, err := c.condenser.Advance(at)
-	c.incidents = append(c.incidents, finished...)
-	return err
 }
 
 func describe(number int, incident churn.Incident) string {

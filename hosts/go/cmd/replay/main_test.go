@@ -47,6 +47,41 @@ func TestFlapsArePrinted(t *testing.T) {
 	}
 }
 
+func TestSessionsAreNamed(t *testing.T) {
+	const feed = `0 announce 1 2001:db8::/32 1 4 7
+0 announce 1 198.51.100.0/24 1 3 8
+loaded
+0 down 1
+200 up 3
+200 announce 3 192.0.2.0/24 6 9
+400 announce 3 203.0.113.0/24 6 9
+410 complete 3
+`
+	const want = `incident 1 (changes: 2, updates: 2)
+  candidate: session 1 went down
+  unreachable: 198.51.100.0/24
+  unreachable: 2001:db8::/32
+incident 2 (changes: 2, updates: 2)
+  candidate: session 3 came up
+  candidate: gained AS6-AS9 (other routes on it: 0)
+`
+	var out strings.Builder
+	if err := replay(strings.NewReader(feed), &out); err != nil || out.String() != want {
+		t.Fatalf("got %v and\n%s", err, &out)
+	}
+}
+
+func TestASessionsLineThatGoesBackInTimeIsRefused(t *testing.T) {
+	for _, action := range []string{"down", "up", "complete"} {
+		for seconds, want := range map[int]error{30: nil, 29: churn.ErrClockAhead} {
+			feed := fmt.Sprintf("100 %s 1\n%d %s 2", action, seconds, action)
+			if err := replay(strings.NewReader(feed), io.Discard); !errors.Is(err, want) {
+				t.Errorf("%q gave %v", feed, err)
+			}
+		}
+	}
+}
+
 func TestABadLineIsNamed(t *testing.T) {
 	for _, line := range []string{
 		"0 announce 1",
@@ -57,6 +92,12 @@ func TestABadLineIsNamed(t *testing.T) {
 		"0 announce 1 10.0.0.0/8 4294967296",
 		"0 withdraw 1 10.0.0.0/8 1",
 		"0 mention 1 10.0.0.0/8",
+		"0 reset 1",
+		"down",
+		"0 down",
+		"0 down 1 10.0.0.0/8",
+		"0 up -1",
+		"9223372036854775807 complete 1",
 	} {
 		err := replay(strings.NewReader("\n"+line), io.Discard)
 		if err == nil || !strings.HasPrefix(err.Error(), "line 2: ") {
