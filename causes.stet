@@ -34,11 +34,25 @@ pub spec fn has_gained(change: Change, link: Link) -> Bool {
   travels(change.after, link) and not travels(change.before, link)
 }
 
+pub spec fn is_session(cause: Cause) -> Bool { cause is :went_down(_) | :came_up(_) }
+
+// The cause names a session, and the change is that session's own, of that kind.
+pub spec fn is_own(change: Change, cause: Cause) -> Bool {
+  match cause {
+    :went_down(session) => change.route.session == session and change.kind is :went_down
+    :came_up(session) => change.route.session == session and change.kind is :came_up
+    else => false
+  }
+}
+
 pub spec fn are_causes_of(causes: [Cause], change: Change) -> Bool {
-  every link: Link {
+  (every link: Link {
     causes.has(:lost(link)) == has_lost(change, link)
       and causes.has(:gained(link)) == has_gained(change, link)
-  }
+  })
+    and every cause: Cause {
+      if is_session(cause) { causes.has(cause) == is_own(change, cause) }
+    }
 }
 
 // Returns all that could have caused the change, with no repeats.
@@ -55,6 +69,8 @@ pub fn causes_of(change: Change) -> List<Cause> {
         and not causes.has(:gained(other))
     }
 
+    invariant every cause in causes { not is_session(cause) }
+
     if not after.has(link) { causes.push(:lost(link)) }
   }
 
@@ -64,6 +80,8 @@ pub fn causes_of(change: Change) -> List<Cause> {
         and causes.has(:gained(other))
           == (after.has(other) and not before.has(other) and not _rest.has(other))
     }
+
+    invariant every cause in causes { not is_session(cause) }
 
     if not before.has(link) { causes.push(:gained(link)) }
   }

@@ -6,7 +6,7 @@
 
 part rules/churn
 
-import ./grouping { Candidate, Group, Pool, are_candidates_of }
+import ./grouping { Candidate, Group, Pool, are_candidates_of, name_sessions_fairly }
 import ./reach { Reach }
 import ./routes { Block, Change, Flap, Network, Route, is_too_long, touches }
 import ./settling { Table, copies_of, counts_find_every_route, has_news, path_after }
@@ -73,9 +73,13 @@ pub type Condenser {
   }
   // An incident only counts as reported when a call returns it.
   claim every method except [advance, flush, hand_over] { @reported == old @reported }
-  // Only an update can change what a session last said of a route.
+  // Only an update, or a down, can change what a session last said of a route.
   claim every method except [announce, withdraw, down, up, record] {
     every route: Route { @table.latest(route) == (old @table).latest(route) }
+  }
+  // Only a session's own calls and a flush start or stop its loading, unless its time runs out.
+  claim every method except [down, up, complete, flush] {
+    identical(@table.loads, old @table.loads)
   }
   claim every incident in @ready { blames_fairly(incident) }
   // No route settles again while its last change is waiting, so no incident is out of date.
@@ -102,11 +106,12 @@ pub type Condenser {
   claim every method { @settings == old @settings }
   claim @table.quiet == @settings.quiet and @table.max_wait == @settings.max_wait
   claim @pool.window == @settings.window and 0s < @pool.window <= @table.quiet <= @table.max_wait
+  claim @table.loads.are_as_of(@clock)
   claim every _, episode in @table.settling { @clock is some(clock) and episode.ended <= clock }
   claim every _, entry in @pool.waiting {
-    entry.deadline == @table.settled_at(entry.change) + @settings.window
+    entry.deadline == entry.change.settled_at + @settings.window
       and @clock is some(clock)
-      and @table.settled_at(entry.change) <= clock
+      and entry.change.settled_at <= clock
   }
   claim every flap in @flaps {
     @flaps[0].began + @settings.max_wait <= flap.began + @settings.max_wait
@@ -130,6 +135,7 @@ export fn Condenser.new(settings: Settings) -> Condenser fails BadSettings {
       and result.table.history.is_empty()
       and result.table.flap_history.is_empty()
       and result.table.is_at_rest()
+      and result.table.loads.sessions.is_empty()
   }
 
   // With a longer window, a route could settle again before its last change was reported. Its
@@ -155,7 +161,8 @@ export fn Condenser.announce(edit self, at: Moment, session: u64, blocks: [Block
     fails PathTooLong {
   claim fails == is_too_long(path)
   claim if succeeds {
-    has_noted(@table, old @table, session, blocks, path) and @has_kept_time(old self, at)
+    has_noted(@table, old @table, session, blocks, path)
+      and @has_kept_time(old self, at, (old self).source_of(session, at))
   } else {
     identical(self, old self)
   }
@@ -171,7 +178,7 @@ export fn Condenser.announce(edit self, at: Moment, session: u64, blocks: [Block
 // Notes that a session no longer reaches any of the blocks.
 export fn Condenser.withdraw(edit self, at: Moment, session: u64, blocks: [Block]) {
   claim has_noted(@table, old @table, session, blocks, none)
-  claim @has_kept_time(old self, at)
+  claim @has_kept_time(old self, at, (old self).source_of(session, at))
   claim terminates
 
   now = @move_clock(at)
@@ -181,6 +188,11 @@ export fn Condenser.withdraw(edit self, at: Moment, session: u64, blocks: [Block
 // Notes that a session has gone down. That withdraws each of its routes whose last word was an
 // announcement: IPv4 first, then by address, then shortest first.
 export fn Condenser.down(edit self, at: Moment, session: u64) {
+  claim @has_downed(old self, at, session)
+  claim @table.loads.have_stopped(old @table.loads, session, (old self).time_of(at))
+  claim @table.loads.tables(session) == (old @table.loads).tables(session)
+  claim terminates
+
   now = @move_clock(at)
   blocks = @table.announced.blocks_of(session)
   @record(now, session, blocks, none, :down(@table.loads.tables(session)))
@@ -191,6 +203,13 @@ export fn Condenser.down(edit self, at: Moment, session: u64) {
 // until its table is complete, it goes down or `max_wait` has passed. Meanwhile none of its routes
 // settles by going quiet.
 export fn Condenser.up(edit self, at: Moment, session: u64) {
+  claim @has_downed(old self, at, session)
+  claim @table.loads.sessions.get(session)?.phase == some(:begun((old self).time_of(at)))
+  claim @table.loads.end_of(session) == (old self).time_of(at) + @settings.max_wait
+  claim @table.loads.differ_only_at(old @table.loads, session)
+  claim @table.loads.tables(session) == (old @table.loads).tables(session)
+  claim terminates
+
   now = max(@clock else at, at)
   @down(now, session)
   @table.begin_loading(session, now)
@@ -198,6 +217,16 @@ export fn Condenser.up(edit self, at: Moment, session: u64) {
 
 // Notes that a session has sent its whole table. If it isn't loading, this only lets time pass.
 export fn Condenser.complete(edit self, at: Moment, session: u64) {
+  claim @has_only_waited(old self, at)
+  claim if (old self).finds_loading(session, at) {
+    @table.loads.have_stopped(old @table.loads, session, (old self).time_of(at))
+      and @table.loads.tables(session) == (old @table.loads).tables(session) + 1
+  } else {
+    identical(@table.loads, old @table.loads)
+  }
+
+  claim terminates
+
   now = @move_clock(at)
   if @table.loads.is_loading(session, now) { @table.stop_loading(session, now, is_complete: true) }
 }
@@ -219,16 +248,21 @@ export fn Condenser.advance(edit self, now: Moment) -> List<Incident> fails Cloc
     every incident in result { blames_fairly(incident) }
   }
 
-  claim if succeeds { @has_kept_time(old self, now) }
+  claim if succeeds { @has_only_waited(old self, now) }
 
   // No route is kept waiting past its time.
   claim if succeeds {
     every route, episode in @table.settling { now < @table.settles_at(route, episode) }
   }
 
-  // Nor is any change.
+  // However it's held, that's never beyond `max_wait`.
   claim if succeeds {
-    every _, entry in @pool.waiting { now < @table.settled_at(entry.change) + @settings.window }
+    every _, episode in @table.settling { now < episode.began + @settings.max_wait }
+  }
+
+  // Nor is any change kept waiting.
+  claim if succeeds {
+    every _, entry in @pool.waiting { now < entry.change.settled_at + @settings.window }
   }
 
   // Nor is any flap.
@@ -245,11 +279,11 @@ export fn Condenser.advance(edit self, now: Moment) -> List<Incident> fails Cloc
   @hand_over()
 }
 
-// Returns all the incidents that would come if no more updates did. The routes are kept, and the
-// clock starts afresh from the next call.
+// Returns all the incidents that would come if no more updates did, so it lets any loading run out.
+// The routes are kept, and the clock starts afresh from the next call.
 export fn Condenser.flush(edit self) -> List<Incident> {
   claim terminates
-  claim @table.is_at_rest() and @clock is none
+  claim @table.is_at_rest() and @table.loads.sessions.is_empty() and @clock is none
   claim @reported == old @reported + result
   claim every change: Change {
     @table.history.count(other => other == change) == copies_in(@reported, change)
@@ -314,7 +348,7 @@ fn Condenser.record(
 ) {
   proved require @clock == now
   proved require every route, episode in @table.settling { now < @table.settles_at(route, episode) }
-  claim has_timed(@table, old @table, now)
+  claim has_timed(@table, old @table, now, source)
   claim has_noted(@table, old @table, session, blocks, path)
   claim if blocks.all(block => (old @table).latest(Route { session, block }) == path) {
     identical(self, old self)
@@ -323,9 +357,14 @@ fn Condenser.record(
   for at, block in blocks {
     // A block that's named twice is news only the first time.
     invariant has_noted(@table, old @table, session, blocks[..at], path)
-      and has_timed(@table, old @table, now)
+      and has_timed(@table, old @table, now, source)
     invariant lists_truly(self, old self)
+    invariant every other: Block {
+      @reach.settled_to(other) == @table.settled_to(other)
+        and @reach.tried_to(other) == @table.tried_to(other)
+    }
 
+    spec previous = self
     match @table.record(Route { session, block }, path, now, source) {
       some(:begun) => @reach.begin_trial(block)
       some(:abandoned) => {
@@ -334,13 +373,24 @@ fn Condenser.record(
       }
       none => {}
     }
+
+    // Without these steps, `lists_truly` takes a long search.
+    prove every other: Block {
+      if has_lacked_routes(previous.table, old @table, other) {
+        has_lacked_routes(@table, old @table, other)
+      }
+    }
+
+    prove @finished() == previous.finished()
+      or (@finished() == previous.finished() + [Incident { unreachable: [block] }]
+        and @table.has_no_route_to(block))
   }
 }
 
 // Does all that's due by `at`, and returns the time. Sessions race to report their updates, so `at`
 // may be a little behind the clock, which then stays where it is.
 fn Condenser.move_clock(edit self, at: Moment) -> Moment {
-  claim @has_kept_time(old self, at) and @clock == result
+  claim @has_only_waited(old self, at) and @clock == result
   claim @is_done_until(result)
   claim terminates
 
@@ -430,6 +480,10 @@ fn Condenser.close_incidents(edit self) {
   }
 
   proof counts_find_every_route(@table)
+  prove every change: Change {
+    if @pool.copies(change) > 0 { @table.settled.get(change.route) == change.after }
+  }
+
   groups = @pool.take_groups()
   spec taken = groups
   for at, group in take groups {
@@ -445,7 +499,15 @@ fn Condenser.close_incidents(edit self) {
     }
 
     Group { changes, candidates } = take group
+    prove every block: Block {
+      @table.has_no_route_to(block) == (@reach.settled_to(block) + @reach.tried_to(block) == 0)
+    }
+
     unreachable = @reach.report(changes)
+    prove every block in unreachable { @table.has_no_route_to(block) }
+
+    spec so_far = @finished()
     @ready.push(Incident { changes, candidates, unreachable })
+    prove @finished() == so_far + [@ready[@ready.size - 1]]
   }
 }

@@ -1,6 +1,8 @@
 // Holds settled changes for a while, and groups those that share a cause.
 
-import ./causes { Cause, Link, are_causes_of, causes_of, has_gained, has_lost, own_cause }
+import ./causes {
+  Cause, Link, are_causes_of, causes_of, has_gained, has_lost, is_own, is_session, own_cause,
+}
 import ./routes { Block, Change, touches }
 
 // A cause that fits every change of a group. `other_routes` counts the settled routes outside the
@@ -27,6 +29,13 @@ pub type Pool {
   claim every id, entry in @waiting {
     every later_id, later in @waiting { later_id < id or entry.deadline <= later.deadline }
   }
+  claim every cause: Cause {
+    every id: Int {
+      if @shares(cause, id) {
+        id < @next_id and if @waiting.get(id) is some(entry) { may_back(entry.change, cause) }
+      }
+    }
+  }
 
 pub type Entry { pub readonly change: Change, causes: List<Cause>, pub readonly deadline: Moment }
   claim are_causes_of(@causes, @change)
@@ -36,6 +45,35 @@ pub spec fn are_candidates_of(candidates: [Candidate], changes: [Change]) -> Boo
   every link: Link {
     names(candidates, :lost(link)) == changes.all(change => has_lost(change, link))
       and names(candidates, :gained(link)) == changes.all(change => has_gained(change, link))
+  }
+}
+
+// A session is a candidate only if all the changes are its own, of that kind, and is if any is.
+pub spec fn name_sessions_fairly(candidates: [Candidate], changes: [Change]) -> Bool {
+  every cause: Cause {
+    every change in changes {
+      if is_session(cause) { names(candidates, cause) == is_own(change, cause) }
+    }
+  }
+}
+
+spec fn Pool.shares(self, cause: Cause, id: Int) -> Bool {
+  @sharers.get(cause) is some(ids) and ids.has(id)
+}
+
+spec fn may_back(change: Change, cause: Cause) -> Bool {
+  if is_session(cause) { is_own(change, cause) } else { change.kind is :ordinary }
+}
+
+// The changes with these ids are all ordinary, or else all of one session and kind.
+spec fn Pool.are_alike(self, ids: [Int]) -> Bool {
+  every id in ids {
+    every other_id in ids {
+      if @waiting.get(id) is some(a) and @waiting.get(other_id) is some(b) {
+        a.change.kind == b.change.kind
+          and (a.change.kind is :ordinary or a.change.route.session == b.change.route.session)
+      }
+    }
   }
 }
 
@@ -81,6 +119,15 @@ pub fn Pool.add(edit self, take change: Change, now: Moment) {
 
   causes = causes_of(change)
   for cause in causes {
+    invariant every other: Cause {
+      every id: Int {
+        if @shares(other, id) {
+          (old self).shares(other, id) or (id == @next_id and may_back(change, other))
+        }
+      }
+    }
+
+    prove if can_group(cause, change) { may_back(change, cause) }
     if can_group(cause, change) { @sharers.get_or_insert(cause, Set()).add(@next_id) }
     match cause {
       :lost(link) => {
@@ -117,7 +164,9 @@ pub fn Pool.next_deadline(self) -> Moment? {
 pub fn Pool.take_groups(edit self) -> List<Group> {
   require @next_deadline() is not none
   claim every group in result {
-    not group.changes.is_empty() and are_candidates_of(group.candidates, group.changes)
+    not group.changes.is_empty()
+      and are_candidates_of(group.candidates, group.changes)
+      and name_sessions_fairly(group.candidates, group.changes)
   }
 
   claim every change: Change {
@@ -142,7 +191,9 @@ pub fn Pool.take_groups(edit self) -> List<Group> {
 }
 
 fn Pool.take_group(edit self, ids: [Int]) -> Group {
+  proved require @are_alike(ids)
   claim not result.changes.is_empty() and are_candidates_of(result.candidates, result.changes)
+  claim name_sessions_fairly(result.candidates, result.changes)
   claim every change: Change {
     @copies(change) + result.changes.count(other => other == change) == (old self).copies(change)
   }
@@ -150,7 +201,9 @@ fn Pool.take_group(edit self, ids: [Int]) -> Group {
   claim @is_part_of(old self) and @waiting.size < old @waiting.size
 
   var entries = List<Entry>()
-  for id in ids {
+  for at, id in ids {
+    invariant entries.size == at
+      and every n in 0..at { identical((old @waiting).get(ids[n]), entries[n]) }
     invariant every change: Change {
       @copies(change) + entries.count(entry => entry.change == change) == (old self).copies(change)
     }
@@ -181,6 +234,7 @@ pub fn Pool.shrink(edit self) {
 // A session's own change goes with all of its session and kind.
 fn Pool.gather(self, id: Int) -> List<List<Int>> {
   claim not result.is_empty()
+  claim every ids in result { @are_alike(ids) }
 
   if own_cause(@waiting[id].change) is some(own) { return [@sharers[own].keys().sorted()] }
 
@@ -188,9 +242,20 @@ fn Pool.gather(self, id: Int) -> List<List<Int>> {
   var ids = @sharers[cause].keys()
   ids.retain(other => @best_cause(@waiting[other].causes) == cause)
   ids.sort()
+  prove not is_session(cause)
+  prove every other in ids { @shares(cause, other) }
+  prove every other in ids {
+    if @waiting.get(other) is some(entry) { entry.change.kind is :ordinary }
+  }
+
   if cause is :gained(_) and @failed_link(ids) is some(link) {
     losers = @sharers[Cause.lost(link)]
-    return ids.group_by(other => losers.has(other)).values()
+    parts = ids.group_by(other => losers.has(other)).values()
+    prove every part in parts {
+      every other in part { ids.has(other) }
+    }
+
+    return parts
   }
 
   [ids]
@@ -217,6 +282,8 @@ fn Pool.failed_link(self, ids: [Int]) -> Link? {
 
 // Returns the weightiest of a waiting change's causes that it shares with another.
 fn Pool.best_cause(self, causes: [Cause]) -> Cause? {
+  claim if result is some(cause) { causes.has(cause) }
+
   var best: Cause? = none, best_weight = 0.0
   for cause in causes {
     changes = @sharers[cause].size
@@ -264,6 +331,7 @@ fn Pool.remove(edit self, id: Int) -> Entry {
   }
 
   claim @is_part_of(old self) and @waiting.size == old @waiting.size - 1
+  claim identical((old @waiting).get(id), result)
 
   entry = @waiting.swap_remove(id) else panic("only waiting changes are gathered")
   while @oldest < @next_id and not @waiting.has(@oldest) { @oldest += 1 }

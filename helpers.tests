@@ -23,6 +23,7 @@ pub fn change(n: Int, before: Path?, after: Path?) -> Change {
     began: second(0),
     ended: second(0),
     updates: 1,
+    settled_at: second(0),
     is_flapping: false,
     kind: :ordinary,
   }

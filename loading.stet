@@ -20,6 +20,34 @@ pub type Source =
   // A down, when the session had completed this many tables.
   | down(Int)
 
+// When the session's present phase began.
+pub spec fn Loads.since(self, session: u64) -> Moment? {
+  match try @sessions.get(session)?.phase {
+    :begun(at) | :stopped(at) => at
+  }
+}
+
+// No session's phase began after `now`.
+pub spec fn Loads.are_as_of(self, now: Moment?) -> Bool {
+  every session: u64 {
+    if @since(session) is some(since) { now is some(present) and since <= present }
+  }
+}
+
+pub spec fn Loads.differ_only_at(self, before: Loads, session: u64) -> Bool {
+  @max_wait == before.max_wait and every other: u64 {
+    other == session or @sessions.get(other) == before.sessions.get(other)
+  }
+}
+
+// The session's loading has stopped by `now`, and no other's was touched.
+pub spec fn Loads.have_stopped(self, before: Loads, session: u64, now: Moment) -> Bool {
+  @differ_only_at(before, session)
+    and not (@sessions.get(session)?.phase is some(:begun(_)))
+    and @end_of(session)
+      == if before.is_loading(session, now) { now } else { before.end_of(session) }
+}
+
 pub fn Loads.new(max_wait: Duration) -> Loads { Loads { max_wait, sessions: Map() } }
 
 // When the session's last loading stopped, or when it will if no call stops it sooner.

@@ -161,6 +161,7 @@ fn Model.settle_if_due(edit self, key: Route) {
     began: second(began),
     ended: second(ended),
     updates: known.heard.size,
+    settled_at: second(@now),
     is_flapping: @now - ended < @waits.quiet,
     kind,
   }

@@ -24,6 +24,8 @@ pub fn RouteSet.remove_session(edit self, session: u64) { @blocks.swap_remove(se
 
 // The blocks of the session's routes: IPv4 first, then by address, then shortest first.
 pub fn RouteSet.blocks_of(self, session: u64) -> List<Block> {
+  claim every block: Block { result.has(block) == @has(Route { session, block }) }
+
   blocks = @blocks.get(session) else return []
   var sorted = blocks.keys()
   sorted.sort_with(is_before)

@@ -45,6 +45,8 @@ pub data Change {
   began: Moment,
   ended: Moment,
   updates: Int,
+  // When it settled. The updates don't tell that, if its session's loading held it.
+  settled_at: Moment,
   // The route never went quiet, so `after` is just where it stood when the wait ran out.
   is_flapping: Bool,
   kind: Kind,

@@ -30,6 +30,8 @@ pub type Table {
   claim every route, _ in @settling {
     any timer in @timers.items() { timer.route == route and @is_in_time(timer) }
   }
+  claim every route: Route { @announced.has(route) == (@latest(route) is not none) }
+  claim @loads.max_wait == @max_wait
   claim is_heap(@timers.items(), is_sooner)
   claim every _, episode in @settling { episode.began <= episode.ended }
   // A settled path never moves without a change that says where from and where to.
@@ -89,7 +91,7 @@ pub fn Table.record(
   }
 
   claim (old self).latest(route) == path
-    or has_news(@settling.get(route), (old @settling).get(route), now)
+    or has_news(@settling.get(route), (old @settling).get(route), now, source)
   claim every other: Route {
     other == route or @settling.get(other) == (old @settling).get(other)
   }
@@ -126,10 +128,9 @@ pub fn Table.record(
     order: @episodes_begun,
   }
 
-  @timers.push(
-    Timer { due: @due(episode, held_until: none), order: episode.order, route },
-    is_sooner,
-  )
+  // If the route is held, that's found when this timer goes off.
+  due = episode.due(@quiet, @max_wait, held_until: none)
+  @timers.push(Timer { due, order: episode.order, route }, is_sooner)
   @settling[route] = episode
   @episodes_begun += 1
   if path is none { @announced.remove(route) }
@@ -140,19 +141,40 @@ pub fn Table.record(
 }
 
 // Holds the session's routes until `stop_loading`, or else for `max_wait`.
-pub fn Table.begin_loading(edit self, session: u64, now: Moment) { @loads.begin(session, now) }
+pub fn Table.begin_loading(edit self, session: u64, now: Moment) {
+  proved require @loads.are_as_of(now) and @max_wait > 0s
+
+  @loads.begin(session, now)
+}
 
 // If the session is loading, its routes' quiet time starts now.
 pub fn Table.stop_loading(edit self, session: u64, now: Moment, is_complete: Bool) {
+  proved require @loads.are_as_of(now) and @max_wait > 0s
+
   @loads.stop(session, now, is_complete)
-  for block in @put_off.blocks_of(session) {
+  blocks = @put_off.blocks_of(session)
+  for at, block in blocks {
+    invariant is_heap(@timers.items(), is_sooner)
+    invariant every timer in (old @timers).items() { @timers.items().has(timer) }
+    invariant every done, waiting in @settling {
+      if done.session == session and blocks[..at].has(done.block) {
+        @timers.items()
+          .has(Timer { due: @settles_at(done, waiting), order: waiting.order, route: done })
+      }
+    }
+
     route = Route { session, block }
     episode = @settling.get(route) else continue
-    due = @due(episode, @loads.end_of(session))
+    due = episode.due(@quiet, @max_wait, held_until: @loads.end_of(session))
     @timers.push(Timer { due, order: episode.order, route }, is_sooner)
   }
 
   @put_off.remove_session(session)
+  prove every timer in (old @timers).items() {
+    if (old self).is_in_time(timer) {
+      @is_in_time(timer) or (timer.route.session == session and blocks.has(timer.route.block))
+    }
+  }
 }
 
 // When `wake` should next be called. No route settles before then.
@@ -179,9 +201,7 @@ pub fn Table.wake(edit self) -> Outcome? {
   // A route can't settle again within a quiet time of its last change.
   claim if (old self).next_timer() is some(now) and @quiet <= @max_wait {
     every change: Change {
-      if (old self).is_current(change) and now < @settled_at(change) + @quiet {
-        @is_current(change)
-      }
+      if (old self).is_current(change) and now < change.settled_at + @quiet { @is_current(change) }
     }
   }
 
@@ -212,22 +232,18 @@ pub fn Table.wake(edit self) -> Outcome? {
   }
 
   timer = copy try @timers.peek()
-  @timers.pop(is_sooner)
-  waiting = try @settling.get(timer.route)
-  if waiting.order != timer.order { return none }
-
-  due = @due(waiting, @loads.end_of(timer.route.session))
-  if due > timer.due {
-    if @loads.is_loading(timer.route.session, waiting.ended) { @put_off.add(timer.route) }
-    @timers.push(Timer { ..timer, due }, is_sooner)
-    prove @timers.items().count(each => (old self).is_idle(each)) < (old self).idle_timers()
-    proof count_same(@timers.items(), each => @is_idle(each), each => (old self).is_idle(each))
+  due = @due_of(timer) else {
+    @drop_timer()
     return none
   }
 
-  episode = @settling.swap_remove(timer.route) else panic("each timer has an episode")
-  outcome = @settle(timer.route, episode)
-  proof trials_ignore(timer.route, @settling, old @settled, @settled)
+  if due > timer.due {
+    @postpone(timer, due)
+    return none
+  }
+
+  outcome = @settle(timer.route, due)
+  @drop_timer()
   outcome
 }
 
@@ -242,7 +258,78 @@ pub fn Table.restart(edit self) {
   @timers.shrink_to_fit()
 }
 
-fn Table.settle(edit self, route: Route, take episode: Episode) -> Outcome {
+// When the timer's episode is due, or none if it has ended.
+fn Table.due_of(self, timer: Timer) -> Moment? {
+  claim result
+    == if @settling.get(timer.route) is some(episode) and episode.order == timer.order {
+      @settles_at(timer.route, episode)
+    } else {
+      none
+    }
+
+  episode = try @settling.get(timer.route)
+  if episode.order != timer.order { return none }
+  episode.due(@quiet, @max_wait, held_until: @loads.end_of(timer.route.session))
+}
+
+// Removes the next timer, whose episode has ended.
+fn Table.drop_timer(edit self) {
+  proved require @timers.peek() is some(timer) and @due_of(timer) is none
+  claim @idle_timers() < (old self).idle_timers()
+
+  @timers.pop(is_sooner)
+  prove every timer in (old @timers).items() {
+    timer == (old @timers).items()[0] or @timers.items().has(timer)
+  }
+
+  prove @timers.items().count(each => (old self).is_idle(each)) < (old self).idle_timers()
+  proof count_same(@timers.items(), each => @is_idle(each), each => (old self).is_idle(each))
+}
+
+// Sets the next timer again, for when its episode is now due.
+fn Table.postpone(edit self, timer: Timer, due: Moment) {
+  proved require @timers.peek() == timer and @due_of(timer) == due and timer.due < due
+  claim @idle_timers() < (old self).idle_timers()
+
+  if @loads.is_loading(timer.route.session, @settling[timer.route].ended) {
+    @put_off.add(timer.route)
+  }
+
+  @timers.replace_first(Timer { ..timer, due }, is_sooner)
+  prove every route: Route {
+    if (old @put_off).has(route) { @put_off.has(route) }
+  }
+
+  prove @timers.items().has(Timer { ..timer, due }) and @is_in_time(Timer { ..timer, due })
+  prove every other in (old @timers).items() { other == timer or @timers.items().has(other) }
+  prove @timers.items().count(each => (old self).is_idle(each)) < (old self).idle_timers()
+  proof count_same(@timers.items(), each => @is_idle(each), each => (old self).is_idle(each))
+}
+
+fn Table.settle(edit self, route: Route, settled_at: Moment) -> Outcome {
+  proved require @settling.get(route) is some(episode) and settled_at == @settles_at(route, episode)
+  claim not @settling.has(route) and @settled.get(route) == (old self).latest(route)
+  claim every other: Route {
+    other == route
+      or (@settling.get(other) == (old @settling).get(other)
+        and @settled.get(other) == (old @settled).get(other))
+  }
+
+  claim if result is :changed(change) {
+    change.route == route and (old self).is_ripe(change, settled_at)
+  }
+
+  claim every flap: Flap {
+    (result is :flapped(found) and found == flap)
+      == (flap.route == route and (old self).is_flap(flap, settled_at))
+  }
+
+  claim every block: Block {
+    @settled_to(block) == (old self).settled_to(block) + routes_gained(result, block)
+      and @tried_to(block) == (old self).tried_to(block) - Int(is_first_path(result, block))
+  }
+
+  episode = @settling.swap_remove(route) else panic("only a route that's settling is settled")
   is_flapping = episode.began + @max_wait < episode.ended + @quiet
   before = if episode.latest is some(path) {
     @settled.put(route, path)
@@ -250,6 +337,7 @@ fn Table.settle(edit self, route: Route, take episode: Episode) -> Outcome {
     @settled.swap_remove(route)
   }
 
+  proof trials_ignore(route, @settling, old @settled, @settled)
   Episode { latest, source, began, ended, updates, .. } = take episode
   if before == latest {
     if not is_flapping { return :unchanged }
@@ -260,14 +348,25 @@ fn Table.settle(edit self, route: Route, take episode: Episode) -> Outcome {
   }
 
   kind = @loads.kind_of(route.session, source, is_new: before is none)
-  change = Change { route, before, after: latest, began, ended, updates, is_flapping, kind }
+  change = Change {
+    route,
+    before,
+    after: latest,
+    began,
+    ended,
+    updates,
+    settled_at,
+    is_flapping,
+    kind,
+  }
+
   @history = proof_only(@history + [change])
   :changed(change)
 }
 
-fn Table.due(self, episode: Episode, held_until: Moment?) -> Moment {
-  quiet_from = max(episode.ended, held_until else episode.ended)
-  min(quiet_from + @quiet, episode.began + @max_wait)
+fn Episode.due(self, quiet: Duration, max_wait: Duration, held_until: Moment?) -> Moment {
+  quiet_from = max(@ended, held_until else @ended)
+  min(quiet_from + quiet, @began + max_wait)
 }
 
 fn is_sooner(a: Timer, b: Timer) -> Bool { (a.due, a.order) < (b.due, b.order) }

@@ -35,6 +35,7 @@ test "only the path that a route ends on is reported, once it has been quiet" {
     began: second(0),
     ended: second(9),
     updates: 3,
+    settled_at: second(19),
     is_flapping: false,
     kind: :ordinary,
   }

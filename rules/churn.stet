@@ -18,6 +18,7 @@ spec fn blames_fairly(incident: Incident) -> Bool {
     incident.candidates.is_empty()
   } else {
     are_candidates_of(incident.candidates, incident.changes)
+      and name_sessions_fairly(incident.candidates, incident.changes)
   }
 }
 
@@ -39,21 +40,49 @@ spec fn has_noted(
   }
 }
 
-// Only the routes whose paths differ have had news. The rest go on waiting as they were.
-spec fn has_timed(after: Table, before: Table, now: Moment) -> Bool {
+// Only the routes whose paths differ have had news, from `source`. The rest go on waiting as they
+// were.
+spec fn has_timed(after: Table, before: Table, now: Moment, source: Source) -> Bool {
   every route: Route {
     if after.latest(route) == before.latest(route) {
       after.settling.get(route) == before.episode_at(route, now)
     } else {
-      has_news(after.settling.get(route), before.episode_at(route, now), now)
+      has_news(after.settling.get(route), before.episode_at(route, now), now, source)
     }
   }
 }
 
 // The clock has moved to `at` unless it was already later, and the routes' waits follow it.
-spec fn Condenser.has_kept_time(self, before: Condenser, at: Moment) -> Bool {
-  now = max(before.clock else at, at)
-  @clock == now and has_timed(@table, before.table, now)
+spec fn Condenser.has_kept_time(self, before: Condenser, at: Moment, source: Source) -> Bool {
+  @clock == before.time_of(at) and has_timed(@table, before.table, before.time_of(at), source)
+}
+
+// The same, for a call that brings no news.
+spec fn Condenser.has_only_waited(self, before: Condenser, at: Moment) -> Bool {
+  @clock == before.time_of(at) and every route: Route {
+    @table.settling.get(route) == before.table.episode_at(route, before.time_of(at))
+  }
+}
+
+// When a call with this stamp counts as coming.
+spec fn Condenser.time_of(self, at: Moment) -> Moment { max(@clock else at, at) }
+
+// The session came up less than `max_wait` before a call with this stamp, and hasn't since gone
+// down or completed its table.
+spec fn Condenser.finds_loading(self, session: u64, at: Moment) -> Bool {
+  @table.loads.sessions.get(session)?.phase is some(:begun(came_up))
+    and @time_of(at) < came_up + @settings.max_wait
+}
+
+spec fn Condenser.source_of(self, session: u64, at: Moment) -> Source {
+  if @finds_loading(session, at) { :load } else { :feed }
+}
+
+// A down has withdrawn each route that the session had announced, and touched no other.
+spec fn Condenser.has_downed(self, before: Condenser, at: Moment, session: u64) -> Bool {
+  @has_kept_time(before, at, :down(before.table.loads.tables(session))) and every route: Route {
+    @table.latest(route) == if route.session == session { none } else { before.table.latest(route) }
+  }
 }
 
 spec fn Condenser.is_done_until(self, now: Moment) -> Bool {

@@ -34,10 +34,6 @@ pub spec fn Table.settles_at(self, route: Route, episode: Episode) -> Moment {
   }
 }
 
-pub spec fn Table.settled_at(self, change: Change) -> Moment {
-  min(change.ended + @quiet, change.began + @max_wait)
-}
-
 // The route's episode, unless it will have settled by `now`.
 pub spec fn Table.episode_at(self, route: Route, now: Moment) -> Episode? {
   if @settling.get(route) is some(episode) and now < @settles_at(route, episode) {
@@ -48,8 +44,11 @@ pub spec fn Table.episode_at(self, route: Route, now: Moment) -> Episode? {
 }
 
 // News at `now` restarts a route's quiet time, but never the wait that began with its first update.
-pub spec fn has_news(after: Episode?, before: Episode?, now: Moment) -> Bool {
-  after is some(episode) and episode.ended == now and episode.began == (before?.began else now)
+pub spec fn has_news(after: Episode?, before: Episode?, now: Moment, source: Source) -> Bool {
+  after is some(episode)
+    and episode.ended == now
+    and episode.began == (before?.began else now)
+    and episode.source == source
 }
 
 // The change takes a route from its settled path to the last one that was heard, and it's time to.
@@ -60,20 +59,24 @@ pub spec fn Table.is_ripe(self, change: Change, now: Moment) -> Bool {
     and change.before != change.after
     and change.began == episode.began
     and change.ended == episode.ended
-    and @settles_at(change.route, episode) <= now
+    and change.settled_at == @settles_at(change.route, episode)
+    and change.settled_at <= now
+    and (change.kind is :went_down)
+      == (episode.source == :down(@loads.tables(change.route.session)))
+    and (change.kind is :came_up) == (change.before is none and episode.source is :load)
     and change.is_flapping == (episode.began + @max_wait < episode.ended + @quiet)
 }
 
 // The change still gives its route's settled path, and it came before all that's still to settle.
 pub spec fn Table.is_current(self, change: Change) -> Bool {
   @settled.get(change.route) == change.after
-    and (if @settling.get(change.route) is some(next) { @settled_at(change) <= next.began })
-    and every route, episode in @settling { @settled_at(change) <= @settles_at(route, episode) }
+    and (if @settling.get(change.route) is some(next) { change.settled_at <= next.began })
+    and every route, episode in @settling { change.settled_at <= @settles_at(route, episode) }
 }
 
 // All that has happened is that some routes have settled, each no sooner than it was due by `now`.
 pub spec fn Table.has_waited_since(self, before: Table, now: Moment) -> Bool {
-  every route: Route {
+  identical(@loads, before.loads) and every route: Route {
     (@settling.get(route) == before.settling.get(route)
         and @settled.get(route) == before.settled.get(route))
       or (not @settling.has(route)
@@ -119,10 +122,14 @@ spec fn Table.is_idle(self, timer: Timer) -> Bool {
   timer.order != episode.order or timer.due < @settles_at(timer.route, episode)
 }
 
+// The timer isn't late. Unless it's noted as put off, it wouldn't be even if loading stopped early.
 spec fn Table.is_in_time(self, timer: Timer) -> Bool {
   @settling.get(timer.route) is some(episode)
     and timer.order == episode.order
     and timer.due <= @settles_at(timer.route, episode)
+    and (@put_off.has(timer.route)
+      or timer.due <= episode.ended + @quiet
+      or (@loads.since(timer.route.session) is some(since) and timer.due <= since + @quiet))
 }
 
 // No session has a settled path to the block, and no session's last word on it was an announcement.
