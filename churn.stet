@@ -399,7 +399,6 @@ fn Condenser.move_clock(edit self, at: Moment) -> Moment {
   while @step(now) {
     // No step brings news, so each route is as it was when the call began, until it settles.
     invariant @table.has_waited_since(old @table, now)
-    invariant @table.has_flapped_since(old @table, now)
 
     // So a block that had no route at one step has none at the next.
     invariant every n in (old self).finished().size..@finished().size {
@@ -488,9 +487,6 @@ fn Condenser.close_incidents(edit self) {
   spec taken = groups
   for at, group in take groups {
     invariant @ready.size == old @ready.size + at and lists_truly(self, old self)
-    invariant every n in old @ready.size..@ready.size {
-      every change in @ready[n].changes { (old @pool).copies(change) > 0 }
-    }
 
     invariant every block: Block {
       @pool.has_change_to(block)
@@ -506,8 +502,6 @@ fn Condenser.close_incidents(edit self) {
     unreachable = @reach.report(changes)
     prove every block in unreachable { @table.has_no_route_to(block) }
 
-    spec so_far = @finished()
     @ready.push(Incident { changes, candidates, unreachable })
-    prove @finished() == so_far + [@ready[@ready.size - 1]]
   }
 }

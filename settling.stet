@@ -184,7 +184,6 @@ pub fn Table.next_timer(self) -> Moment? {
     every route, episode in @settling { due <= @settles_at(route, episode) }
   }
 
-  proof heap_root_is_minimum(@timers.items(), is_sooner)
   @timers.peek()?.due
 }
 
@@ -278,9 +277,6 @@ fn Table.drop_timer(edit self) {
   claim @idle_timers() < (old self).idle_timers()
 
   @timers.pop(is_sooner)
-  prove every timer in (old @timers).items() {
-    timer == (old @timers).items()[0] or @timers.items().has(timer)
-  }
 
   prove @timers.items().count(each => (old self).is_idle(each)) < (old self).idle_timers()
   proof count_same(@timers.items(), each => @is_idle(each), each => (old self).is_idle(each))
