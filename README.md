@@ -1,5 +1,5 @@
 # Route Churn Condenser
-A library, written in Stet and called from Go, that folds a torrent of internet route changes into a few incidents. Your collector pushes each announcement and withdrawal. The library waits for each route to settle, compares its paths before and after, and groups the changes that share a link. Each incident has its changes, its candidate causes and the blocks that are still unreachable. Routes that keep flapping without changing get incidents of their own.
+A library, written in Stet and called from Go, that folds a torrent of internet route changes into a few incidents. Your collector pushes each announcement and withdrawal. The library waits for each route to settle, compares its paths before and after, and groups the changes that share a link. Each incident has its changes, its candidate causes and the blocks that are still unreachable. Routes that keep flapping without changing get incidents of their own, and so do sessions that go down or come up.
 
 ## Try it
 You need Stet, Go 1.24 or later, and a C compiler for cgo.
@@ -63,16 +63,51 @@ func check(err error) {
 ```
 This prints `[lost AS64501-AS64510 (other routes on it: 0)] [192.0.2.0/24]`. Any number of goroutines may share a condenser, and `go doc -all` in hosts/go describes every call and error.
 
-- **A route** is one session's way to one block. You number the sessions. When one goes down, withdraw its routes.
+- **A route** is one session's way to one block. You number the sessions, and [say when each goes down or comes up](#follow-a-session).
 - **A path** is a list of AS numbers, nearest first, so leave out an AS_SET. Put the exchange's own number first if a member's connection to it should count as a link. A path of more than 255 networks is refused with `ErrPathTooLong`, where a network that's repeated next to itself counts once. That changes nothing, not even the clock, so **withdraw those blocks instead**, or the session's old routes to them will stand. The replay stops at such a line, and names it.
 - **Time** passes only as your calls say. An update that's stamped before an earlier call counts as coming at that call's time, unless there's been a `Flush` between them. So one stamp from far ahead settles every route as it stands, and then stops the clock. `Advance` gives `ErrClockAhead`, and `Flush` recovers, but an outage that came and went in the meantime is missed. Only `Advance` notices, so call it when you replay a recording too.
 - **Incidents** pile up until you collect them. Nothing is saved, so `Flush` before you stop.
+
+## Follow a session
+Say when a session goes down, comes up and has sent its whole table. These calls treat time as updates do.
+
+```go
+check(condenser.Down(time.Now(), session)) // The connection has closed.
+
+check(condenser.Up(time.Now(), session)) // It's back. Say so before you push its table.
+check(condenser.Announce(time.Now(), session, blocks, []uint32{64501, 64510}))
+check(condenser.Complete(time.Now(), session)) // Every address family has had its End-of-RIB.
+```
+The replay reads `SECONDS down SESSION`, and likewise `up` and `complete`.
+
+- **`Down`** withdraws each of the session's routes whose last word was an announcement: IPv4 first, then by address, then shortest first. They settle as usual. A later announcement is accepted, even without an `Up`.
+- **`Up`** first does all that `Down` does. The session is then *loading*, until `Complete`, `Down` or `MaxWait` after the `Up`. A call at exactly that last moment is too late, and a `Flush` lets loading run out.
+- **`Complete`** ends the loading. If the session isn't loading, it only lets time pass.
+
+Loading holds the session's routes, so that none settles by going quiet. `Quiet` counts from when loading stops, or from a later update. Each route's `MaxWait` runs as usual. So a reset makes no incident if the session is up less than `Quiet` after it went down, and has sent the same table again at least `Quiet` before `MaxWait` runs out. By default, those are 70 s and 530 s after the down.
+
+Some changes are the session's own, which is decided as each settles:
+
+| First candidate | The change |
+|-|-|
+| `session 1 went down` | Its last update was made by a `Down` or an `Up`, and the session hasn't completed a table since. Running out of time completes nothing. |
+| `session 1 came up` | It starts from no path, and its last update came while the session was loading. |
+
+Any other change is ordinary, including a route that the new table moves, or that a complete table leaves out. A session's own changes are grouped only with those of the same session and kind, for one `Window` from the first, and share no cause with ordinary ones. Their incident is never cut, and may have just one change. After the session come any other candidates that fit all its changes, and it lists unreachable blocks as any incident does.
+
+**To add a session** to a running condenser, call `Up`, push its table and call `Complete`, as above. Don't `Flush`, which would cut short every other session's waits. If it's complete at least `Quiet` before its time runs out, the table comes out as one incident. A slower one may make several, and what's sent after `MaxWait` is ordinary. To skip such incidents:
+
+```go
+if len(incident.Candidates) > 0 && incident.Candidates[0].Kind == churn.SessionCameUp {
+	continue // Candidates[0].Session says which.
+}
+```
 
 ## How it decides
 | Setting | Default | Meaning |
 |-|-|-|
 | `Quiet` | 70 s | A route has settled once it has had no news for this long. If it's back on its old path, there's no change. |
-| `MaxWait` | 10 min | A route that keeps changing is taken as it stands after this long, and its change is marked as flapping. If it's as it was before, that's a flap. |
+| `MaxWait` | 10 min | A route that keeps changing, or is held, is taken as it stands after this long. If its last update was less than `Quiet` ago, its change is marked as flapping, or if it's as it was before, that's a flap. It's also the longest that a session loads. |
 | `Window` | 60 s | How long a settled change, or a flap, waits for others to join its incident. It can't be longer than `Quiet`. |
 
 A change's possible causes are the links that it lost and gained. If there are none, as when a network pads a path, they're the networks that it names more or fewer times. Of the causes that it shares, each change backs the weightiest. That's the number of waiting changes with that cause, times their share of the link's routes, so a busy link doesn't hide the one that failed. When the oldest change has waited for `Window`, it leaves with all that back the same cause. A burst that outlasts the window makes several incidents.
@@ -81,7 +116,7 @@ A failover's changes may back the link that they gained, which would hide the on
 
 An incident's candidates are the causes that fit all its changes. Those whose link the fewest other routes use come first. Only settled paths count here. So with the default settings, if a route on 1 2 3 is withdrawn at 100 s and announced again at 200 s, the incident at 230 s still names 1-2 and 2-3 as lost. The one at 330 s names them as gained.
 
-If `MaxWait` runs out before `Quiet` does, and the route is just then as it was before (which may be no path), it has flapped. That isn't a change. Flaps are gathered for one `Window` from the first, and then come out as one incident that has nothing else. Its `Flaps` are in the order that they ran out, each with its session, block, path, first and last time, and count of updates. The replay prints them like this:
+If `MaxWait` runs out less than `Quiet` after a route's own last update, and the route is just then as it was before (which may be no path), it has flapped. That isn't a change. Flaps are gathered for one `Window` from the first, and then come out as one incident that has nothing else. Its `Flaps` are in the order that they ran out, each with its session, block, path, first and last time, and count of updates. The replay prints them like this:
 
     incident 1 (changes: 0, updates: 20)
       flap: 192.0.2.0/24 (session: 1, path: [1 2 3], first: 0, last: 599, updates: 20)
@@ -91,20 +126,27 @@ An incident speaks of the time that it finished, however late you collect it. A 
 ## What's proved, and what's tested
 These are proved for every feed, of the calls that aren't aborted. Time means the calls' stamps, and a flush counts as letting all time pass.
 - **No change is lost or reported twice.** A route that settles on a new path makes a change, which starts from where its last one ended. Each change is either still waiting or in exactly one incident, and an incident has no other changes. Only `Advance` and `Flush` hand incidents over, and they hand over all that have finished. After a flush, nothing is waiting, and each route's changes lead to the last path that it was given.
-- **Nor is any flap.** A route makes a flap exactly when `MaxWait` runs out before `Quiet` and finds it as it was, and the flap has that path. Each flap is either still waiting or in exactly one incident, and an incident has no other flaps. After a flush, none is waiting.
+- **Nor is any flap.** A route makes a flap exactly when `MaxWait` runs out less than `Quiet` after its last update and finds it as it was, and the flap has that path. Each flap is either still waiting or in exactly one incident, and an incident has no other flaps. After a flush, none is waiting.
 - **A repeat is never a change.** Announcing the path that a route already has does nothing but let time pass, and a change's paths before and after always differ. An update gives its path to all the routes that it names, and to no others.
 - **Links are blamed fairly.** A link is a candidate for having failed exactly when every change in the incident used it before and doesn't after. The same goes, the other way around, for a link that was gained. When the incident finishes, each "after" is still its route's settled path, though a newer path may be settling.
-- **Paths that are only tried aren't reported.** A change has the last path that was heard, and isn't made until the route has been quiet for `Quiet` or changing for `MaxWait`. It's marked as flapping exactly when `MaxWait` ran out first.
-- **No route is kept waiting.** After `Advance`, every route that was due has settled, and every change or flap from a `Window` ago is in an incident. News never restarts `MaxWait`, and every announcement, withdrawal, advance and flush comes to an end.
+- **Sessions are named fairly.** A change is its session's own exactly as the table above says. An incident names a session only if every change in it is that session's own, of that kind, and every such change is in an incident that does.
+- **A session's calls touch only that session.** `Down` and `Up` leave it no announced route. Loading starts and stops just as described above. Apart from letting time pass, none of the three calls changes another session's routes, waits or loading.
+- **Paths that are only tried aren't reported.** A change has the last path that was heard, and isn't made until the route has been quiet for `Quiet`, counting from when any hold ended, or waiting for `MaxWait`. It's marked as flapping exactly when `MaxWait` ran out less than `Quiet` after its last update.
+- **No route is kept waiting.** After `Advance`, every route that was due has settled, and every change or flap from a `Window` ago is in an incident. Neither news nor a hold puts off `MaxWait`, and every announcement, withdrawal, down, up, complete, advance and flush comes to an end.
 - **Unreachable blocks are reported truly.** An incident never lists a block to which some session has a route as it finishes. After `Advance`, if a block has no route, then the last incident to list it or have a change to it does list it, unless another of its changes is waiting, which takes a `Window` at most. So routes that were tried and withdrawn can't put that off. After a flush, that incident lists the block exactly if it has no route.
 - **Good calls aren't refused.** Settings are refused only if they're out of order, an announcement only if its path is too long, and `Advance` only if it's more than `Quiet` behind the clock. A refused call changes nothing. Counting a path's networks is only tested.
 
 The proofs don't say which changes go together, so these are only tested:
-- Against a slow model that works out every incident, on feeds with several blocks in a call, stamps that are off and flushes at any time: which changes are grouped and where a group is cut, which flaps go together and that their incident has nothing else, that no incident is empty or finishes early, the order of incidents and of what's in them, the networks named as causes, and the counts of updates and of other routes.
+- Against a slow model that works out every incident, on feeds with several blocks in a call, sessions that go down and come back, stamps that are off and flushes at any time: which changes are grouped and where a group is cut, which flaps go together and that their incident has nothing else, that no incident is empty or finishes early, the order of incidents and of what's in them (so also that a session is the first candidate), the networks named as causes, and the counts of updates and of other routes.
 - By examples, drawn failures and a simulated storm: that a link's failure stays together, and that its incident points to that link, even after a failover that's within the limit above.
+- By examples: the order of a down's withdrawals, that a large session's reset is silent, and that hundreds of sessions can reset at once.
 - The Go package, where the proofs stop: its checks and conversions, racing sessions and running out of memory.
 
 Lookups and counters inside the library, and that each block is well formed, are checked at run time, and it's only tested that those checks pass. If one failed, or memory ran out, the call would give `ErrAborted` and that condenser would be lost, but not the process.
 
 ## Speed
-With 4 million routes on one core, a storm of 1.6 million updates took 6 to 8 s, and the longest `Advance` took 0.2 s. Loading those routes took 20 to 25 s and peaked at under 4 GB, of which the library kept 1 GB. To repeat that, run `go test -v -run Storm -blocks 500000` in hosts/go.
+With 4 million routes on one core, a storm of 1.6 million updates took 4 to 5 s, and the longest `Advance` took 0.2 s. Loading those routes took 14 to 17 s and peaked at under 4 GB, of which the library kept 1.3 GB. A fifth of that is the list of each session's routes, which `Down` needs. To repeat that, run `go test -v -run Storm -blocks 500000` in hosts/go.
+
+`Down`, `Up` and `Complete` take time by the session's own routes, apart from letting time pass. Resetting 500 sessions of 10 routes each took under 10 ms, whether another session had ten thousand routes or a million. For a session of a million, `Down` took 0.4 s, and a whole reset 2 s. To repeat that, run `go test -v -run 'Large|Switch' -blocks 1000000`.
+
+**A session's routes aren't limited, so one hostile session can stall the condenser.** With a short route on each link of a path of 255 networks, each route on that path takes about 1 ms to group. So the 15,000 that fit in one BGP message hold up every call for 12 to 16 s. Each route also keeps about 320 bytes with a short path, and more with a long one. If you don't trust a session, limit its routes in your collector.

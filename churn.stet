@@ -18,7 +18,8 @@ const end_of_time = Moment.epoch() + Duration.from_seconds(Int.max_value())
 pub data Settings {
   // A route has settled once it has had no news for this long.
   quiet: Duration = 70s,
-  // A route that keeps changing is taken as it stands this long after it began to.
+  // A route that keeps changing is taken as it stands this long after it began to. It's also the
+  // longest that a session loads.
   max_wait: Duration = 10m,
   // How long a settled change, or a flap, waits for others to join its incident.
   window: Duration = 60s,

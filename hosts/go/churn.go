@@ -57,7 +57,7 @@ var (
 // Settings says how long to wait, to the microsecond. Start from DefaultSettings.
 type Settings struct {
 	Quiet   time.Duration // A route has settled once it has had no news for this long.
-	MaxWait time.Duration // A route that keeps changing is taken as it stands after this long.
+	MaxWait time.Duration // The longest that a route waits to settle, or that a session loads.
 	Window  time.Duration // How long a settled change, or a flap, waits for others to join its incident.
 }
 
@@ -153,7 +153,7 @@ func (c *Condenser) Up(at time.Time, session uint64) error {
 	})
 }
 
-// Complete notes that a session has sent its whole table, as BGP's End-of-RIB says. If the session
+// Complete notes that a session has sent its whole table, for every address family. If the session
 // isn't loading, it only lets time pass.
 func (c *Condenser) Complete(at time.Time, session uint64) error {
 	return c.callAt(at, func(heap *C.churn_Heap, moment C.churn_Moment) C.churn_TryStatus {
