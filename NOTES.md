@@ -1,7 +1,7 @@
 # Notes
 
 ## Open questions about the spec
-- **May a session's incident come between the two parts of a cut one?** It doesn't. Incidents that finish together come oldest change first, but a cut incident's second part has always come straight after its first, even if another that finishes then has an older change. Feeds without session calls have to stay as they are, so the same goes for a session's incident.
+- **Should a listed block stay on the list of outages while it has a route again?** It doesn't. The ticket has it leave only at a later incident, which by default is at least 130 s after it's announced. But rule 5 says that a block is never called unreachable while some session has a route to it, and the ticket doesn't lift that. So the block is left out for just as long as it has a route. If it loses that route before an incident has taken it off, it's back with its old time. The price is that a flickering block comes and goes on a status page. None of the ticket's cases asks at such a moment, and after a flush, as in the replay, both readings give the same list.
 
 ## Rules that must always hold
 1. Each settled change, and each flap, belongs to exactly one incident. None is lost, and none is reported twice.
@@ -11,6 +11,9 @@
 5. A block is never called unreachable while some session has a route to it, and flickering can't put off its listing. A session has a route if it has a settled path, or its last word on the block was an announcement. A block that the incidents have left as reachable, and that has no route, is listed at once, unless one of its changes is waiting for an incident that will look at it again. An incident speaks of the time that it finished, however late it's collected.
 6. An incident names a session only if every change in it is that session's own, of that kind, and every such change is in an incident that does.
 7. Down, and the down within an up, leaves the session no announced route, and touches no other session's. One session's loading never holds another's routes.
+8. Asking for the outages changes nothing, so it makes no difference to any incident.
+9. A block is on the list of outages at most once, and only if an incident has listed it.
+10. A listed block that nobody has announced since is never missing from the list of outages.
 
 ## Other rules
 - A link has no direction. A route that goes from 1–2 to 2–1 still uses that link, so it's not suspected.
@@ -22,11 +25,14 @@
 - An up while the session is loading withdraws what it has loaded, and gives it a whole `MaxWait` to load again. Each route's own `MaxWait` runs on.
 - A change that shares no cause with another is an incident of its own, however small.
 - A change or a flap that comes exactly one window after an incident's first is too late for it.
+- Incidents that finish together come oldest change first, but a cut incident's two parts stay next to each other, even if another, such as a session's, has an older change than the second part.
 - If incidents of changes and one of flaps finish at the same moment, the flaps come last.
 - A route that goes quiet just as `MaxWait` runs out hasn't flapped.
 - Between causes of equal weight, a lost link comes before a gained one, and then the lower network numbers come first.
 - Every incident with a change to an unreachable block lists it, so a block can be listed more than once.
 - A block that tried routes kept off a list gets an incident to itself, even if one withdrawal ends the trials of several blocks. A route that's first tried after that list puts the incident off until it too is withdrawn. If any route to the block settles on a path, there's no such incident, and that route's changes tell of the block.
 - A flickering route that `MaxWait` finds announced has a settled path, and so counts as a route until a withdrawal settles.
+- A block joins the list of outages when an incident lists it, with the time that the incident finished, collected or not. It keeps that time until a later incident has a change to it and doesn't list it. A flap isn't a change, so it takes no block off.
+- An outage keeps its time across a flush, though the clock starts afresh. So that time may be later than the next call's stamp, and a listing at an earlier time doesn't replace it.
 - The replay refuses a feed, and prints no incidents, if a line after the starting tables is stamped more than 70 s before an earlier one of those lines.
 - An IPv4 block and its IPv4-mapped IPv6 spelling are different blocks. The length counts from the start of the IPv6 address, so ::ffff:192.0.2.0/24 is the block ::/24, and a Go caller should `Unmap` such an address first.
