@@ -7,7 +7,7 @@
 part rules/churn
 
 import ./grouping { Candidate, Group, Pool, are_candidates_of, name_sessions_fairly }
-import ./reach { Reach }
+import ./reach { Outage, Reach }
 import ./routes { Block, Change, Flap, Network, Route, is_too_long, touches }
 import ./settling { Table, copies_of, counts_find_every_route, has_news, path_after }
 import ./loading { Source }
@@ -316,6 +316,12 @@ export fn Condenser.flush(edit self) -> List<Incident> {
   @hand_over()
 }
 
+// Returns the blocks that are still unreachable: IPv4 first, then by address, then shortest first.
+// A block joins them when an incident lists it, collected or not, and leaves when a later one has a
+// change to it and doesn't list it. Meanwhile it's left out whenever some session has a route to
+// it. This lets no time pass.
+export fn Condenser.outages(self) -> List<Outage> { @reach.outages() }
+
 // Announcing the paths that routes already have does nothing but let time pass. It's public only so
 // that it's proved, and nothing calls it.
 pub fn repeats_do_nothing(
@@ -370,7 +376,7 @@ fn Condenser.record(
       some(:begun) => @reach.begin_trial(block)
       some(:abandoned) => {
         proof counts_find_every_route(@table)
-        if @reach.abandon_trial(block) { @ready.push(Incident { unreachable: [block] }) }
+        if @reach.abandon_trial(block, now) { @ready.push(Incident { unreachable: [block] }) }
       }
       none => {}
     }
@@ -433,7 +439,7 @@ fn Condenser.step(edit self, now: Moment) -> Bool {
 
   // On a tie the incidents go first, so that no route ever has two changes waiting.
   if changes_due == due {
-    @close_incidents()
+    @close_incidents(due)
   } else if flaps_due == due {
     @ready.push(Incident { flaps: replace(edit @flaps, []) })
   } else {
@@ -473,7 +479,7 @@ fn Condenser.wake(edit self, now: Moment) {
   }
 }
 
-fn Condenser.close_incidents(edit self) {
+fn Condenser.close_incidents(edit self, now: Moment) {
   // A link is never blamed for a route that has since settled back on it.
   claim every at in old @ready.size..@ready.size {
     every change in @ready[at].changes { @table.settled.get(change.route) == change.after }
@@ -500,7 +506,7 @@ fn Condenser.close_incidents(edit self) {
       @table.has_no_route_to(block) == (@reach.settled_to(block) + @reach.tried_to(block) == 0)
     }
 
-    unreachable = @reach.report(changes)
+    unreachable = @reach.report(changes, now)
     prove every block in unreachable { @table.has_no_route_to(block) }
 
     @ready.push(Incident { changes, candidates, unreachable })

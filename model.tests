@@ -6,6 +6,7 @@ import ./causes { Cause, Link }
 import ./churn { ClockAhead, Condenser, Incident, Settings }
 import ./grouping { Candidate }
 import ./helpers { block, route, second }
+import ./reach { Outage }
 import ./routes { Block, Change, Flap, Kind, Network, Path, Route }
 
 const most_blocks = 24
@@ -73,7 +74,34 @@ type Model {
   spared: Set<Block> = Set(),
   // The blocks that have had a settled route, or been spared, since they were last listed.
   thought_reachable: Set<Block> = Set(),
+  // The blocks that incidents have left listed, and since when.
+  listed: Map<Block, Int> = Map(),
   finished: List<Incident> = [],
+}
+
+fn Model.finish(edit self, take incident: Incident) {
+  @listed.retain((target, _) => {
+    incident.unreachable.has(target)
+      or not incident.changes.any(change => change.route.block == target)
+  })
+
+  for target in incident.unreachable {
+    if not @listed.has(target) { @listed[target] = @now }
+  }
+
+  @finished.push(incident)
+}
+
+// Every block here is `block(n)` for a small n, so this takes them in order.
+fn Model.outages(self) -> List<Outage> {
+  var outages = List<Outage>()
+  for n in 0..most_blocks {
+    if @listed.get(block(n)) is some(since) and not @has_route_to(block(n)) {
+      outages.push(Outage { block: block(n), since: second(since) })
+    }
+  }
+
+  outages
 }
 
 fn Model.hear(edit self, key: Route, path: Path?) {
@@ -89,7 +117,7 @@ fn Model.hear(edit self, key: Route, path: Path?) {
 
   if not @has_route_to(key.block) and @spared.swap_remove(key.block) {
     expect @thought_reachable.swap_remove(key.block)
-    @finished.push(Incident { unreachable: [key.block] })
+    @finish(Incident { unreachable: [key.block] })
   }
 }
 
@@ -293,7 +321,7 @@ fn Model.finish_incident(edit self, changes: [Change]) {
     }
   }
 
-  @finished.push(Incident { changes, candidates, unreachable })
+  @finish(Incident { changes, candidates, unreachable })
 }
 
 // Lets one second pass. Incidents finish before that second's routes settle.
@@ -304,7 +332,7 @@ fn Model.tick(edit self) {
   }
 
   if not @flaps.is_empty() and @first_flap_at + @waits.window == @now {
-    @finished.push(Incident { flaps: replace(edit @flaps, []) })
+    @finish(Incident { flaps: replace(edit @flaps, []) })
   }
 
   for session, came_up in copy @loading {
@@ -386,6 +414,7 @@ fn Pair.flush(edit self) {
   expect @model.settling.is_empty() and @model.waiting.is_empty() and @model.flaps.is_empty()
   expect @model.thought_reachable.all(target => @model.has_route_to(target))
   expect @condenser.flush() == replace(edit @model.finished, [])
+  expect @condenser.outages() == @model.outages()
 }
 
 fn Pair.send(edit self, update: Update, path: Path?) {
@@ -406,6 +435,8 @@ fn Pair.run(edit self, step: Step, is_polled: Bool) {
       }
     }
   }
+
+  expect @condenser.outages() == @model.outages()
 }
 
 // Runs the feed twice: asking for incidents every second, and only when the feed does.

@@ -1,10 +1,18 @@
 // Keeps track of which blocks any session has a route to. A session has one if it has a settled
 // path, or else is trying one, which means that its last word on the block was an announcement.
+// It also keeps the blocks that incidents have left as unreachable.
 
-import ./routes { Block, Change, touches }
+import ./routes { Block, Change, is_before, touches }
 
-// A block is unreachable exactly when it isn't in the map.
-pub type Reach { blocks: Map<Block, Routes> }
+// A block that's still unreachable. `since` is when the incident that began its listing finished.
+pub data Outage { block: Block, since: Moment }
+
+pub type Reach {
+  // A block is unreachable exactly when it isn't in this map.
+  blocks: Map<Block, Routes>,
+  // The unreachable blocks that stand listed, and since when.
+  out: Map<Block, Moment>,
+}
   claim every _, routes in @blocks { routes.settled + routes.tried > 0 }
 
 type Routes {
@@ -13,6 +21,9 @@ type Routes {
   tried: Size = 0,
   // An incident left the block out only because routes to it were being tried.
   is_in_doubt: Bool = false,
+  // The block stands listed, since no incident has yet told of these routes. It mustn't be called
+  // unreachable while it has them, so its time is kept here, in case they come to nothing.
+  listed_since: Moment? = none,
 }
 
 pub spec fn Reach.settled_to(self, block: Block) -> Int { @blocks.get(block)?.settled else 0 }
@@ -30,17 +41,25 @@ pub spec fn Reach.differs_only_at(self, before: Reach, block: Block) -> Bool {
   }
 }
 
-pub fn Reach.new() -> Reach { Reach { blocks: Map() } }
+pub fn Reach.new() -> Reach { Reach { blocks: Map(), out: Map() } }
+
+// The blocks that stand listed and have no route: IPv4 first, then by address, then shortest first.
+pub fn Reach.outages(self) -> List<Outage> {
+  var outages = @out.map((block, since) => Outage { block, since })
+  outages.sort_with((a, b) => is_before(a.block, b.block))
+  outages
+}
 
 // Notes that a route to the block is being tried.
 pub fn Reach.begin_trial(edit self, block: Block) {
-  @blocks.get_or_insert(block, Routes {}).tried += 1
+  listed_since = @out.swap_remove(block)
+  @blocks.get_or_insert(block, Routes { listed_since }).tried += 1
 }
 
 // Notes that a route that was being tried has been withdrawn. Returns true if that leaves the block
 // unreachable after an incident gave it the benefit of the doubt. No change will report that, so
-// the caller has to.
-pub fn Reach.abandon_trial(edit self, block: Block) -> Bool {
+// the caller has to, in an incident that finishes `now`.
+pub fn Reach.abandon_trial(edit self, block: Block, now: Moment) -> Bool {
   claim @differs_only_at(old self, block) and @tried_to(block) == (old self).tried_to(block) - 1
   claim @settled_to(block) == (old self).settled_to(block)
   claim result == ((old self).is_trusted(block) and @settled_to(block) + @tried_to(block) == 0)
@@ -51,7 +70,8 @@ pub fn Reach.abandon_trial(edit self, block: Block) -> Bool {
   if not routes.are_gone() { return false }
 
   was_in_doubt = routes.is_in_doubt
-  @blocks.swap_remove(block)
+  @remove(block)
+  if was_in_doubt { @list(block, now) }
   was_in_doubt
 }
 
@@ -67,11 +87,11 @@ pub fn Reach.settle(edit self, change: Change) {
   if change.before is none { routes.tried -= 1 }
   routes.settled += Int(change.after is not none) - Int(change.before is not none)
   routes.is_in_doubt = false  // This change's incident will look at the block again.
-  if routes.are_gone() { @blocks.swap_remove(change.route.block) }
+  if routes.are_gone() { @remove(change.route.block) }
 }
 
-// Returns the unreachable blocks of an incident's changes, once each.
-pub fn Reach.report(edit self, changes: [Change]) -> List<Block> {
+// Returns the unreachable blocks of the changes of an incident that finishes `now`, once each.
+pub fn Reach.report(edit self, changes: [Change], now: Moment) -> List<Block> {
   claim every block: Block {
     @settled_to(block) == (old self).settled_to(block)
       and @tried_to(block) == (old self).tried_to(block)
@@ -108,12 +128,24 @@ pub fn Reach.report(edit self, changes: [Change]) -> List<Block> {
 
     if edit @blocks.get(change.route.block) is some(routes) {
       routes.is_in_doubt = routes.settled == 0
+      routes.listed_since = none
     } else {
       unreachable.add(change.route.block)
+      @list(change.route.block, now)
     }
   }
 
   unreachable.into_list()
+}
+
+// Notes that the block has lost its last route.
+fn Reach.remove(edit self, block: Block) {
+  if @blocks.swap_remove(block)?.listed_since is some(since) { @out[block] = since }
+}
+
+// A block that already stands listed keeps its time.
+fn Reach.list(edit self, block: Block, now: Moment) {
+  if not @out.has(block) { @out[block] = now }
 }
 
 fn Routes.are_gone(self) -> Bool { @settled == 0 and @tried == 0 }

@@ -1,6 +1,6 @@
 // A set of routes in which one session's can be found without looking at any other's.
 
-import ./routes { Block, Route }
+import ./routes { Block, Route, is_before }
 
 pub type RouteSet { blocks: Map<u64, Set<Block>> }
 
@@ -30,8 +30,4 @@ pub fn RouteSet.blocks_of(self, session: u64) -> List<Block> {
   var sorted = blocks.keys()
   sorted.sort_with(is_before)
   sorted
-}
-
-fn is_before(a: Block, b: Block) -> Bool {
-  if a.first == b.first { a.length < b.length } else { a.first.is_before(b.first) }
 }

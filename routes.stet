@@ -6,6 +6,11 @@ import addr { Addr }
 // block has one spelling.
 pub data Block { first: Addr, length: u8 } where is_block(first, length)
 
+// IPv4 first, then by address, then shortest first.
+pub fn is_before(a: Block, b: Block) -> Bool {
+  if a.first == b.first { a.length < b.length } else { a.first.is_before(b.first) }
+}
+
 // One session's way to one block. The collector chooses the sessions' numbers.
 pub data Route { session: u64, block: Block }
 

@@ -3,6 +3,7 @@ package churn
 import (
 	"cmp"
 	"flag"
+	"math/bits"
 	"math/rand/v2"
 	"net/netip"
 	"slices"
@@ -125,6 +126,10 @@ func TestTheLongestPaths(t *testing.T) {
 	same(t, incidents[0].Changes[0].After, path)
 }
 
+// The list of outages doubles its room as it fills, and takes 56 bytes for each place.
+func roomForOutages(n int) uint64 { return 56 << bits.Len(uint(n-1)) }
+
+// Each round's blocks are gone for good, so they stay as outages. Nothing else of them may stay.
 func TestMemoryIsReusedAndAFlushGivesSomeBack(t *testing.T) {
 	const routes = 20_000
 	c := open(t)
@@ -139,9 +144,10 @@ func TestMemoryIsReusedAndAFlushGivesSomeBack(t *testing.T) {
 			check(t, c.Withdraw(second(0), 1, nth(n)))
 		}
 		flush(t, c)
-		resting = append(resting, uint64(c.state.heap.size))
-		if round > 0 && (resting[round] != resting[0] || resting[round] >= busy) {
-			t.Fatalf("held %d bytes in the burst, and %v between rounds", busy, resting)
+		kept := uint64(c.state.heap.size)
+		resting = append(resting, kept-roomForOutages((round+1)*routes))
+		if round > 0 && (resting[round] != resting[0] || kept >= busy) {
+			t.Fatalf("held %d bytes in the burst and %d after it, and %v between rounds apart from outages", busy, kept, resting)
 		}
 	}
 }
