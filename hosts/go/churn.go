@@ -2,8 +2,8 @@
 //
 // Push each update with Announce or Withdraw, and call Advance every second or so to collect the
 // incidents that have finished. Follow each session with Down, Up and Complete, which treat time as
-// updates do. All the logic is in the Stet library. This package only checks arguments, takes a
-// lock and converts values.
+// updates do. Outages says which blocks are still unreachable. All the logic is in the Stet library.
+// This package only checks arguments, takes a lock and converts values.
 package churn
 
 /*
@@ -21,6 +21,7 @@ typedef struct {
   churn_NothingOrPathTooLong announced;
   churn_IncidentListOrClockAhead advanced;
   churn_IncidentList flushed;
+  churn_OutageList outages;
 } state;
 */
 import "C"
@@ -197,6 +198,26 @@ func (c *Condenser) Flush() ([]Incident, error) {
 		return nil, err
 	}
 	return c.take(&c.state.flushed)
+}
+
+// Outages returns the blocks that are still unreachable: IPv4 first, then by address, then shortest
+// first. A block joins them when an incident lists it, collected or not, and leaves when a later one
+// has a change to it and doesn't list it. Meanwhile it's left out whenever some session has a route
+// to it. Outages changes nothing and lets no time pass, so call Advance to bring it up to date.
+func (c *Condenser) Outages() ([]Outage, error) {
+	c.mutex.Lock()
+	defer c.mutex.Unlock()
+	err := c.call(func(heap *C.churn_Heap) C.churn_TryStatus {
+		return C.churn_try_Condenser_outages(heap, c.handle, &c.state.outages)
+	})
+	if err != nil {
+		return nil, err
+	}
+	list := &c.state.outages
+	outages := convert(&list.data, list.size, goOutage)
+	return outages, c.call(func(heap *C.churn_Heap) C.churn_TryStatus {
+		return C.churn_try_drop_OutageList(heap, list)
+	})
 }
 
 // Close frees the condenser, with any changes that weren't flushed. Closing it again does nothing.

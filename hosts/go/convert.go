@@ -141,3 +141,7 @@ func goIncident(incident *C.churn_Incident) Incident {
 		Flaps:       convert(&incident.flaps.data, incident.flaps.size, goFlap),
 	}
 }
+
+func goOutage(outage *C.churn_Outage) Outage {
+	return Outage{Block: goBlock(&outage.block), Since: goTime(outage.since)}
+}

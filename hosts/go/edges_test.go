@@ -108,6 +108,8 @@ func TestAClosedCondenserSaysSo(t *testing.T) {
 	fails(t, err, ErrClosed)
 	_, err = c.Flush()
 	fails(t, err, ErrClosed)
+	_, err = c.Outages()
+	fails(t, err, ErrClosed)
 }
 
 func TestRunningOutOfMemoryEndsOnlyTheCondenser(t *testing.T) {

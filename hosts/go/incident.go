@@ -45,6 +45,13 @@ type Flap struct {
 	Updates      int
 }
 
+// An Outage is a block that's still unreachable.
+type Outage struct {
+	Block netip.Prefix
+	// When the incident that put it on the list finished.
+	Since time.Time
+}
+
 // A Candidate is a cause that fits every change of an incident.
 type Candidate struct {
 	Kind    Kind
