@@ -10,12 +10,15 @@
 //
 // The line "loaded" says that all before it was the starting tables, and isn't news. The news
 // has to be in order of time, give or take the 70 s in which a route settles.
+//
+// With the option -outages, it also prints the blocks that are still unreachable at the end.
 package main
 
 import (
 	"bufio"
 	"cmp"
 	"errors"
+	"flag"
 	"fmt"
 	"io"
 	"math"
@@ -29,7 +32,9 @@ import (
 )
 
 func main() {
-	if err := replay(os.Stdin, os.Stdout); err != nil {
+	withOutages := flag.Bool("outages", false, "after the last incident, print the blocks that are still unreachable")
+	flag.Parse()
+	if err := replay(os.Stdin, os.Stdout, *withOutages); err != nil {
 		fmt.Fprintln(os.Stderr, "replay:", err)
 		os.Exit(1)
 	}
@@ -44,7 +49,7 @@ type collector struct {
 	disorder error
 }
 
-func replay(feed io.Reader, out io.Writer) error {
+func replay(feed io.Reader, out io.Writer, withOutages bool) error {
 	condenser, err := churn.New(churn.DefaultSettings())
 	if err != nil {
 		return err
@@ -76,7 +81,22 @@ func replay(feed io.Reader, out io.Writer) error {
 			return err
 		}
 	}
+	if withOutages {
+		return printOutages(condenser, out)
+	}
 	return nil
+}
+
+func printOutages(condenser *churn.Condenser, out io.Writer) error {
+	outages, err := condenser.Outages()
+	if err != nil {
+		return err
+	}
+	buffered := bufio.NewWriter(out)
+	for _, outage := range outages {
+		fmt.Fprintf(buffered, "still unreachable: %v (since: %d)\n", outage.Block, outage.Since.Unix())
+	}
+	return buffered.Flush()
 }
 
 var sessionCalls = map[string]func(*churn.Condenser, time.Time, uint64) error{

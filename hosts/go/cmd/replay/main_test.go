@@ -24,7 +24,7 @@ incident 2 (changes: 6, updates: 6)
   candidate: gained AS64510-AS64520 (other routes on it: 0)
 `
 	var out strings.Builder
-	if err := replay(strings.NewReader(outage), &out); err != nil || out.String() != want {
+	if err := replay(strings.NewReader(outage), &out, false); err != nil || out.String() != want {
 		t.Fatalf("got %v and\n%s", err, &out)
 	}
 }
@@ -42,7 +42,7 @@ func TestFlapsArePrinted(t *testing.T) {
   flap: 10.0.0.0/8 (session: 2, path: none, first: 1, last: 542, updates: 20)
 `
 	var out strings.Builder
-	if err := replay(strings.NewReader(feed), &out); err != nil || out.String() != want {
+	if err := replay(strings.NewReader(feed), &out, false); err != nil || out.String() != want {
 		t.Fatalf("got %v and\n%s", err, &out)
 	}
 }
@@ -66,8 +66,41 @@ incident 2 (changes: 2, updates: 2)
   candidate: gained AS6-AS9 (other routes on it: 0)
 `
 	var out strings.Builder
-	if err := replay(strings.NewReader(feed), &out); err != nil || out.String() != want {
+	if err := replay(strings.NewReader(feed), &out, false); err != nil || out.String() != want {
 		t.Fatalf("got %v and\n%s", err, &out)
+	}
+}
+
+func TestOutagesArePrintedOnlyWhenAskedFor(t *testing.T) {
+	const tables = `0 announce 1 2001:db8::/32 1 4 7
+0 announce 1 198.51.100.0/24 1 3 8
+0 announce 1 192.0.2.0/24 1 2 9
+0 announce 2 192.0.2.0/24 5 2 9
+loaded
+`
+	const incident = `incident 1 (changes: 3, updates: 3)
+  candidate: session 1 went down
+  unreachable: 198.51.100.0/24
+  unreachable: 2001:db8::/32
+`
+	const outages = `still unreachable: 198.51.100.0/24 (since: 130)
+still unreachable: 2001:db8::/32 (since: 130)
+`
+	for _, test := range []struct {
+		news        string
+		withOutages bool
+		want        string
+	}{
+		{"0 down 1", true, incident + outages},
+		{"0 down 1", false, incident},
+		{"", true, ""},
+		// A "loaded" line discards the incident, but not what it listed.
+		{"0 down 1\nloaded", true, outages},
+	} {
+		var out strings.Builder
+		if err := replay(strings.NewReader(tables+test.news), &out, test.withOutages); err != nil || out.String() != test.want {
+			t.Errorf("%+v gave %v and\n%s", test, err, &out)
+		}
 	}
 }
 
@@ -75,7 +108,7 @@ func TestASessionsLineThatGoesBackInTimeIsRefused(t *testing.T) {
 	for _, action := range []string{"down", "up", "complete"} {
 		for seconds, want := range map[int]error{30: nil, 29: churn.ErrClockAhead} {
 			feed := fmt.Sprintf("100 %s 1\n%d %s 2", action, seconds, action)
-			if err := replay(strings.NewReader(feed), io.Discard); !errors.Is(err, want) {
+			if err := replay(strings.NewReader(feed), io.Discard, false); !errors.Is(err, want) {
 				t.Errorf("%q gave %v", feed, err)
 			}
 		}
@@ -99,7 +132,7 @@ func TestABadLineIsNamed(t *testing.T) {
 		"0 up -1",
 		"9223372036854775807 complete 1",
 	} {
-		err := replay(strings.NewReader("\n"+line), io.Discard)
+		err := replay(strings.NewReader("\n"+line), io.Discard, false)
 		if err == nil || !strings.HasPrefix(err.Error(), "line 2: ") {
 			t.Errorf("%q gave %v", line, err)
 		}
@@ -109,7 +142,7 @@ func TestABadLineIsNamed(t *testing.T) {
 func TestAStampFromFarAheadDoesNotHideTheOutage(t *testing.T) {
 	feed := strings.Replace(outage, "loaded\n", "loaded\n999999 announce 1 203.0.113.0/24 64501 64510 64540\n", 1)
 	var out strings.Builder
-	err := replay(strings.NewReader(feed), &out)
+	err := replay(strings.NewReader(feed), &out, false)
 	if !errors.Is(err, churn.ErrClockAhead) || !strings.HasPrefix(err.Error(), "line 11: ") {
 		t.Fatalf("got %v and\n%s", err, &out)
 	}
@@ -130,7 +163,7 @@ func TestAFeedIsReadAsItsStampsSayOrElseRefused(t *testing.T) {
 		for _, l := range news {
 			fmt.Fprintln(&feed, l.seconds, l.update)
 		}
-		err := replay(strings.NewReader(feed.String()), &out)
+		err := replay(strings.NewReader(feed.String()), &out, false)
 		return out.String(), err
 	}
 
@@ -161,7 +194,7 @@ func TestAFeedIsReadAsItsStampsSayOrElseRefused(t *testing.T) {
 func TestALineMayBeUpToAQuietTimeLate(t *testing.T) {
 	for seconds, want := range map[int]error{30: nil, 29: churn.ErrClockAhead} {
 		feed := fmt.Sprintf("100 announce 1 10.0.0.0/8 1\n%d announce 2 10.0.0.0/8 2", seconds)
-		if err := replay(strings.NewReader(feed), io.Discard); !errors.Is(err, want) {
+		if err := replay(strings.NewReader(feed), io.Discard, false); !errors.Is(err, want) {
 			t.Errorf("a line at %d gave %v", seconds, err)
 		}
 	}
@@ -180,7 +213,7 @@ func TestAHostilePathStopsTheReplayInsteadOfStallingIt(t *testing.T) {
 	for n := range 20 {
 		fmt.Fprintf(&feed, "0 announce 1 11.0.%d.0/24%s\n", n, &path)
 	}
-	err := replay(strings.NewReader(feed.String()), &out)
+	err := replay(strings.NewReader(feed.String()), &out, false)
 	if !errors.Is(err, churn.ErrPathTooLong) || !strings.HasPrefix(err.Error(), "line 16000: ") || out.Len() > 0 {
 		t.Fatalf("got %v and %d bytes", err, out.Len())
 	}
