@@ -99,6 +99,12 @@ pub type Condenser {
   claim every block: Block {
     @pool.has_change_to(block) or seems_reachable(@finished(), block) == @reach.is_trusted(block)
   }
+  // The blocks that stand listed are just those that the incidents have left so.
+  claim every block: Block {
+    (@reach.listed_since(block) is not none) == stands_listed(@finished(), block)
+  }
+  // A listed block is an outage until somebody announces it.
+  claim every method except [announce, record] { keeps_outages(self, old self, announced: []) }
   // The rest say that the parts agree on the routes, the settings and the time.
   claim every block: Block {
     @reach.settled_to(block) == @table.settled_to(block)
@@ -168,6 +174,7 @@ export fn Condenser.announce(edit self, at: Moment, session: u64, blocks: [Block
     identical(self, old self)
   }
 
+  claim keeps_outages(self, old self, announced: blocks)
   claim terminates
 
   if is_too_long(path) { fail PathTooLong {} }
@@ -320,7 +327,22 @@ export fn Condenser.flush(edit self) -> List<Incident> {
 // A block joins them when an incident lists it, collected or not, and leaves when a later one has a
 // change to it and doesn't list it. Meanwhile it's left out whenever some session has a route to
 // it. This lets no time pass.
-export fn Condenser.outages(self) -> List<Outage> { @reach.outages() }
+export fn Condenser.outages(self) -> List<Outage> {
+  claim every block: Block {
+    result.count(outage => outage.block == block) == Int(@is_out(block))
+  }
+
+  // No block is made up, and none is called unreachable while some session has a route to it.
+  claim every outage in result {
+    @finished().any(incident => incident.unreachable.has(outage.block))
+      and @table.has_no_route_to(outage.block)
+  }
+
+  claim terminates
+
+  proof counts_find_every_route(@table)
+  @reach.outages()
+}
 
 // Announcing the paths that routes already have does nothing but let time pass. It's public only so
 // that it's proved, and nothing calls it.
@@ -357,6 +379,7 @@ fn Condenser.record(
   proved require every route, episode in @table.settling { now < @table.settles_at(route, episode) }
   claim has_timed(@table, old @table, now, source)
   claim has_noted(@table, old @table, session, blocks, path)
+  claim keeps_outages(self, old self, announced: if path is none { [] } else { blocks })
   claim if blocks.all(block => (old @table).latest(Route { session, block }) == path) {
     identical(self, old self)
   }

@@ -14,6 +14,7 @@ pub type Reach {
   out: Map<Block, Moment>,
 }
   claim every _, routes in @blocks { routes.settled + routes.tried > 0 }
+  claim every block, _ in @out { not @blocks.has(block) }
 
 type Routes {
   // How many of the block's routes have a settled path, and how many others are being tried.
@@ -35,9 +36,16 @@ pub spec fn Reach.is_trusted(self, block: Block) -> Bool {
   @blocks.get(block) is some(routes) and (routes.settled > 0 or routes.is_in_doubt)
 }
 
+// Since when the block has stood listed, whether or not it has a route again.
+pub spec fn Reach.listed_since(self, block: Block) -> Moment? {
+  if @blocks.get(block) is some(routes) { routes.listed_since } else { @out.get(block) }
+}
+
 pub spec fn Reach.differs_only_at(self, before: Reach, block: Block) -> Bool {
   every other: Block {
-    other == block or @blocks.get(other) == before.blocks.get(other)
+    other == block
+      or (@blocks.get(other) == before.blocks.get(other)
+        and @out.get(other) == before.out.get(other))
   }
 }
 
@@ -45,13 +53,26 @@ pub fn Reach.new() -> Reach { Reach { blocks: Map(), out: Map() } }
 
 // The blocks that stand listed and have no route: IPv4 first, then by address, then shortest first.
 pub fn Reach.outages(self) -> List<Outage> {
+  claim every block: Block {
+    result.count(outage => outage.block == block)
+      == Int(@listed_since(block) is not none and @settled_to(block) + @tried_to(block) == 0)
+  }
+
+  claim every outage in result { @listed_since(outage.block) == outage.since }
+
   var outages = @out.map((block, since) => Outage { block, since })
+  prove every block: Block {
+    outages.count(outage => outage.block == block) == Int(@out.has(block))
+  }
+
   outages.sort_with((a, b) => is_before(a.block, b.block))
   outages
 }
 
 // Notes that a route to the block is being tried.
 pub fn Reach.begin_trial(edit self, block: Block) {
+  claim every other: Block { @listed_since(other) == (old self).listed_since(other) }
+
   listed_since = @out.swap_remove(block)
   @blocks.get_or_insert(block, Routes { listed_since }).tried += 1
 }
@@ -64,13 +85,15 @@ pub fn Reach.abandon_trial(edit self, block: Block, now: Moment) -> Bool {
   claim @settled_to(block) == (old self).settled_to(block)
   claim result == ((old self).is_trusted(block) and @settled_to(block) + @tried_to(block) == 0)
   claim @is_trusted(block) == ((old self).is_trusted(block) and not result)
+  claim @listed_since(block)
+    == if result { (old self).listed_since(block) else now } else { (old self).listed_since(block) }
 
   edit routes = @blocks[block]
   routes.tried -= 1
   if not routes.are_gone() { return false }
 
   was_in_doubt = routes.is_in_doubt
-  @remove(block)
+  remove(block, edit @blocks, edit @out)
   if was_in_doubt { @list(block, now) }
   was_in_doubt
 }
@@ -82,12 +105,13 @@ pub fn Reach.settle(edit self, change: Change) {
     and @tried_to(block) == (old self).tried_to(block) - Int(change.before is none)
   claim @settled_to(block)
     == (old self).settled_to(block) + Int(change.after is not none) - Int(change.before is not none)
+  claim @listed_since(block) == (old self).listed_since(block)
 
   edit routes = @blocks[change.route.block]
   if change.before is none { routes.tried -= 1 }
   routes.settled += Int(change.after is not none) - Int(change.before is not none)
   routes.is_in_doubt = false  // This change's incident will look at the block again.
-  if routes.are_gone() { @remove(change.route.block) }
+  if routes.are_gone() { remove(change.route.block, edit @blocks, edit @out) }
 }
 
 // Returns the unreachable blocks of the changes of an incident that finishes `now`, once each.
@@ -104,6 +128,17 @@ pub fn Reach.report(edit self, changes: [Change], now: Moment) -> List<Block> {
   claim every block: Block {
     @is_trusted(block)
       == if touches(changes, block) { not result.has(block) } else { (old self).is_trusted(block) }
+  }
+
+  claim every block: Block {
+    @listed_since(block)
+      == if result.has(block) {
+        some((old self).listed_since(block) else now)
+      } else if touches(changes, block) {
+        none
+      } else {
+        (old self).listed_since(block)
+      }
   }
 
   var unreachable = Set<Block>()
@@ -126,6 +161,17 @@ pub fn Reach.report(edit self, changes: [Change], now: Moment) -> List<Block> {
         }
     }
 
+    invariant every block: Block {
+      @listed_since(block)
+        == if unreachable.has(block) {
+          some((old self).listed_since(block) else now)
+        } else if touches(changes[..at], block) {
+          none
+        } else {
+          (old self).listed_since(block)
+        }
+    }
+
     if edit @blocks.get(change.route.block) is some(routes) {
       routes.is_in_doubt = routes.settled == 0
       routes.listed_since = none
@@ -139,12 +185,14 @@ pub fn Reach.report(edit self, changes: [Change], now: Moment) -> List<Block> {
 }
 
 // Notes that the block has lost its last route.
-fn Reach.remove(edit self, block: Block) {
-  if @blocks.swap_remove(block)?.listed_since is some(since) { @out[block] = since }
+fn remove(block: Block, edit blocks: Map<Block, Routes>, edit out: Map<Block, Moment>) {
+  if blocks.swap_remove(block)?.listed_since is some(since) { out[block] = since }
 }
 
 // A block that already stands listed keeps its time.
 fn Reach.list(edit self, block: Block, now: Moment) {
+  proved require not @blocks.has(block)
+
   if not @out.has(block) { @out[block] = now }
 }
 

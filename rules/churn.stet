@@ -117,6 +117,32 @@ spec fn seems_reachable(incidents: [Incident], block: Block) -> Bool {
   touches(last.changes, block) or seems_reachable(incidents[..incidents.size - 1], block)
 }
 
+// An incident has listed the block, and no later one has had a change to it without listing it.
+spec fn stands_listed(incidents: [Incident], block: Block) -> Bool {
+  claim if result { incidents.any(incident => incident.unreachable.has(block)) }
+
+  last = incidents.last() else return false
+  if last.unreachable.has(block) { return true }
+  not touches(last.changes, block) and stands_listed(incidents[..incidents.size - 1], block)
+}
+
+// The block belongs on the list of outages.
+spec fn Condenser.is_out(self, block: Block) -> Bool {
+  stands_listed(@finished(), block) and @table.has_no_route_to(block)
+}
+
+// Unless it has just been announced, a block is out if it was before, or a new incident lists it.
+spec fn keeps_outages(after: Condenser, before: Condenser, announced: [Block]) -> Bool {
+  (every block: Block {
+    if before.is_out(block) and not announced.has(block) { after.is_out(block) }
+  })
+    and every at in before.finished().size..after.finished().size {
+      every block in after.finished()[at].unreachable {
+        announced.has(block) or after.is_out(block)
+      }
+    }
+}
+
 // Unless one of a block's changes is waiting, it has been listed if it has no route, whatever is
 // still settling. And it doesn't stand listed if it has a settled path.
 spec fn Condenser.has_told_of_blocks(self) -> Bool {
