@@ -279,7 +279,6 @@ fn Table.drop_timer(edit self) {
   @timers.pop(is_sooner)
 
   prove @timers.items().count(each => (old self).is_idle(each)) < (old self).idle_timers()
-  proof count_same(@timers.items(), each => @is_idle(each), each => (old self).is_idle(each))
 }
 
 // Sets the next timer again, for when its episode is now due.
