@@ -1,5 +1,5 @@
 # Route Churn Condenser
-A library, written in Stet and called from Go, that folds a torrent of internet route changes into a few incidents. Your collector pushes each announcement and withdrawal. The library waits for each route to settle, compares its paths before and after, and groups the changes that share a link. Each incident has its changes, its candidate causes and the blocks that are still unreachable. Routes that keep flapping without changing get incidents of their own, and so do sessions that go down or come up.
+A library, written in Stet and called from Go, that folds a torrent of internet route changes into a few incidents. Your collector pushes each announcement and withdrawal. The library waits for each route to settle, compares its paths before and after, and groups the changes that share a link. Each incident has its changes, its candidate causes and the blocks that are still unreachable. Routes that keep flapping without changing get incidents of their own, and so do sessions that go down or come up. You can also ask at any time [which blocks are still out](#ask-which-blocks-are-still-unreachable), and since when.
 
 ## Try it
 You need Stet, Go 1.24 or later, and a C compiler for cgo.
@@ -103,6 +103,26 @@ if len(incident.Candidates) > 0 && incident.Candidates[0].Kind == churn.SessionC
 }
 ```
 
+## Ask which blocks are still unreachable
+```go
+outages, err := condenser.Outages()
+check(err)
+for _, outage := range outages {
+	fmt.Println(outage.Block, "has been unreachable since", outage.Since)
+}
+```
+The list is IPv4 first, then by address, then shortest first. Asking changes nothing and lets no time pass, so keep calling `Advance`.
+
+- **A block joins** when an incident lists it as unreachable, with the time that the incident finished, whether or not you've collected it. Listing it again doesn't change that time. A flush's incidents count, with the times at which they would have finished, and a flush doesn't empty the list.
+- **It leaves** when a later incident has a change to it and doesn't list it. If it's listed after that, it joins with the new time.
+- **Meanwhile it's left out whenever some session has a route to it,** since such a block is never called unreachable. So it's gone as soon as it's announced. If it loses that route before an incident has taken it off, it's back with its old time.
+
+**A block that's gone for good stays on the list, and keeps 56 to 112 bytes,** IPv4 or IPv6, as the list's room doubles when it fills. A million take 59 MB. The room of blocks that come back is kept for later ones. Nothing limits the list, so a session that keeps announcing new blocks and losing them makes it grow, however few routes it has at once.
+
+With `-outages`, the replay prints the list after its last incident, with the time in seconds. Its `loaded` line doesn't empty the list.
+
+    still unreachable: 198.51.100.0/24 (since: 130)
+
 ## How it decides
 | Setting | Default | Meaning |
 |-|-|-|
@@ -134,12 +154,13 @@ These are proved for every feed, of the calls that aren't aborted. Time means th
 - **Paths that are only tried aren't reported.** A change has the last path that was heard, and isn't made until the route has been quiet for `Quiet`, counting from when any hold ended, or waiting for `MaxWait`. It's marked as flapping exactly when `MaxWait` ran out less than `Quiet` after its last update.
 - **No route is kept waiting.** After `Advance`, every route that was due has settled, and every change or flap from a `Window` ago is in an incident. Neither news nor a hold puts off `MaxWait`, and every announcement, withdrawal, down, up, complete, advance and flush comes to an end.
 - **Unreachable blocks are reported truly.** An incident never lists a block to which some session has a route as it finishes. After `Advance`, if a block has no route, then the last incident to list it or have a change to it does list it, unless another of its changes is waiting, which takes a `Window` at most. So routes that were tried and withdrawn can't put that off. After a flush, that incident lists the block exactly if it has no route.
+- **The list of outages has just the right blocks.** A block is on it exactly if an incident has listed it, no later one has had a change to it without listing it, and no session has a route to it. It's there only once. A listed block is never missing until an announcement names it. Asking can't change the condenser. The list's times and its order are only tested.
 - **Good calls aren't refused.** Settings are refused only if they're out of order, an announcement only if its path is too long, and `Advance` only if it's more than `Quiet` behind the clock. A refused call changes nothing. Counting a path's networks is only tested.
 
 The proofs don't say which changes go together, so these are only tested:
-- Against a slow model that works out every incident, on feeds with several blocks in a call, sessions that go down and come back, stamps that are off and flushes at any time: which changes are grouped and where a group is cut, which flaps go together and that their incident has nothing else, that no incident is empty or finishes early, the order of incidents and of what's in them (so also that a session is the first candidate), the networks named as causes, and the counts of updates and of other routes.
+- Against a slow model that works out every incident, on feeds with several blocks in a call, sessions that go down and come back, stamps that are off and flushes at any time: which changes are grouped and where a group is cut, which flaps go together and that their incident has nothing else, that no incident is empty or finishes early, the order of incidents and of what's in them (so also that a session is the first candidate), the networks named as causes, the counts of updates and of other routes, and the times and order of the outages.
 - By examples, drawn failures and a simulated storm: that a link's failure stays together, and that its incident points to that link, even after a failover that's within the limit above.
-- By examples: the order of a down's withdrawals, that a large session's reset is silent, and that hundreds of sessions can reset at once.
+- By examples: the order of a down's withdrawals and of outages across address families and lengths, that a large session's reset is silent, and that hundreds of sessions can reset at once.
 - The Go package, where the proofs stop: its checks and conversions, racing sessions and running out of memory.
 
 Lookups and counters inside the library, and that each block is well formed, are checked at run time, and it's only tested that those checks pass. If one failed, or memory ran out, the call would give `ErrAborted` and that condenser would be lost, but not the process.
@@ -148,5 +169,7 @@ Lookups and counters inside the library, and that each block is well formed, are
 With 4 million routes on one core, a storm of 1.6 million updates took 4 to 5 s, and the longest `Advance` took 0.2 s. Loading those routes took 14 to 17 s and peaked at under 4 GB, of which the library kept 1.3 GB. A fifth of that is the list of each session's routes, which `Down` needs. To repeat that, run `go test -v -run Storm -blocks 500000` in hosts/go.
 
 `Down`, `Up` and `Complete` take time by the session's own routes, apart from letting time pass. Resetting 500 sessions of 10 routes each took under 10 ms, whether another session had ten thousand routes or a million. For a session of a million, `Down` took 0.4 s, and a whole reset 2 s. To repeat that, run `go test -v -run 'Large|Switch' -blocks 1000000`.
+
+`Outages` takes time by the length of its answer. A list of one took about 10 µs beside a million routes. A list of a million took up to 0.12 s, during which other calls wait. The same command repeats that, with blocks that are lost in order, which takes half as long.
 
 **A session's routes aren't limited, so one hostile session can stall the condenser.** With a short route on each link of a path of 255 networks, each route on that path takes about 1 ms to group. So the 15,000 that fit in one BGP message hold up every call for 12 to 16 s. Each route also keeps about 320 bytes with a short path, and more with a long one. If you don't trust a session, limit its routes in your collector.
