@@ -144,18 +144,20 @@ If `MaxWait` runs out less than `Quiet` after a route's own last update, and the
 An incident speaks of the time that it finished, however late you collect it. A block is unreachable if no session has a route to it. A session has one if it has a settled path to the block, or its last word on it was an announcement. So a settled route counts while its withdrawal is settling, but a route that was only tried and withdrawn doesn't. If only tried routes kept a block off an incident's list, and none has settled on a path since, the block gets an incident with no changes at the moment that the last is withdrawn.
 
 ## What's proved, and what's tested
-These are proved for every feed, of the calls that aren't aborted. Time means the calls' stamps, and a flush counts as letting all time pass.
+These are proved of the Stet library, for every feed, unless a call is aborted. Time means the calls' stamps, so a flush or a stamp from far ahead ends every wait, and takes each route as it stands.
 - **No change is lost or reported twice.** A route that settles on a new path makes a change, which starts from where its last one ended. Each change is either still waiting or in exactly one incident, and an incident has no other changes. Only `Advance` and `Flush` hand incidents over, and they hand over all that have finished. After a flush, nothing is waiting, and each route's changes lead to the last path that it was given.
 - **Nor is any flap.** A route makes a flap exactly when `MaxWait` runs out less than `Quiet` after its last update and finds it as it was, and the flap has that path. Each flap is either still waiting or in exactly one incident, and an incident has no other flaps. After a flush, none is waiting.
-- **A repeat is never a change.** Announcing the path that a route already has does nothing but let time pass, and a change's paths before and after always differ. An update gives its path to all the routes that it names, and to no others.
+- **A repeat is never a change.** Announcing a path that's already the session's last word on the block does nothing but let time pass, and a change's paths before and after always differ. An update gives its path to all the routes that it names, and to no others.
 - **Links are blamed fairly.** A link is a candidate for having failed exactly when every change in the incident used it before and doesn't after. The same goes, the other way around, for a link that was gained. When the incident finishes, each "after" is still its route's settled path, though a newer path may be settling.
 - **Sessions are named fairly.** A change is its session's own exactly as the table above says. An incident names a session only if every change in it is that session's own, of that kind, and every such change is in an incident that does.
 - **A session's calls touch only that session.** `Down` and `Up` leave it no announced route. Loading starts and stops just as described above. Apart from letting time pass, none of the three calls changes another session's routes, waits or loading.
-- **Paths that are only tried aren't reported.** A change has the last path that was heard, and isn't made until the route has been quiet for `Quiet`, counting from when any hold ended, or waiting for `MaxWait`. It's marked as flapping exactly when `MaxWait` ran out less than `Quiet` after its last update.
+- **Paths that are only tried aren't reported, unless the wait runs out.** A change has the last path that was heard. It isn't made until the route has been quiet for `Quiet` since any hold ended, or else `MaxWait` runs out. It's marked as flapping exactly when `MaxWait` ran out less than `Quiet` after its last update.
 - **No route is kept waiting.** After `Advance`, every route that was due has settled, and every change or flap from a `Window` ago is in an incident. Neither news nor a hold puts off `MaxWait`, and every announcement, withdrawal, down, up, complete, advance and flush comes to an end.
-- **Unreachable blocks are reported truly.** An incident never lists a block to which some session has a route as it finishes. After `Advance`, if a block has no route, then the last incident to list it or have a change to it does list it, unless another of its changes is waiting, which takes a `Window` at most. So routes that were tried and withdrawn can't put that off. After a flush, that incident lists the block exactly if it has no route.
-- **The list of outages has just the right blocks.** A block is on it exactly if an incident has listed it, no later one has had a change to it without listing it, and no session has a route to it. It's there only once. A listed block is never missing until an announcement names it. Asking can't change the condenser. The list's times and its order are only tested.
-- **Good calls aren't refused.** Settings are refused only if they're out of order, an announcement only if its path is too long, and `Advance` only if it's more than `Quiet` behind the clock. A refused call changes nothing. Counting a path's networks is only tested.
+- **Unreachable blocks are reported truly.** An incident never lists a block to which some session has a route as it finishes. After `Advance`, a block with no route is listed by the last incident that mentions it, flaps aside. Only a waiting change to the block can put that off, and a change waits a `Window` at most. After a flush, that last incident lists the block exactly if it has no route.
+- **The list of outages has just the right blocks.** A block is on it exactly if an incident has listed it, no later one has had a change to it without listing it, and no session has a route to it. It's there only once. Once it's on the list, it stays until somebody announces it. Asking can't change the condenser. The list's times and its order are only tested.
+- **Good calls aren't refused.** Settings are refused only if they break 0 < `Window` ≤ `Quiet` ≤ `MaxWait`, an announcement only if its path is too long, and `Advance` only if it's more than `Quiet` behind the clock. A refused call changes nothing. Counting a path's networks is only tested. The Go package also refuses a whole call if any of its blocks is invalid, or its time is over 18,000 years from 1970.
+
+In the two rules about unreachable blocks, a settled path counts as a route until its withdrawal settles. So a block that's withdrawn most of the time, but is announced whenever `MaxWait` runs out, shows up in flaps and is never called unreachable.
 
 The proofs don't say which changes go together, so these are only tested:
 - Against a slow model that works out every incident, on feeds with several blocks in a call, sessions that go down and come back, stamps that are off and flushes at any time: which changes are grouped and where a group is cut, which flaps go together and that their incident has nothing else, that no incident is empty or finishes early, the order of incidents and of what's in them (so also that a session is the first candidate), the networks named as causes, the counts of updates and of other routes, and the times and order of the outages.
