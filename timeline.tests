@@ -531,3 +531,48 @@ test "a block that an incident leaves out for a tried route has a new time if it
   watch.withdraw(150, 3, [x])
   expect outages_of(watch.condenser) == [(x, 150)]
 }
+
+// Session 1's table is back, but hasn't settled, when the incident of its down finishes.
+fn half_back() -> Watch {
+  var watch = two_sessions()
+  watch.down(0, 1)
+  watch.up(80, 1)
+  watch.announce(90, 1, [z], [1, 4, 7])
+  watch.announce(90, 1, [y], [1, 3, 8])
+  watch.announce(90, 1, [x], [1, 2, 9])
+  watch
+}
+
+const first_down = Outline { at: 130, routes: [(1, x), (1, y), (1, z)], causes: [:went_down(1)] }
+
+test "a down or an up lists all that a resent table kept off the list in one incident" {
+  var watch = half_back()
+  if each(true, false) { watch.down(140, 1) } else { watch.up(140, 1) }
+  expect watch.outlines() == [first_down, Outline { at: 140, lists: [y, z] }]
+  expect outages_of(watch.condenser) == [(y, 140), (z, 140)]
+}
+
+test "a withdrawal lists each block once, in the order that it withdrew them" {
+  var watch = half_back()
+  watch.withdraw(140, 1, [z, x, y, z])
+  expect watch.outlines() == [first_down, Outline { at: 140, lists: [z, y] }]
+}
+
+test "separate withdrawals never share an incident, even in the same moment" {
+  var watch = half_back()
+  watch.until(140)
+  watch.condenser.withdraw(second(140), 1, [z])
+  watch.condenser.withdraw(second(140), 1, [x, y])
+  expect watch.outlines()
+    == [first_down, Outline { at: 140, lists: [z] }, Outline { at: 140, lists: [y] }]
+}
+
+test "a down leaves a block that another session is trying to that session's withdrawal" {
+  var watch = half_back()
+  watch.announce(135, 3, [y], [6, 8])
+  watch.down(140, 1)
+  watch.withdraw(150, 3, [y])
+  expect watch.outlines()
+    == [first_down, Outline { at: 140, lists: [z] }, Outline { at: 150, lists: [y] }]
+  expect outages_of(watch.condenser) == [(y, 150), (z, 140)]
+}

@@ -2,6 +2,7 @@ package churn
 
 import (
 	"errors"
+	"net/netip"
 	"sync"
 	"testing"
 	"time"
@@ -73,6 +74,34 @@ func TestALargeSessionResetsInSilenceAndGoesDownAsOneIncident(t *testing.T) {
 	t.Logf("going down for good took %v", time.Since(began))
 	same(t, []int{len(incidents), len(incidents[0].Changes), len(incidents[0].Unreachable)}, []int{1, size, size})
 	same(t, incidents[0].Candidates, []Candidate{{Kind: SessionWentDown}})
+}
+
+// table returns that many blocks, in order of address.
+func table(size int) (all []netip.Prefix) {
+	for n := range size {
+		all = append(all, nth(n)...)
+	}
+	return all
+}
+
+func TestALargeSessionThatGoesDownTwiceIsTwoIncidents(t *testing.T) {
+	c, all, path := open(t), table(100_000), []uint32{1, 2, 3}
+	check(t, c.Announce(second(0), 1, all, path))
+	flush(t, c)
+	check(t, c.Down(second(0), 1))
+	check(t, c.Up(second(80), 1))
+	check(t, c.Announce(second(90), 1, all, path))
+	incidents, err := c.Advance(second(130))
+	check(t, err)
+	same(t, []int{len(incidents), len(incidents[0].Changes), len(incidents[0].Unreachable)}, []int{1, len(all), 0})
+	same(t, incidents[0].Candidates[0], Candidate{Kind: SessionWentDown, Session: 1})
+
+	check(t, c.Down(second(140), 1))
+	incidents, err = c.Advance(second(140))
+	check(t, err)
+	same(t, len(incidents), 1)
+	same(t, incidents[0], Incident{Changes: []Change{}, Candidates: []Candidate{}, Unreachable: all, Flaps: []Flap{}})
+	same(t, flush(t, c), []Incident{})
 }
 
 // A large session is loading all the while, so its routes are both settled and settling.
