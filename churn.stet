@@ -95,6 +95,13 @@ pub type Condenser {
   }
   // An incident never lists a block to which some session has a route as the incident finishes.
   claim every method { lists_truly(self, old self) }
+  // However many blocks a call withdraws, it makes at most one incident that only lists blocks.
+  claim every method {
+    late_listings(@finished()) <= late_listings((old self).finished()) + 1
+  }
+  claim every method except [withdraw, down, up, record] {
+    late_listings(@finished()) == late_listings((old self).finished())
+  }
   // If the incidents are wrong about a block, something is pending that will put them right.
   claim every block: Block {
     @pool.has_change_to(block) or seems_reachable(@finished(), block) == @reach.is_trusted(block)

@@ -72,6 +72,8 @@ type Model {
   first_flap_at: Int = 0,
   // The blocks that an incident left out only because routes to them were being tried.
   spared: Set<Block> = Set(),
+  // The spared blocks whose last tried routes the present call has withdrawn, in that order.
+  gone_dark: List<Block> = [],
   // The blocks that have had a settled route, or been spared, since they were last listed.
   thought_reachable: Set<Block> = Set(),
   // The blocks that incidents have left listed, and since when.
@@ -117,7 +119,13 @@ fn Model.hear(edit self, key: Route, path: Path?) {
 
   if not @has_route_to(key.block) and @spared.swap_remove(key.block) {
     expect @thought_reachable.swap_remove(key.block)
-    @finish(Incident { unreachable: [key.block] })
+    @gone_dark.push(key.block)
+  }
+}
+
+fn Model.end_call(edit self) {
+  if not @gone_dark.is_empty() {
+    @finish(Incident { unreachable: replace(edit @gone_dark, []) })
   }
 }
 
@@ -131,6 +139,7 @@ fn Model.go_down(edit self, session: Int) {
     }
   }
 
+  @end_call()
   @stop_loading(u64(session))
 }
 
@@ -371,6 +380,7 @@ fn Pair.new(waits: Waits) -> Pair {
 fn Pair.update(edit self, at: Int, session: Int, blocks: [Int], path: Path?) {
   @model.move_to(at)
   for n in blocks { @model.hear(route(session, n), path) }
+  @model.end_call()
   if path is some(hops) {
     @condenser.announce(second(at), u64(session), blocks.map(n => block(n)), hops)
   } else {

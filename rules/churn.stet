@@ -13,6 +13,11 @@ spec fn flaps_in(incidents: [Incident], flap: Flap) -> Int {
   incidents.sum(incident => copies_of(incident.flaps, flap))
 }
 
+// How many of the incidents have no change and no flap.
+spec fn late_listings(incidents: [Incident]) -> Int {
+  incidents.count(incident => incident.changes.is_empty() and incident.flaps.is_empty())
+}
+
 spec fn blames_fairly(incident: Incident) -> Bool {
   if incident.changes.is_empty() {
     incident.candidates.is_empty()
