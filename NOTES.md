@@ -14,6 +14,7 @@
 8. Asking for the outages changes nothing, so it makes no difference to any incident.
 9. A block is on the list of outages at most once, and only if an incident has listed it.
 10. A listed block that nobody has announced since is never missing from the list of outages.
+11. One call makes at most one incident for the blocks that tried routes kept off a list, and each is listed at the moment that its last tried route is withdrawn.
 
 ## Other rules
 - A link has no direction. A route that goes from 1–2 to 2–1 still uses that link, so it's not suspected.
@@ -30,7 +31,7 @@
 - A route that goes quiet just as `MaxWait` runs out hasn't flapped.
 - Between causes of equal weight, a lost link comes before a gained one, and then the lower network numbers come first.
 - Every incident with a change to an unreachable block lists it, so a block can be listed more than once.
-- A block that tried routes kept off a list gets an incident to itself, even if one withdrawal ends the trials of several blocks. A route that's first tried after that list puts the incident off until it too is withdrawn. If any route to the block settles on a path, there's no such incident, and that route's changes tell of the block.
+- If tried routes kept a block off a list, a route that's first tried after that list puts its listing off until it too is withdrawn. If any route to the block settles on a path, there's no such listing, and that route's changes tell of the block.
 - A flickering route that `MaxWait` finds announced has a settled path, and so counts as a route until a withdrawal settles.
 - A block joins the list of outages when an incident lists it, with the time that the incident finished, collected or not. It keeps that time until a later incident has a change to it and doesn't list it. A flap isn't a change, so it takes no block off.
 - An outage keeps its time across a flush, though the clock starts afresh. So that time may be later than the next call's stamp, and a listing at an earlier time doesn't replace it.

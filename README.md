@@ -141,7 +141,7 @@ If `MaxWait` runs out less than `Quiet` after a route's own last update, and the
     incident 1 (changes: 0, updates: 20)
       flap: 192.0.2.0/24 (session: 1, path: [1 2 3], first: 0, last: 599, updates: 20)
 
-An incident speaks of the time that it finished, however late you collect it. A block is unreachable if no session has a route to it. A session has one if it has a settled path to the block, or its last word on it was an announcement. So a settled route counts while its withdrawal is settling, but a route that was only tried and withdrawn doesn't. If only tried routes kept a block off an incident's list, and none has settled on a path since, the block gets an incident with no changes at the moment that the last is withdrawn.
+An incident speaks of the time that it finished, however late you collect it. A block is unreachable if no session has a route to it. A session has one if it has a settled path to the block, or its last word on it was an announcement. So a settled route counts while its withdrawal is settling, but a route that was only tried and withdrawn doesn't. If only tried routes kept a block off an incident's list, and none has settled on a path since, the block is listed at the moment that the last is withdrawn. All the blocks that one `Withdraw`, `Down` or `Up` lists in this way share one incident, with no changes and no candidates. It has each once, in the order that the call withdrew them. Separate calls never share such an incident.
 
 ## What's proved, and what's tested
 These are proved of the Stet library, for every feed, unless a call is aborted. Time means the calls' stamps, so a flush or a stamp from far ahead ends every wait, and takes each route as it stands.
@@ -153,7 +153,7 @@ These are proved of the Stet library, for every feed, unless a call is aborted. 
 - **A session's calls touch only that session.** `Down` and `Up` leave it no announced route. Loading starts and stops just as described above. Apart from letting time pass, none of the three calls changes another session's routes, waits or loading.
 - **Paths that are only tried aren't reported, unless the wait runs out.** A change has the last path that was heard. It isn't made until the route has been quiet for `Quiet` since any hold ended, or else `MaxWait` runs out. It's marked as flapping exactly when `MaxWait` ran out less than `Quiet` after its last update.
 - **No route is kept waiting.** After `Advance`, every route that was due has settled, and every change or flap from a `Window` ago is in an incident. Neither news nor a hold puts off `MaxWait`, and every announcement, withdrawal, down, up, complete, advance and flush comes to an end.
-- **Unreachable blocks are reported truly.** An incident never lists a block to which some session has a route as it finishes. After `Advance`, a block with no route is listed by the last incident that mentions it, flaps aside. Only a waiting change to the block can put that off, and a change waits a `Window` at most. After a flush, that last incident lists the block exactly if it has no route.
+- **Unreachable blocks are reported truly.** An incident never lists a block to which some session has a route as it finishes. After `Advance`, a block with no route is listed by the last incident that mentions it, flaps aside. Only a waiting change to the block can put that off, and a change waits a `Window` at most. After a flush, that last incident lists the block exactly if it has no route. A withdrawal, a down or an up makes at most one incident that only lists blocks, and no other call makes any.
 - **The list of outages has just the right blocks.** A block is on it exactly if an incident has listed it, no later one has had a change to it without listing it, and no session has a route to it. It's there only once. Once it's on the list, it stays until somebody announces it. Asking can't change the condenser. The list's times and its order are only tested.
 - **Good calls aren't refused.** Settings are refused only if they break 0 < `Window` ≤ `Quiet` ≤ `MaxWait`, an announcement only if its path is too long, and `Advance` only if it's more than `Quiet` behind the clock. A refused call changes nothing. Counting a path's networks is only tested. The Go package also refuses a whole call if any of its blocks is invalid, or its time is over 18,000 years from 1970.
 

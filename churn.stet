@@ -35,8 +35,8 @@ pub data ClockAhead { clock: Moment }
 pub data PathTooLong {}
 
 pub data Incident {
-  // In the order they settled. There are none if the incident only reports flaps, or a block that
-  // an earlier one left out, because routes to it were being tried that have since been withdrawn.
+  // In the order they settled. There are none if the incident only reports flaps, or blocks that
+  // earlier ones left out for routes that were being tried, the last of which one call withdrew.
   changes: List<Change> = [],
   // What could have caused every one of the changes, with the likeliest first. If they're a
   // session's own, that's the session.
@@ -391,37 +391,40 @@ fn Condenser.record(
     identical(self, old self)
   }
 
+  claim path is none or @finished() == (old self).finished()
+
+  // The blocks that only these routes had kept off a list. They share one incident.
+  var unreachable = List<Block>()
   for at, block in blocks {
     // A block that's named twice is news only the first time.
     invariant has_noted(@table, old @table, session, blocks[..at], path)
       and has_timed(@table, old @table, now, source)
-    invariant lists_truly(self, old self)
     invariant every other: Block {
       @reach.settled_to(other) == @table.settled_to(other)
         and @reach.tried_to(other) == @table.tried_to(other)
     }
 
-    spec previous = self
+    invariant path is none or unreachable.is_empty()
+    invariant every other in unreachable { @reach.settled_to(other) + @reach.tried_to(other) == 0 }
+    invariant every other: Block {
+      @reach.is_trusted(other) == ((old @reach).is_trusted(other) and not unreachable.has(other))
+    }
+
+    invariant every other: Block {
+      (@reach.listed_since(other) is not none)
+        == ((old @reach).listed_since(other) is not none or unreachable.has(other))
+    }
+
     match @table.record(Route { session, block }, path, now, source) {
       some(:begun) => @reach.begin_trial(block)
-      some(:abandoned) => {
-        proof counts_find_every_route(@table)
-        if @reach.abandon_trial(block, now) { @ready.push(Incident { unreachable: [block] }) }
-      }
+      some(:abandoned) => if @reach.abandon_trial(block, now) { unreachable.push(block) }
       none => {}
     }
-
-    // Without these steps, `lists_truly` takes a long search.
-    prove every other: Block {
-      if has_lacked_routes(previous.table, old @table, other) {
-        has_lacked_routes(@table, old @table, other)
-      }
-    }
-
-    prove @finished() == previous.finished()
-      or (@finished() == previous.finished() + [Incident { unreachable: [block] }]
-        and @table.has_no_route_to(block))
   }
+
+  prove every route, episode in @table.settling { now <= @table.settles_at(route, episode) }
+  proof counts_find_every_route(@table)
+  if not unreachable.is_empty() { @ready.push(Incident { unreachable }) }
 }
 
 // Does all that's due by `at`, and returns the time. Sessions race to report their updates, so `at`

@@ -273,14 +273,14 @@ test "a settled route counts while its withdrawal is settling" {
   expect condenser.advance(second(39)).map(incident => incident.unreachable) == [[block(0)]]
 }
 
-test "each block that one withdrawal leaves dark gets its own incident" {
+test "the blocks that one withdrawal leaves dark share an incident" {
   var condenser = loaded()
   both = [block(1), block(0)]
   for session in [u64(1), 2] { condenser.withdraw(second(0), session, both) }
   condenser.announce(second(14), 3, both, [3, 6])
   condenser.withdraw(second(16), 3, both)
   listed = condenser.advance(second(16)).map(incident => incident.unreachable)
-  expect listed == [[], [block(1)], [block(0)]]
+  expect listed == [[], [block(1), block(0)]]
 }
 
 test "a block that only flickers into view is never reported" {

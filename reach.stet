@@ -71,7 +71,12 @@ pub fn Reach.outages(self) -> List<Outage> {
 
 // Notes that a route to the block is being tried.
 pub fn Reach.begin_trial(edit self, block: Block) {
-  claim every other: Block { @listed_since(other) == (old self).listed_since(other) }
+  claim every other: Block {
+    @settled_to(other) == (old self).settled_to(other)
+      and @tried_to(other) == (old self).tried_to(other) + Int(other == block)
+      and @is_trusted(other) == (old self).is_trusted(other)
+      and @listed_since(other) == (old self).listed_since(other)
+  }
 
   listed_since = @out.swap_remove(block)
   @blocks.get_or_insert(block, Routes { listed_since }).tried += 1

@@ -86,6 +86,7 @@ pub fn Table.record(
 ) -> Trial? {
   proved require every _, episode in @settling { episode.ended <= now }
   claim if (old self).latest(route) == path { result is none and identical(self, old self) }
+  claim if result is some(trial) { (trial is :abandoned) == (path is none) }
   claim every other: Route {
     @latest(other) == if other == route { path } else { (old self).latest(other) }
   }

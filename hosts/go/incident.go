@@ -8,8 +8,8 @@ import (
 
 // An Incident is a group of changes that settled together and share a cause, or a group of flaps.
 type Incident struct {
-	// In the order they settled. There are none if the incident only reports flaps, or a block that
-	// an earlier one left out, because routes to it were being tried that have since been withdrawn.
+	// In the order they settled. There are none if the incident only reports flaps, or blocks that
+	// earlier ones left out for routes that were being tried, the last of which one call withdrew.
 	Changes []Change
 	// What could have caused every one of the changes, with the likeliest first. If they're a
 	// session's own, that's the session.
