@@ -30,6 +30,10 @@ pub type Table {
   claim every route, _ in @settling {
     any timer in @timers.items() { timer.route == route and @is_in_time(timer) }
   }
+  // Whatever its session does, a route has one timer while it settles, and none afterward.
+  claim every route: Route {
+    @timers.items().count(timer => timer.route == route) == Int(@settling.has(route))
+  }
   claim every route: Route { @announced.has(route) == (@latest(route) is not none) }
   claim @loads.max_wait == @max_wait
   claim is_heap(@timers.items(), is_sooner)

@@ -1,3 +1,4 @@
+import random
 import ./helpers { route, second }
 
 // Route 0 has settled on 1 2 3. Routes settle after 10 s of quiet, or else after 30 s.
@@ -114,4 +115,32 @@ test "a timer that's left over from a hold doesn't move its route's next change 
   expect table.changes_by(90).size == 1
   for n in [1, 0] { table.hear(n, [2], at: 90) }
   expect table.changes_by(100).map(change => change.route) == [route(1, 1), route(1, 0)]
+}
+
+// Only a route's own news may make work for it, so loading's starts and stops are free.
+test "timers go off at most twice for each update, however often sessions reset" {
+  var rng = random.new(u64(each(0..30))), table = Table.new(3s, each(3s, 20s, 1000s))
+  (news, resets) = (each(0.01, 0.3), each(0.2, 0.9))
+  var updates = 0, wakes = 0
+  for at in 0..2000 {
+    while table.next_timer() is some(due) and due <= second(at) {
+      _ = table.wake()
+      wakes += 1
+    }
+
+    if at >= 900 { continue }
+
+    session = rng.below(2)
+    if rng.chance(news) {
+      _ = table.record(route(session, rng.below(9)), [Network(at)], second(at), :feed)
+      updates += 1
+    }
+
+    if rng.chance(resets) {
+      table.stop_loading(u64(session), second(at), is_complete: rng.chance(0.5))
+      if rng.chance(0.7) { table.begin_loading(u64(session), second(at)) }
+    }
+  }
+
+  expect wakes <= 2 * updates and table.next_timer() is none
 }
