@@ -15,6 +15,7 @@
 9. A block is on the list of outages at most once, and only if an incident has listed it.
 10. A listed block that nobody has announced since is never missing from the list of outages.
 11. One call makes at most one incident for the blocks that tried routes kept off a list, and each is listed at the moment that its last tried route is withdrawn.
+12. However often a session resets, its routes cost about what one reset costs. Neither memory nor the longest `Advance` grows with the number of resets.
 
 ## Other rules
 - A link has no direction. A route that goes from 1–2 to 2–1 still uses that link, so it's not suspected.

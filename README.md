@@ -153,6 +153,7 @@ These are proved of the Stet library, for every feed, unless a call is aborted. 
 - **A session's calls touch only that session.** `Down` and `Up` leave it no announced route. Loading starts and stops just as described above. Apart from letting time pass, none of the three calls changes another session's routes, waits or loading.
 - **Paths that are only tried aren't reported, unless the wait runs out.** A change has the last path that was heard. It isn't made until the route has been quiet for `Quiet` since any hold ended, or else `MaxWait` runs out. It's marked as flapping exactly when `MaxWait` ran out less than `Quiet` after its last update.
 - **No route is kept waiting.** After `Advance`, every route that was due has settled, and every change or flap from a `Window` ago is in an incident. Neither news nor a hold puts off `MaxWait`, and every announcement, withdrawal, down, up, complete, advance and flush comes to an end.
+- **Resets leave no timers behind.** A route has exactly one timer while it's settling, and none afterward. The time and the bytes that resets take are only tested.
 - **Unreachable blocks are reported truly.** An incident never lists a block to which some session has a route as it finishes. After `Advance`, a block with no route is listed by the last incident that mentions it, flaps aside. Only a waiting change to the block can put that off, and a change waits a `Window` at most. After a flush, that last incident lists the block exactly if it has no route. A withdrawal, a down or an up makes at most one incident that only lists blocks, and no other call makes any.
 - **The list of outages has just the right blocks.** A block is on it exactly if an incident has listed it, no later one has had a change to it without listing it, and no session has a route to it. It's there only once. Once it's on the list, it stays until somebody announces it. Asking can't change the condenser. The list's times and its order are only tested.
 - **Good calls aren't refused.** Settings are refused only if they break 0 < `Window` ≤ `Quiet` ≤ `MaxWait`, an announcement only if its path is too long, and `Advance` only if it's more than `Quiet` behind the clock. A refused call changes nothing. Counting a path's networks is only tested. The Go package also refuses a whole call if any of its blocks is invalid, or its time is over 18,000 years from 1970.
@@ -170,7 +171,9 @@ Lookups and counters inside the library, and that each block is well formed, are
 ## Speed
 With 4 million routes on one core, a storm of 1.6 million updates took 4 to 5 s, and the longest `Advance` took 0.2 s. Loading those routes took 14 to 17 s and peaked at under 4 GB, of which the library kept 1.3 GB. A fifth of that is the list of each session's routes, which `Down` needs. To repeat that, run `go test -v -run Storm -blocks 500000` in hosts/go.
 
-`Down`, `Up` and `Complete` take time by the session's own routes, apart from letting time pass. Resetting 500 sessions of 10 routes each took under 10 ms, whether another session had ten thousand routes or a million. For a session of a million, `Down` took 0.4 s, and a whole reset 2 s. To repeat that, run `go test -v -run 'Large|Switch' -blocks 1000000`.
+Apart from letting time pass, `Down` and `Up` take time by the routes that they withdraw, and `Complete` takes next to none. Resetting 500 sessions of 10 routes each took under 10 ms, whether another session had ten thousand routes or a million. For a session of a million, `Down` took 0.4 s, and a whole reset 2 s. To repeat that, run `go test -v -run 'Large|Switch' -blocks 1000000`.
+
+Resets don't add up, even while the session's routes are held. With `Quiet` and `Window` at 10 s and `MaxWait` at an hour, a session of a million that reset 120 times cost what one reset did: 1.3 s for the longest `Advance`, and a peak of 1.4 GB. To repeat that, run `go test -v -run SendNoRoute -blocks 1000000`.
 
 `Outages` takes time by the length of its answer. A list of one took about 10 µs beside a million routes. A list of a million took up to 0.12 s, during which other calls wait. The same command repeats that, with blocks that are lost in order, which takes half as long.
 

@@ -445,8 +445,8 @@ fn Condenser.move_clock(edit self, at: Moment) -> Moment {
       every block in @finished()[n].unreachable { @table.has_no_route_to(block) }
     }
 
-    // A step settles a route, or else deals with an idle timer, or else finishes an incident.
-    decreases (@table.settling.size, @table.idle_timers(), @pool.waiting.size + @flaps.size)
+    // A step settles a route, or else sets an early timer again, or else finishes an incident.
+    decreases (@table.settling.size, @table.idle_steps(), @pool.waiting.size + @flaps.size)
   }
 
   now
@@ -458,10 +458,10 @@ fn Condenser.step(edit self, now: Moment) -> Bool {
   claim @table.has_waited_since(old @table, now)
   claim result or @is_done_until(now)
   claim if result {
-    (@table.settling.size, @table.idle_timers(), @pool.waiting.size + @flaps.size)
+    (@table.settling.size, @table.idle_steps(), @pool.waiting.size + @flaps.size)
       < (
         old @table.settling.size,
-        (old @table).idle_timers(),
+        (old @table).idle_steps(),
         old @pool.waiting.size + old @flaps.size,
       )
   }

@@ -20,8 +20,6 @@ pub fn RouteSet.remove(edit self, route: Route) {
   if blocks.is_empty() { @blocks.swap_remove(route.session) }
 }
 
-pub fn RouteSet.remove_session(edit self, session: u64) { @blocks.swap_remove(session) }
-
 // The blocks of the session's routes: IPv4 first, then by address, then shortest first.
 pub fn RouteSet.blocks_of(self, session: u64) -> List<Block> {
   claim every block: Block { result.has(block) == @has(Route { session, block }) }

@@ -5,6 +5,7 @@ part rules/settling
 import ./loading { Loads, Source }
 import ./route_set { RouteSet }
 import ./routes { Block, Change, Flap, Network, Path, Route }
+import ./timers { HeldTimers, Timer, is_sooner }
 
 pub type Table {
   pub readonly quiet: Duration,
@@ -15,24 +16,34 @@ pub type Table {
   pub readonly announced: RouteSet,
   // While a session is loading, none of its routes settles by going quiet.
   pub readonly loads: Loads,
-  // At least one for each episode. A timer is never moved, so it may go off early, or after its
-  // episode has ended.
+  // News doesn't move an episode's timer, so it may go off early. If it then finds its route held,
+  // it joins the held ones, and is due when the route's wait runs out.
   timers: Heap<Timer>,
-  // The routes whose timers count on loading's running out. If it stops sooner, they need new ones.
-  put_off: RouteSet,
+  held: HeldTimers,
   episodes_begun: Int,
   // Every change that has ever settled.
   pub readonly history: ProofOnly<List<Change>>,
   // Every flap that there has ever been.
   pub readonly flap_history: ProofOnly<List<Flap>>,
 }
-  // No route is forgotten while it settles, and no timer goes off late.
-  claim every route, _ in @settling {
-    any timer in @timers.items() { timer.route == route and @is_in_time(timer) }
-  }
   // Whatever its session does, a route has one timer while it settles, and none afterward.
   claim every route: Route {
-    @timers.items().count(timer => timer.route == route) == Int(@settling.has(route))
+    timers_for(route, @timers, @held) == Int(@settling.has(route))
+  }
+  // No timer goes off late.
+  claim every timer in @timers.items() {
+    @settling.get(timer.route) is some(episode)
+      and timer.due <= min(episode.ended + @quiet, episode.began + @max_wait)
+  }
+  claim every session: u64 {
+    every timer in @held.of(session) {
+      @settling.get(timer.route) is some(episode) and timer.due == episode.began + @max_wait
+    }
+  }
+  claim every session: u64 {
+    if @held.end_of(session) is some(end) {
+      @loads.end_of(session) is some(loaded) and end == loaded + @quiet
+    }
   }
   claim every route: Route { @announced.has(route) == (@latest(route) is not none) }
   claim @loads.max_wait == @max_wait
@@ -50,12 +61,7 @@ pub data Episode {
   began: Moment,
   ended: Moment,
   updates: Int,
-  // How many episodes began before this one.
-  order: Int,
 }
-
-// `order` makes routes that are due together settle in the order in which they began to change.
-type Timer { due: Moment, order: Int, route: Route }
 
 // How an episode ended.
 pub type Outcome = changed(Change) | flapped(Flap) | unchanged
@@ -72,7 +78,7 @@ pub fn Table.new(quiet: Duration, max_wait: Duration) -> Table {
     announced: RouteSet(),
     loads: Loads(max_wait),
     timers: Heap(),
-    put_off: RouteSet(),
+    held: HeldTimers(),
     episodes_begun: 0,
     history: proof_only([]),
     flap_history: proof_only([]),
@@ -124,18 +130,11 @@ pub fn Table.record(
 
   if @settled.get(route) == path { return none }
 
-  episode = Episode {
-    latest: path,
-    source,
-    began: now,
-    ended: now,
-    updates: 1,
-    order: @episodes_begun,
-  }
+  episode = Episode { latest: path, source, began: now, ended: now, updates: 1 }
 
   // If the route is held, that's found when this timer goes off.
   due = episode.due(@quiet, @max_wait, held_until: none)
-  @timers.push(Timer { due, order: episode.order, route }, is_sooner)
+  @timers.push(Timer { due, order: @episodes_begun, route }, is_sooner)
   @settling[route] = episode
   @episodes_begun += 1
   if path is none { @announced.remove(route) }
@@ -150,6 +149,7 @@ pub fn Table.begin_loading(edit self, session: u64, now: Moment) {
   proved require @loads.are_as_of(now) and @max_wait > 0s
 
   @loads.begin(session, now)
+  if @loads.end_of(session) is some(end) { @held.move_end(session, end + @quiet) }
 }
 
 // If the session is loading, its routes' quiet time starts now.
@@ -157,29 +157,7 @@ pub fn Table.stop_loading(edit self, session: u64, now: Moment, is_complete: Boo
   proved require @loads.are_as_of(now) and @max_wait > 0s
 
   @loads.stop(session, now, is_complete)
-  blocks = @put_off.blocks_of(session)
-  for at, block in blocks {
-    invariant is_heap(@timers.items(), is_sooner)
-    invariant every timer in (old @timers).items() { @timers.items().has(timer) }
-    invariant every done, waiting in @settling {
-      if done.session == session and blocks[..at].has(done.block) {
-        @timers.items()
-          .has(Timer { due: @settles_at(done, waiting), order: waiting.order, route: done })
-      }
-    }
-
-    route = Route { session, block }
-    episode = @settling.get(route) else continue
-    due = episode.due(@quiet, @max_wait, held_until: @loads.end_of(session))
-    @timers.push(Timer { due, order: episode.order, route }, is_sooner)
-  }
-
-  @put_off.remove_session(session)
-  prove every timer in (old @timers).items() {
-    if (old self).is_in_time(timer) {
-      @is_in_time(timer) or (timer.route.session == session and blocks.has(timer.route.block))
-    }
-  }
+  if @loads.end_of(session) is some(end) { @held.move_end(session, end + @quiet) }
 }
 
 // When `wake` should next be called. No route settles before then.
@@ -189,10 +167,11 @@ pub fn Table.next_timer(self) -> Moment? {
     every route, episode in @settling { due <= @settles_at(route, episode) }
   }
 
-  @timers.peek()?.due
+  proof timers_are_in_time(self)
+  @first_timer()?.due
 }
 
-// Handles the next timer. Returns none if its episode has to wait longer, or has already ended.
+// Handles the next timer. Returns none if its episode has to wait longer.
 pub fn Table.wake(edit self) -> Outcome? {
   claim every route: Route { @latest(route) == (old self).latest(route) }
   claim if (old self).next_timer() is some(now) {
@@ -230,25 +209,20 @@ pub fn Table.wake(edit self) -> Outcome? {
   // Each call makes progress.
   claim if result is none {
     identical(@settling, old @settling)
-      and (@is_at_rest() or @idle_timers() < (old self).idle_timers())
+      and (@is_at_rest() or @idle_steps() < (old self).idle_steps())
   } else {
     @settling.size < old @settling.size
   }
 
-  timer = copy try @timers.peek()
-  due = @due_of(timer) else {
-    @drop_timer()
-    return none
-  }
-
+  timer = try @first_timer()
+  held_until = @loads.end_of(timer.route.session)
+  due = @settling[timer.route].due(@quiet, @max_wait, held_until)
   if due > timer.due {
     @postpone(timer, due)
     return none
   }
 
-  outcome = @settle(timer.route, due)
-  @drop_timer()
-  outcome
+  @settle(timer.route, due)
 }
 
 // Forgets when sessions loaded, so that time can start afresh, and frees the room that a burst
@@ -257,56 +231,72 @@ pub fn Table.restart(edit self) {
   proved require @is_at_rest()
 
   @loads = Loads(@max_wait)
-  @put_off = RouteSet()
+  @held = HeldTimers()
   @settling.shrink_to_fit()
   @timers.shrink_to_fit()
 }
 
-// When the timer's episode is due, or none if it has ended.
-fn Table.due_of(self, timer: Timer) -> Moment? {
-  claim result
-    == if @settling.get(timer.route) is some(episode) and episode.order == timer.order {
-      @settles_at(timer.route, episode)
-    } else {
-      none
-    }
-
-  episode = try @settling.get(timer.route)
-  if episode.order != timer.order { return none }
-  episode.due(@quiet, @max_wait, held_until: @loads.end_of(timer.route.session))
+fn Table.first_timer(self) -> Timer? {
+  held = @held.first() else return @timers.peek()
+  if @timers.peek() is some(timer) and is_sooner(timer, held) { timer } else { held }
 }
 
-// Removes the next timer, whose episode has ended.
-fn Table.drop_timer(edit self) {
-  proved require @timers.peek() is some(timer) and @due_of(timer) is none
-  claim @idle_timers() < (old self).idle_timers()
+// Removes the first timer, which is this route's.
+fn remove_first(route: Route, edit timers: Heap<Timer>, edit held: HeldTimers) {
+  proved require is_heap(timers.items(), is_sooner)
+  proved require timers.peek()?.route == route or held.of(route.session).first()?.route == route
+  claim every other: Route {
+    timers_for(other, timers, held) == timers_for(other, old timers, old held) - Int(other == route)
+  }
 
-  @timers.pop(is_sooner)
+  claim every timer in timers.items() { (old timers).items().has(timer) }
+  claim every session: u64 {
+    every timer in held.of(session) { (old held).of(session).has(timer) }
+  }
 
-  prove @timers.items().count(each => (old self).is_idle(each)) < (old self).idle_timers()
+  if timers.peek()?.route == route { timers.pop(is_sooner) } else { held.pop(route.session) }
 }
 
-// Sets the next timer again, for when its episode is now due.
+// Sets the first timer again, since its episode isn't due until `due`.
 fn Table.postpone(edit self, timer: Timer, due: Moment) {
-  proved require @timers.peek() == timer and @due_of(timer) == due and timer.due < due
-  claim @idle_timers() < (old self).idle_timers()
+  proved require @first_timer() == timer
+    and @settling.get(timer.route) is some(episode)
+    and timer.due < due == @settles_at(timer.route, episode)
+  claim @idle_steps() < (old self).idle_steps()
 
-  if @loads.is_loading(timer.route.session, @settling[timer.route].ended) {
-    @put_off.add(timer.route)
+  spec is_early = @timers.items().count(each => @is_early(each))
+  spec was_held = @timers.peek()?.route != timer.route
+  prove was_held or @timers.peek() == timer
+  prove not was_held or @timers.peek() != timer
+  remove_first(timer.route, edit @timers, edit @held)
+  prove @timers.items().count(each => (old self).is_early(each)) == is_early - Int(not was_held)
+  prove @held.total() == (old @held).total() - Int(was_held)
+  spec rest = @held
+  episode = @settling[timer.route]
+  if @loads.end_of(timer.route.session) is some(end) and episode.ended < end {
+    prove not was_held
+    @held.add(Timer { ..timer, due: episode.began + @max_wait }, end + @quiet)
+    prove every route: Route {
+      @held.of(route.session).count(each => each.route == route)
+        == rest.of(route.session).count(each => each.route == route) + Int(route == timer.route)
+    } by {
+      cases route.session == timer.route.session
+    }
+  } else {
+    prove due <= min(episode.ended + @quiet, episode.began + @max_wait)
+    @timers.push(Timer { ..timer, due }, is_sooner)
   }
 
-  @timers.replace_first(Timer { ..timer, due }, is_sooner)
   prove every route: Route {
-    if (old @put_off).has(route) { @put_off.has(route) }
+    timers_for(route, @timers, @held) == Int(@settling.has(route))
   }
 
-  prove @timers.items().has(Timer { ..timer, due }) and @is_in_time(Timer { ..timer, due })
-  prove every other in (old @timers).items() { other == timer or @timers.items().has(other) }
-  prove @timers.items().count(each => (old self).is_idle(each)) < (old self).idle_timers()
-  proof count_same(@timers.items(), each => @is_idle(each), each => (old self).is_idle(each))
+  proof count_same(@timers.items(), each => @is_early(each), each => (old self).is_early(each))
 }
 
+// Ends the first timer's episode.
 fn Table.settle(edit self, route: Route, settled_at: Moment) -> Outcome {
+  proved require @first_timer()?.route == route
   proved require @settling.get(route) is some(episode) and settled_at == @settles_at(route, episode)
   claim not @settling.has(route) and @settled.get(route) == (old self).latest(route)
   claim every other: Route {
@@ -327,6 +317,13 @@ fn Table.settle(edit self, route: Route, settled_at: Moment) -> Outcome {
   claim every block: Block {
     @settled_to(block) == (old self).settled_to(block) + routes_gained(result, block)
       and @tried_to(block) == (old self).tried_to(block) - Int(is_first_path(result, block))
+  }
+
+  remove_first(route, edit @timers, edit @held)
+  prove timers_for(route, @timers, @held) == 0
+  prove every timer in @timers.items() { timer.route != route }
+  prove every session: u64 {
+    every timer in @held.of(session) { timer.route != route }
   }
 
   episode = @settling.swap_remove(route) else panic("only a route that's settling is settled")
@@ -368,5 +365,3 @@ fn Episode.due(self, quiet: Duration, max_wait: Duration, held_until: Moment?) -
   quiet_from = max(@ended, held_until else @ended)
   min(quiet_from + quiet, @began + max_wait)
 }
-
-fn is_sooner(a: Timer, b: Timer) -> Bool { (a.due, a.order) < (b.due, b.order) }

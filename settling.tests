@@ -104,13 +104,13 @@ test "a held route goes quiet from when loading stops, or runs out of its own wa
   expect table.changes_by(due).map(change => change.is_flapping) == [false]
 }
 
-test "a timer that's left over from a hold doesn't move its route's next change up the order" {
+test "a hold that has ended doesn't move its route's next change up the order" {
   var table = Table.new(10s, 100s)
   table.begin_loading(1, second(0))
   table.hear(0, [1], at: 0)
   expect table.changes_by(20).is_empty()
 
-  // The hold has set route 0's timer for 100, which is when its next change is due too.
+  // The hold would have run out at 100, which is when its next change is due too.
   table.stop_loading(1, second(20), is_complete: true)
   expect table.changes_by(90).size == 1
   for n in [1, 0] { table.hear(n, [2], at: 90) }

@@ -114,22 +114,29 @@ pub spec fn Table.has_flapped_since(self, before: Table, now: Moment) -> Bool {
 
 pub spec fn copies_of(flaps: [Flap], flap: Flap) -> Int { flaps.count(other => other == flap) }
 
-// How many timers will go off with nothing to settle.
-pub spec fn Table.idle_timers(self) -> Int { @timers.items().count(timer => @is_idle(timer)) }
-
-spec fn Table.is_idle(self, timer: Timer) -> Bool {
-  episode = @settling.get(timer.route) else return true
-  timer.order != episode.order or timer.due < @settles_at(timer.route, episode)
+spec fn timers_for(route: Route, timers: Heap<Timer>, held: HeldTimers) -> Int {
+  timers.items().count(timer => timer.route == route)
+    + held.of(route.session).count(timer => timer.route == route)
 }
 
-// The timer isn't late. Unless it's noted as put off, it wouldn't be even if loading stopped early.
-spec fn Table.is_in_time(self, timer: Timer) -> Bool {
-  @settling.get(timer.route) is some(episode)
-    and timer.order == episode.order
-    and timer.due <= @settles_at(timer.route, episode)
-    and (@put_off.has(timer.route)
-      or timer.due <= episode.ended + @quiet
-      or (@loads.since(timer.route.session) is some(since) and timer.due <= since + @quiet))
+proof fn timers_are_in_time(table: Table) {
+  claim every route, episode in table.settling {
+    (any timer in table.timers.items() { timer.due <= table.settles_at(route, episode) })
+      or any timer in table.held.of(route.session) {
+        min(timer.due, table.held.end_of(route.session) else timer.due)
+          <= table.settles_at(route, episode)
+      }
+  }
+}
+
+// This falls whenever a timer goes off with nothing to settle. An early timer may be held next, and
+// a held one that goes off early is set for just the right time.
+pub spec fn Table.idle_steps(self) -> Int {
+  2 * @timers.items().count(timer => @is_early(timer)) + @held.total()
+}
+
+spec fn Table.is_early(self, timer: Timer) -> Bool {
+  @settling.get(timer.route) is some(episode) and timer.due < @settles_at(timer.route, episode)
 }
 
 // No session has a settled path to the block, and no session's last word on it was an announcement.
