@@ -327,6 +327,8 @@ export fn Condenser.flush(edit self) -> List<Incident> {
   @pool.shrink()
   proof always_tells_of_blocks(self)
   prove every block: Block { not @pool.has_change_to(block) }
+  prove every block: Block { @table.tried_to(block) == 0 }
+  proof counts_find_every_route(@table)
   @hand_over()
 }
 
@@ -525,6 +527,10 @@ fn Condenser.close_incidents(edit self, now: Moment) {
 
   groups = @pool.take_groups()
   spec taken = groups
+  prove every group in taken {
+    every change in group.changes { @table.settled.get(change.route) == change.after }
+  }
+
   for at, group in take groups {
     invariant @ready.size == old @ready.size + at and lists_truly(self, old self)
 

@@ -264,34 +264,25 @@ fn Table.postpone(edit self, timer: Timer, due: Moment) {
     and timer.due < due == @settles_at(timer.route, episode)
   claim @idle_steps() < (old self).idle_steps()
 
-  spec is_early = @timers.items().count(each => @is_early(each))
-  spec was_held = @timers.peek()?.route != timer.route
-  prove was_held or @timers.peek() == timer
-  prove not was_held or @timers.peek() != timer
+  // A route has only one timer, so `remove_first` can't take another of the same route's.
+  prove (@timers.peek() == timer) == (@timers.peek()?.route == timer.route)
   remove_first(timer.route, edit @timers, edit @held)
-  prove @timers.items().count(each => (old self).is_early(each)) == is_early - Int(not was_held)
-  prove @held.total() == (old @held).total() - Int(was_held)
+  prove @timers.items().count(each => (old self).is_early(each))
+    == (old @timers).items().count(each => (old self).is_early(each))
+      - Int((old @timers).peek() == timer)
   spec rest = @held
   episode = @settling[timer.route]
   if @loads.end_of(timer.route.session) is some(end) and episode.ended < end {
-    prove not was_held
+    // A held timer can't be early while its route is still held.
+    prove (old @timers).peek() == timer
     @held.add(Timer { ..timer, due: episode.began + @max_wait }, end + @quiet)
     prove every route: Route {
       @held.of(route.session).count(each => each.route == route)
         == rest.of(route.session).count(each => each.route == route) + Int(route == timer.route)
-    } by {
-      cases route.session == timer.route.session
     }
   } else {
-    prove due <= min(episode.ended + @quiet, episode.began + @max_wait)
     @timers.push(Timer { ..timer, due }, is_sooner)
   }
-
-  prove every route: Route {
-    timers_for(route, @timers, @held) == Int(@settling.has(route))
-  }
-
-  proof count_same(@timers.items(), each => @is_early(each), each => (old self).is_early(each))
 }
 
 // Ends the first timer's episode.
@@ -320,8 +311,6 @@ fn Table.settle(edit self, route: Route, settled_at: Moment) -> Outcome {
   }
 
   remove_first(route, edit @timers, edit @held)
-  prove timers_for(route, @timers, @held) == 0
-  prove every timer in @timers.items() { timer.route != route }
   prove every session: u64 {
     every timer in @held.of(session) { timer.route != route }
   }
