@@ -228,6 +228,25 @@ test "a path of 255 networks is kept whole, with all its padding" {
   expect condenser.flush().map(incident => incident.changes[0].after) == [some(path)]
 }
 
+// The networks from 1 to `networks`, with the last repeated to make that many entries.
+fn padded(networks: Int, entries: Int) -> List<Network> {
+  List.filled_by(entries, n => Network(min(n + 1, networks)))
+}
+
+test "a path of over 1,000 entries is refused, though most of them are padding" {
+  var condenser = two_sessions().condenser
+  path = each(padded(3, 1001), padded(255, 1255), padded(3, 8000))
+  expect condenser.announce(second(1000), 1, [x], path) fails PathTooLong {}
+  expect condenser.advance(second(0)).is_empty() and condenser.flush().is_empty()
+}
+
+test "a path of 1,000 entries is kept whole" {
+  var condenser = two_sessions().condenser
+  path = padded(3, 1000)
+  condenser.announce(second(1000), 1, [x], path)
+  expect condenser.flush().map(incident => incident.changes[0].after) == [some(path)]
+}
+
 // 192.0.2.0/24, 198.51.100.0/24 and 2001:db8::/32
 const x = b
 const y = block(0xC6_3364)

@@ -218,3 +218,15 @@ func TestAHostilePathStopsTheReplayInsteadOfStallingIt(t *testing.T) {
 		t.Fatalf("got %v and %d bytes", err, out.Len())
 	}
 }
+
+func TestAPathOfOverAThousandEntriesStopsTheReplay(t *testing.T) {
+	feed := "0 announce 1 192.0.2.0/24 1 2 9\nloaded\n1000 announce 1 192.0.2.0/24 1 2" + strings.Repeat(" 3", 998)
+	if err := replay(strings.NewReader(feed), io.Discard, false); err != nil {
+		t.Fatal(err)
+	}
+	var out strings.Builder
+	err := replay(strings.NewReader(feed+" 3"), &out, false)
+	if !errors.Is(err, churn.ErrPathTooLong) || !strings.HasPrefix(err.Error(), "line 3: ") || out.Len() > 0 {
+		t.Fatalf("got %v and %d bytes", err, out.Len())
+	}
+}
