@@ -78,6 +78,10 @@ pub type Condenser {
   claim every method except [announce, withdraw, down, up, record] {
     every route: Route { @table.latest(route) == (old @table).latest(route) }
   }
+  // Each route keeps its own copy of its path, so none may have more than 1,000 entries.
+  claim every route: Route {
+    if @table.latest(route) is some(path) { path.size <= 1000 }
+  }
   // Only a session's own calls and a flush start or stop its loading, unless its time runs out.
   claim every method except [down, up, complete, flush] {
     identical(@table.loads, old @table.loads)
@@ -384,7 +388,7 @@ fn Condenser.record(
   path: [Network]?,
   source: Source,
 ) {
-  proved require @clock == now
+  proved require @clock == now and (path?.size else 0) <= 1000
   proved require every route, episode in @table.settling { now < @table.settles_at(route, episode) }
   claim has_timed(@table, old @table, now, source)
   claim has_noted(@table, old @table, session, blocks, path)

@@ -69,7 +69,8 @@ func TestBadArgumentsChangeNothing(t *testing.T) {
 	same(t, flush(t, c)[0].Candidates, []Candidate{{Kind: LinkGained, Link: Link{1, 2}}})
 }
 
-// Grouping takes time in the square of a path's networks. The twin never hears of the long paths.
+// Grouping takes time in the square of a path's networks, and each route takes memory by its
+// entries. The twin never hears of the long paths.
 func TestLongPathsLeaveNoTraceAndTheRestAreKept(t *testing.T) {
 	c, twin, rng := open(t), open(t), rand.New(rand.NewPCG(1, 2))
 	for step := range 300 {
@@ -80,9 +81,13 @@ func TestLongPathsLeaveNoTraceAndTheRestAreKept(t *testing.T) {
 		for n := range networks {
 			path = append(path, slices.Repeat([]uint32{uint32(n % variety)}, 1+rng.IntN(padding))...)
 		}
+		if entries := []int{0, 0, 999, 1000, 1001, rng.IntN(16_000)}[rng.IntN(6)]; networks > 0 && entries > len(path) {
+			at := rng.IntN(len(path))
+			path = slices.Insert(path, at, slices.Repeat(path[at:at+1], entries-len(path))...)
+		}
 
 		at, session, targets := second(20*step), uint64(rng.IntN(2)), nth(rng.IntN(3))[:min(1, rng.IntN(10))]
-		if networks > 255 {
+		if networks > 255 || len(path) > 1000 {
 			fails(t, c.Announce(at.Add(time.Hour), session, targets, path), ErrPathTooLong)
 		} else {
 			check(t, c.Announce(at, session, targets, path))
