@@ -64,7 +64,7 @@ func check(err error) {
 This prints `[lost AS64501-AS64510 (other routes on it: 0)] [192.0.2.0/24]`. Any number of goroutines may share a condenser, and `go doc -all` in hosts/go describes every call and error.
 
 - **A route** is one session's way to one block. You number the sessions, and [say when each goes down or comes up](#follow-a-session).
-- **A path** is a list of AS numbers, nearest first, so leave out an AS_SET. Put the exchange's own number first if a member's connection to it should count as a link. A path of more than 255 networks is refused with `ErrPathTooLong`, where a network that's repeated next to itself counts once. That changes nothing, not even the clock, so **withdraw those blocks instead**, or the session's old routes to them will stand. The replay stops at such a line, and names it.
+- **A path** is a list of AS numbers, nearest first, so leave out an AS_SET. Put the exchange's own number first if a member's connection to it should count as a link. A path is refused with `ErrPathTooLong` if it has more than 1,000 entries, padding included, or more than 255 networks, where a network that's repeated next to itself counts once. That changes nothing, not even the clock, so **withdraw those blocks instead**, or the session's old routes to them will stand. The replay stops at such a line, and names it.
 - **Time** passes only as your calls say. An update that's stamped before an earlier call counts as coming at that call's time, unless there's been a `Flush` between them. So one stamp from far ahead settles every route as it stands, and then stops the clock. `Advance` gives `ErrClockAhead`, and `Flush` recovers, but an outage that came and went in the meantime is missed. Only `Advance` notices, so call it when you replay a recording too.
 - **Incidents** pile up until you collect them. Nothing is saved, so `Flush` before you stop.
 
@@ -156,7 +156,7 @@ These are proved of the Stet library, for every feed, unless a call is aborted. 
 - **Resets leave no timers behind.** A route has exactly one timer while it's settling, and none afterward. The time and the bytes that resets take are only tested.
 - **Unreachable blocks are reported truly.** An incident never lists a block to which some session has a route as it finishes. After `Advance`, a block with no route is listed by the last incident that mentions it, flaps aside. Only a waiting change to the block can put that off, and a change waits a `Window` at most. After a flush, that last incident lists the block exactly if it has no route. A withdrawal, a down or an up makes at most one incident that only lists blocks, and no other call makes any.
 - **The list of outages has just the right blocks.** A block is on it exactly if an incident has listed it, no later one has had a change to it without listing it, and no session has a route to it. It's there only once. Once it's on the list, it stays until somebody announces it. Asking can't change the condenser. The list's times and its order are only tested.
-- **Good calls aren't refused.** Settings are refused only if they break 0 < `Window` ≤ `Quiet` ≤ `MaxWait`, an announcement only if its path is too long, and `Advance` only if it's more than `Quiet` behind the clock. A refused call changes nothing. Counting a path's networks is only tested. The Go package also refuses a whole call if any of its blocks is invalid, or its time is over 18,000 years from 1970.
+- **Good calls aren't refused.** Settings are refused only if they break 0 < `Window` ≤ `Quiet` ≤ `MaxWait`, an announcement only if its path is too long, and `Advance` only if it's more than `Quiet` behind the clock. A refused call changes nothing, and no route is ever given a path of more than 1,000 entries. Apart from that, which paths are too long is only tested. The Go package also refuses a whole call if any of its blocks is invalid, or its time is over 18,000 years from 1970.
 
 In the two rules about unreachable blocks, a settled path counts as a route until its withdrawal settles. So a block that's withdrawn most of the time, but is announced whenever `MaxWait` runs out, shows up in flaps and is never called unreachable.
 
@@ -164,9 +164,9 @@ The proofs don't say which changes go together, so these are only tested:
 - Against a slow model that works out every incident, on feeds with several blocks in a call, sessions that go down and come back, stamps that are off and flushes at any time: which changes are grouped and where a group is cut, which flaps go together and that their incident has nothing else, that no incident is empty or finishes early, the order of incidents and of what's in them (so also that a session is the first candidate), the networks named as causes, the counts of updates and of other routes, and the times and order of the outages.
 - By examples, drawn failures and a simulated storm: that a link's failure stays together, and that its incident points to that link, even after a failover that's within the limit above.
 - By examples: the order of a down's withdrawals and of outages across address families and lengths, that a large session's reset is silent, and that hundreds of sessions can reset at once.
-- The Go package, where the proofs stop: its checks and conversions, racing sessions and running out of memory.
+- The Go package, where the proofs stop: its checks and conversions, racing sessions and the library's running out of memory.
 
-Lookups and counters inside the library, and that each block is well formed, are checked at run time, and it's only tested that those checks pass. If one failed, or memory ran out, the call would give `ErrAborted` and that condenser would be lost, but not the process.
+Lookups and counters inside the library, and that each block is well formed, are checked at run time, and it's only tested that those checks pass. If one failed, the call would give `ErrAborted` and that condenser would be lost, but not the process. Running out of memory [can end either](#memory).
 
 ## Speed
 With 4 million routes on one core, a storm of 1.6 million updates took 4 to 5 s, and the longest `Advance` took 0.2 s. Loading those routes took 14 to 17 s and peaked at under 4 GB, of which the library kept 1.3 GB. A fifth of that is the list of each session's routes, which `Down` needs. To repeat that, run `go test -v -run Storm -blocks 500000` in hosts/go.
@@ -177,4 +177,21 @@ Resets don't add up, even while the session's routes are held. With `Quiet` and 
 
 `Outages` takes time by the length of its answer. A list of one took about 10 µs beside a million routes. A list of a million took up to 0.12 s, during which other calls wait. The same command repeats that, with blocks that are lost in order, which takes half as long.
 
-**A session's routes aren't limited, so one hostile session can stall the condenser.** With a short route on each link of a path of 255 networks, each route on that path takes about 1 ms to group. So the 15,000 that fit in one BGP message hold up every call for 12 to 16 s. Each route also keeps about 320 bytes with a short path, and more with a long one. If you don't trust a session, limit its routes in your collector.
+**A session's routes aren't limited, so one hostile session can stall the condenser.** With a short route on each link of a path of 255 networks, each route on that path takes about 1 ms to group. So the 15,000 that fit in one BGP message hold up every call for 12 to 16 s. If you don't trust a session, limit its routes in your collector.
+
+## Memory
+A settled route keeps about 320 bytes with a short path. Each has its own copy of its path, at 4 bytes an entry, so **at the limit of 1,000 entries a route keeps about 4.5 KB.** Moving it to another such path takes more:
+
+| While | Each route takes |
+|-|-|
+| The new path settles | 9 KB |
+| The change waits for its incident, or to be collected | 13 KB, and 4 KB more if yet another path is settling |
+| `Advance` or `Flush` hands the change over | Another 8 KB, in Go's memory, for the two paths |
+
+If both paths also have 255 networks, and share no link, a waiting change takes 40 to 55 KB in all. The 15,000 new blocks that fit in one BGP message, on a path of 1,000 entries, took the process to 200 MB, or 330 MB with 255 networks.
+
+If the system refuses memory to the library, the call gives `ErrAborted`, and only that condenser is lost. **Running out of memory still ends the whole process in two cases:**
+- **Go is the one that's refused,** since Go can't recover from that. `Advance`, `Flush` and `Outages` copy their whole answer into Go's memory while the library still holds it, so they end the process if there's room for the answer but not for its copy. `Announce` and `Withdraw` copy their blocks. Once the library has taken nearly all that there is, any other allocation in your collector, or in Go's runtime, can be the one that fails.
+- **The system kills the process instead of refusing,** as Linux does at a container's memory limit, or when the machine itself runs out. Then there's no `ErrAborted` at all.
+
+For example, with the process's data limited to 600 MB, announcing blocks on 1,000 entries and advancing gave the incident for 36,000 blocks, ended the process for 38,000 to 50,000, and gave `ErrAborted` for 52,000 or more. Nothing limits the number of routes, so limit them in your collector to what these figures leave room for.

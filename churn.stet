@@ -31,7 +31,8 @@ pub data BadSettings { settings: Settings }
 // The condenser has been given a time that's more than `quiet` after the caller's present one.
 pub data ClockAhead { clock: Moment }
 
-// The path has more than 255 networks. One that's repeated next to itself counts once.
+// The path has more than 1,000 entries, padding included, or more than 255 networks, where one
+// that's repeated next to itself counts once.
 pub data PathTooLong {}
 
 pub data Incident {

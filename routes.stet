@@ -23,8 +23,13 @@ pub type Path = List<Network>
 // Grouping a change can take time in the square of its path's networks, so longer ones are refused.
 const max_networks = 255
 
-// Real paths are padded, so a network that's repeated next to itself counts once.
+// Each route keeps its own copy of its path. An ordinary BGP message holds about this many entries.
+const max_entries = 1000
+
+// Real paths are padded, so a network that's repeated next to itself counts as one network.
 pub fn is_too_long(path: [Network]) -> Bool {
+  if path.size > max_entries { return true }
+
   var networks = 0
   for at, network in path {
     if at == 0 or network != path[at - 1] { networks += 1 }

@@ -223,7 +223,7 @@ test "a path of 256 networks is refused, and doesn't even move the clock" {
 
 test "a path of 255 networks is kept whole, with all its padding" {
   var condenser = Watch([b], [1, 2, 3]).condenser
-  path = List.filled_by(1255, n => Network(min(n + 1, 255)))
+  path = padded(255, 1000)
   condenser.announce(second(0), 1, [b], path)
   expect condenser.flush().map(incident => incident.changes[0].after) == [some(path)]
 }

@@ -47,11 +47,12 @@ var (
 	ErrBadSettings = errors.New("churn: settings need 1µs <= Window <= Quiet <= MaxWait")
 	ErrBadBlock    = errors.New("churn: invalid address block")
 	ErrBadTime     = errors.New("churn: time is over 18,000 years from 1970")
-	ErrPathTooLong = errors.New("churn: path has more than 255 networks")
+	ErrPathTooLong = errors.New("churn: path has more than 255 networks or 1,000 entries")
 	ErrClockAhead  = errors.New("churn: an earlier call gave a much later time (Flush recovers)")
 
 	ErrClosed = errors.New("churn: condenser is closed")
 	// The library ran out of memory or met a bug. The condenser is closed, and its routes are lost.
+	// If it's Go that runs out, as it may in copying a call's blocks or answer, the process ends.
 	ErrAborted = errors.New("churn: call was aborted")
 )
 
@@ -103,8 +104,9 @@ func New(settings Settings) (*Condenser, error) {
 // Announce notes that a session now reaches each block by this path of AS numbers, nearest first.
 // Neither slice is kept. As in BGP, a block's bits after its length are ignored.
 //
-// It gives ErrPathTooLong if the path has more than 255 networks, where one that's repeated next to
-// itself counts once. The session's old routes then stand, so withdraw those blocks instead.
+// It gives ErrPathTooLong if the path has more than 1,000 entries, padding included, or more than
+// 255 networks, where one that's repeated next to itself counts once. The session's old routes then
+// stand, so withdraw those blocks instead.
 func (c *Condenser) Announce(at time.Time, session uint64, blocks []netip.Prefix, path []uint32) error {
 	moment, checked, err := cUpdate(at, blocks)
 	if err != nil {

@@ -112,18 +112,45 @@ func TestAStormAmidNoiseIsOneIncident(t *testing.T) {
 	}
 }
 
-// A BGP message has room for about 16,000 networks, of which all but 255 have to be padding.
-func TestTheLongestPaths(t *testing.T) {
-	c, path := open(t), make([]uint32, 16_000)
+// longestPath has 1,000 entries, of which all but that many networks are padding.
+func longestPath(networks int) []uint32 {
+	path := make([]uint32, 1000)
 	for i := range path {
-		path[i] = uint32(i * 255 / len(path))
+		path[i] = uint32(i * networks / len(path))
 	}
+	return path
+}
+
+func TestTheLongestPaths(t *testing.T) {
+	c, path := open(t), longestPath(255)
 	for n := range 20 {
 		check(t, c.Announce(second(0), 1, nth(n), path))
 	}
 	incidents := flush(t, c)
 	same(t, []int{len(incidents), len(incidents[0].Candidates)}, []int{1, 254})
 	same(t, incidents[0].Changes[0].After, path)
+}
+
+// These are README.md's figures. One extended BGP message holds about this many blocks.
+func TestWhatARouteCostsOnTheLongestPath(t *testing.T) {
+	const routes = 15_000
+	c, path := open(t), longestPath(3)
+	costs := func(most int) {
+		t.Helper()
+		if each := int(c.state.heap.size) / routes; each > most {
+			t.Fatalf("each route takes %d bytes, which is over %d", each, most)
+		}
+	}
+	check(t, c.Announce(second(0), 1, table(routes), path))
+	flush(t, c)
+	costs(4_500)
+
+	path[0] = 9
+	check(t, c.Announce(second(0), 1, table(routes), path))
+	costs(9_000)
+	_, err := c.Advance(second(100))
+	check(t, err)
+	costs(13_500)
 }
 
 // The list of outages doubles its room as it fills, and takes 56 bytes for each place.
