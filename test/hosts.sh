@@ -23,3 +23,35 @@ with=$(echo "$feed" | go run ./cmd/replay -outages)
 without=$(echo "$feed" | go run ./cmd/replay)
 test "$with" = 'still unreachable: 10.0.0.0/8 (since: 1130)'
 test -z "$without"
+
+go build -o "$TMPDIR/replay" ./cmd/replay
+printf '%s\n' '0 announce 1 198.51.100.0/24 1 3 8' loaded '0 withdraw 1 198.51.100.0/24' > "$TMPDIR/feed.txt"
+cd "$TMPDIR"
+
+incident='incident 1 (changes: 1, updates: 1)
+  candidate: lost AS1-AS3 (other routes on it: 0)
+  candidate: lost AS3-AS8 (other routes on it: 0)
+  unreachable: 198.51.100.0/24'
+test "$(./replay < feed.txt)" = "$incident"
+test "$(./replay -outages < feed.txt)" = "$incident
+still unreachable: 198.51.100.0/24 (since: 130)"
+
+# The first word is the argument that the replay has to name, and the rest are all its arguments.
+refuses() {
+  stray=$1
+  shift
+  status=0
+  ./replay "$@" < feed.txt > out 2> err || status=$?
+  if [ $status != 2 ] || [ -s out ] || ! grep -qF "\"$stray\"" err || ! grep -q 'standard input' err; then
+    echo "replay $* exited with $status, and should have refused \"$stray\":"
+    cat out err
+    exit 1
+  fi
+}
+
+refuses outages outages
+refuses –outages –outages # That's an en dash.
+refuses - - -outages
+refuses feed.txt feed.txt -outages
+refuses feed.txt -outages feed.txt
+refuses false -outages false
