@@ -55,3 +55,13 @@ refuses - - -outages
 refuses feed.txt feed.txt -outages
 refuses feed.txt -outages feed.txt
 refuses false -outages false
+
+# No word is ever ignored, whatever options stand around it.
+for stray in x 0 true '' ' -outages' 'two words' - /dev/stdin; do
+  for before in '' -outages --outages -outages=false '-outages -outages' -- '-outages --'; do
+    for after in '' -outages -bogus another; do
+      refuses "$stray" $before "$stray" $after
+    done
+  done
+done
+refuses -outages -- -outages
