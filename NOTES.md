@@ -37,5 +37,5 @@
 - A block joins the list of outages when an incident lists it, with the time that the incident finished, collected or not. It keeps that time until a later incident has a change to it and doesn't list it. A flap isn't a change, so it takes no block off.
 - An outage keeps its time across a flush, though the clock starts afresh. So that time may be later than the next call's stamp, and a listing at an earlier time doesn't replace it.
 - The replay refuses a feed, and prints no incidents, if a line after the starting tables is stamped more than 70 s before an earlier one of those lines.
-- The replay refuses an option that it doesn't know, so that a misspelled `-outages` can't pass for an empty list.
+- The replay refuses an option that it doesn't know, and any argument that isn't an option, so that a misspelled `-outages` can't pass for an empty list. It names the first such mistake. A bare `--` just ends the options, as usual.
 - An IPv4 block and its IPv4-mapped IPv6 spelling are different blocks. The length counts from the start of the IPv6 address, so ::ffff:192.0.2.0/24 is the block ::/24, and a Go caller should `Unmap` such an address first.

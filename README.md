@@ -16,6 +16,8 @@ That [small collector](hosts/go/cmd/replay/main.go) replays a link that fails an
     incident 2 (changes: 6, updates: 6)
       candidate: gained AS64510-AS64520 (other routes on it: 0)
 
+It reads the feed only from standard input. Given an argument that isn't an option, such as a file's name, it names that on standard error, prints no incidents and exits with 2.
+
 ## Call it from Go
 Build the library as above. Then add `require churn v0.0.0` and `replace churn => PATH/hosts/go` to your go.mod.
 

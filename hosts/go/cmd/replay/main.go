@@ -11,7 +11,8 @@
 // The line "loaded" says that all before it was the starting tables, and isn't news. The news
 // has to be in order of time, give or take the 70 s in which a route settles.
 //
-// With the option -outages, it also prints the blocks that are still unreachable at the end.
+// With the option -outages, it also prints the blocks that are still unreachable at the end. It
+// refuses any other argument.
 package main
 
 import (
@@ -34,6 +35,11 @@ import (
 func main() {
 	withOutages := flag.Bool("outages", false, "after the last incident, print the blocks that are still unreachable")
 	flag.Parse()
+	if flag.NArg() > 0 {
+		fmt.Fprintf(os.Stderr, "replay: %q isn't an option, and the feed is read from standard input\n", flag.Arg(0))
+		flag.Usage()
+		os.Exit(2)
+	}
 	if err := replay(os.Stdin, os.Stdout, *withOutages); err != nil {
 		fmt.Fprintln(os.Stderr, "replay:", err)
 		os.Exit(1)
