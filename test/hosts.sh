@@ -1,6 +1,7 @@
 #!/bin/sh
 # Builds the library for Go, and runs the Go tests. It runs in the package's folder.
 set -e
+top=$PWD
 
 stet build churn.stet --lib c -o hosts/go/lib
 
@@ -65,3 +66,19 @@ for stray in x 0 true '' ' -outages' 'two words' - /dev/stdin; do
   done
 done
 refuses -outages -- -outages
+
+# README.md's first example, in a module of its own. It builds against a copy of the package, and
+# then from its vendor folder once that copy is gone.
+cp -R "$top/hosts/go" package
+mkdir collector
+cd collector
+awk '/^```$/ && inside { exit } inside; /^```go$/ { inside = 1 }' "$top/README.md" > main.go
+line=$(sed -n 's/^This prints `\([^`]*\)`.*/\1/p' "$top/README.md")
+test -n "$line"
+go mod init collector
+printf '%s\n' 'require churn v0.0.0' 'replace churn => ../package' >> go.mod
+test "$(go run .)" = "$line"
+
+go mod vendor
+rm -r ../package
+test "$(go run .)" = "$line"
