@@ -80,5 +80,6 @@ printf '%s\n' 'require churn v0.0.0' 'replace churn => ../package' >> go.mod
 test "$(go run .)" = "$line"
 
 go mod vendor
+diff -r ../package/lib vendor/churn/lib
 rm -r ../package
 test "$(go run .)" = "$line"
