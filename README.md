@@ -19,7 +19,7 @@ That [small collector](hosts/go/cmd/replay/main.go) replays a link that fails an
 It reads the feed only from standard input. Given an argument that isn't an option, such as a file's name, it names that on standard error, prints no incidents and exits with 2.
 
 ## Call it from Go
-Build the library as above. Then add `require churn v0.0.0` and `replace churn => PATH/hosts/go` to your go.mod.
+Build the library as above. Then add `require churn v0.0.0` and `replace churn => PATH/hosts/go` to your go.mod. If you vendor your dependencies, `go mod vendor` copies the built library too, so run it again after each build.
 
 ```go
 package main

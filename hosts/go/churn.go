@@ -27,7 +27,7 @@ typedef struct {
 import "C"
 
 import (
-	_ "embed"
+	"embed"
 	"errors"
 	"fmt"
 	"net/netip"
@@ -37,10 +37,11 @@ import (
 	"unsafe"
 )
 
-// Go's cache doesn't look at an archive in LDFLAGS. This makes it notice each new build.
+// Go only knows of the files in lib that are embedded. This makes its cache notice each new build,
+// and "go mod vendor" copy them all. The linker leaves the unused copy out of the program.
 //
-//go:embed lib/libchurn.a
-var _ string
+//go:embed lib
+var _ embed.FS
 
 var (
 	// These five change nothing, and the condenser can still be used.
