@@ -86,7 +86,7 @@ The replay reads `SECONDS down SESSION`, and likewise `up` and `complete`.
 - **`Up`** first does all that `Down` does. The session is then *loading*, until `Complete`, `Down` or `MaxWait` after the `Up`. A call at exactly that last moment is too late, and a `Flush` lets loading run out.
 - **`Complete`** ends the loading. If the session isn't loading, it only lets time pass.
 
-Loading holds the session's routes, so that none settles by going quiet. `Quiet` counts from when loading stops, or from a later update. Each route's `MaxWait` runs as usual. So a reset makes no incident if the session is up less than `Quiet` after it went down, and has sent the same table again at least `Quiet` before `MaxWait` runs out. By default, those are 70 s and 530 s after the down.
+Loading holds the session's routes, so that none settles by going quiet. `Quiet` counts from when loading stops, or from a later update. Each route's `MaxWait` runs as usual. So for routes that had settled before the down, a reset makes no incident if the session is up less than `Quiet` after it went down, and has sent the same table again at least `Quiet` before `MaxWait` runs out. By default, those are 70 s and 530 s after the down. A route that was still settling, as it is for `Quiet` after an earlier reset, keeps the `MaxWait` that it had begun, so it may be reported.
 
 Some changes are the session's own, which is decided as each settles:
 

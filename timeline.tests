@@ -339,6 +339,22 @@ test "a session that resets and slowly sends the same table makes no incident" {
   expect watch.outlines().is_empty()
 }
 
+test "a second reset is silent only if the routes had settled after the first" {
+  var watch = Watch([y], [1, 3, 8])
+  watch.down(0, 1)
+  watch.up(30, 1)
+  watch.announce(40, 1, [y], [1, 3, 8])
+  watch.complete(300, 1)
+
+  again = each(369, 370)
+  watch.down(again, 1)
+  watch.up(390, 1)
+  watch.announce(700, 1, [y], [1, 3, 8])
+  watch.complete(710, 1)
+  firsts = watch.outlines().map(outline => outline.causes[0])
+  expect firsts == if again == 370 { [] } else { [Cause.went_down(1), Cause.came_up(1)] }
+}
+
 test "what a complete table moves or leaves out is ordinary" {
   var watch = two_sessions()
   watch.up(0, 1)
