@@ -25,7 +25,6 @@ None.
 - Withdrawing a route that was never announced does nothing.
 - A down doesn't withdraw a route twice. So a route that a complete table left out stays an ordinary change, even if the session goes down again before it settles.
 - An up while the session is loading withdraws what it has loaded, and gives it a whole `MaxWait` to load again. Each route's own `MaxWait` runs on.
-- A reset is promised to be silent only for routes that had settled before the down. For any other, rule 4 stands, and its `MaxWait` may run out during the reset.
 - A change that shares no cause with another is an incident of its own, however small.
 - A change or a flap that comes exactly one window after an incident's first is too late for it.
 - Incidents that finish together come oldest change first, but a cut incident's two parts stay next to each other, even if another, such as a session's, has an older change than the second part.
@@ -36,7 +35,6 @@ None.
 - If tried routes kept a block off a list, a route that's first tried after that list puts its listing off until it too is withdrawn. If any route to the block settles on a path, there's no such listing, and that route's changes tell of the block.
 - A flickering route that `MaxWait` finds announced has a settled path, and so counts as a route until a withdrawal settles.
 - A block joins the list of outages when an incident lists it, with the time that the incident finished, collected or not. It keeps that time until a later incident has a change to it and doesn't list it. A flap isn't a change, so it takes no block off.
-- A listed block is left off the list of outages while it has a route, as rule 5 demands. If that route comes to nothing, the block is back with its old time.
 - An outage keeps its time across a flush, though the clock starts afresh. So that time may be later than the next call's stamp, and a listing at an earlier time doesn't replace it.
 - The replay refuses a feed, and prints no incidents, if a line after the starting tables is stamped more than 70 s before an earlier one of those lines.
 - The replay refuses an option that it doesn't know, and any argument that isn't an option, so that a misspelled `-outages` can't pass for an empty list. It names the first such mistake. A bare `--` just ends the options, as usual.

@@ -196,4 +196,4 @@ If the system refuses memory to the library, the call gives `ErrAborted`, and on
 - **Go is the one that's refused,** since Go can't recover from that. `Advance`, `Flush` and `Outages` copy their whole answer into Go's memory while the library still holds it, so they end the process if there's room for the answer but not for its copy. `Announce` and `Withdraw` copy their blocks. Once the library has taken nearly all that there is, any other allocation in your collector, or in Go's runtime, can be the one that fails.
 - **The system kills the process instead of refusing,** as Linux does at a container's memory limit, or when the machine itself runs out. Then there's no `ErrAborted` at all.
 
-For example, with the process's data limited to 600 MB, announcing blocks on 1,000 entries and advancing gave the incident for 36,000 blocks, ended the process for 38,000 to 50,000, and gave `ErrAborted` for 52,000 or more. Nothing limits the number of routes, so limit them in your collector to what these figures leave room for.
+For example, with the process's data limited to 600 MB, announcing blocks on 1,000 entries and advancing gave the incident for 36,000 blocks, ended the process for 38,000 to 50,000, and gave `ErrAborted` for 52,000 to 100,000. Nothing limits the number of routes, so limit them in your collector to what these figures leave room for.
