@@ -3,45 +3,9 @@
 import random
 import ./causes { Cause }
 import ./churn { Condenser, Incident, PathTooLong, default_settings }
+import ./feeds/watch { Outline, Watch, outages_of, two_sessions, x, y, z }
 import ./helpers { block, gained, lost, second }
 import ./routes { Block, Change, Flap, Network, Route }
-
-// 192.0.2.0/24
-const b = block(0xC0_0002)
-
-// A collector that asks for incidents every second, and after each update.
-type Watch { condenser: Condenser, now: Int = 0, times: List<Int> = [], seen: List<Incident> = [] }
-
-// Session 1 starts with the path to each of the blocks.
-fn Watch.new(blocks: [Block], path: [Network]) -> Watch {
-  var condenser = Condenser(default_settings())
-  condenser.announce(second(0), 1, blocks, path)
-  _ = condenser.flush()
-  Watch { condenser }
-}
-
-fn Watch.until(edit self, end: Int) {
-  for at in @now..=end {
-    for incident in @condenser.advance(second(at)) {
-      @times.push(at)
-      @seen.push(incident)
-    }
-  }
-
-  @now = end
-}
-
-fn Watch.announce(edit self, at: Int, session: u64, blocks: [Block], path: [Network]) {
-  @until(at)
-  @condenser.announce(second(at), session, blocks, path)
-  @until(at)
-}
-
-fn Watch.withdraw(edit self, at: Int, session: u64, blocks: [Block]) {
-  @until(at)
-  @condenser.withdraw(second(at), session, blocks)
-  @until(at)
-}
 
 fn first_blocks(count: Int) -> List<Block> { List.filled_by(count, n => block(n)) }
 
@@ -58,18 +22,18 @@ test "a new block on the backup doesn't hide the link that failed" {
   moved = first_blocks(100)
   var watch = Watch(moved, [1, 2, 9])
   watch.announce(0, 1, moved, [1, 3, 9])
-  watch.announce(1, 1, [b], [1, 3, 8])
+  watch.announce(1, 1, [x], [1, 3, 8])
   watch.until(1000)
-  expect watch.times == [130, 130] and watch.seen.map(blocks_of) == [moved, [b]]
+  expect watch.times == [130, 130] and watch.seen.map(blocks_of) == [moved, [x]]
   expect blame(watch.seen[0])
     == [(lost(1, 2), 0), (lost(2, 9), 0), (gained(3, 9), 0), (gained(1, 3), 1)]
   expect blame(watch.seen[1]) == [(gained(3, 8), 0), (gained(1, 3), 100)]
 }
 
-// Block b appears on the backup just before the others move to it.
+// Block x appears on the backup just before the others move to it.
 fn fail_over(moved: [Block]) -> Watch {
   var watch = Watch(moved, [1, 2, 9])
-  watch.announce(0, 1, [b], [1, 3, 8])
+  watch.announce(0, 1, [x], [1, 3, 8])
   watch.announce(1, 1, moved, [1, 3, 9])
   watch.until(1000)
   watch
@@ -77,21 +41,21 @@ fn fail_over(moved: [Block]) -> Watch {
 
 test "nine changes in ten are cut out, and the part with the oldest change comes first" {
   watch = fail_over(first_blocks(9))
-  expect watch.times == [130, 130] and watch.seen.map(blocks_of) == [[b], first_blocks(9)]
+  expect watch.times == [130, 130] and watch.seen.map(blocks_of) == [[x], first_blocks(9)]
   expect watch.seen[1].candidates[0].cause == lost(1, 2)
 }
 
 test "eight changes in nine aren't cut out" {
   watch = fail_over(first_blocks(8))
-  expect watch.times == [130] and watch.seen.map(blocks_of) == [[b] + first_blocks(8)]
+  expect watch.times == [130] and watch.seen.map(blocks_of) == [[x] + first_blocks(8)]
   expect blame(watch.seen[0]) == [(gained(1, 3), 0)]
 }
 
-// For an hour, b is down for 59 s of every minute. Session n + 1 begins that at starts[n].
+// For an hour, x is down for 59 s of every minute. Session n + 1 begins that at starts[n].
 fn flapping(starts: [Int]) -> Watch {
-  var watch = Watch([b], [1, 2, 3])
+  var watch = Watch([x], [1, 2, 3])
   for n in 1..starts.size {
-    watch.condenser.announce(second(0), u64(n + 1), [b], [1, 2, 3])
+    watch.condenser.announce(second(0), u64(n + 1), [x], [1, 2, 3])
   }
 
   _ = watch.condenser.flush()
@@ -99,8 +63,8 @@ fn flapping(starts: [Int]) -> Watch {
   for at in 0..5000 {
     for n, start in starts {
       if not start <= at < start + 3600 { continue }
-      if (at - start) % 60 == 0 { watch.withdraw(at, u64(n + 1), [b]) }
-      if (at - start) % 60 == 59 { watch.announce(at, u64(n + 1), [b], [1, 2, 3]) }
+      if (at - start) % 60 == 0 { watch.withdraw(at, u64(n + 1), [x]) }
+      if (at - start) % 60 == 59 { watch.announce(at, u64(n + 1), [x], [1, 2, 3]) }
     }
   }
 
@@ -116,7 +80,7 @@ test "a route that's down for 59 s of every minute is reported each time its wai
 
 fn flap_of(session: u64, began: Int) -> Flap {
   Flap {
-    route: Route { session, block: b },
+    route: Route { session, block: x },
     path: [1, 2, 3],
     began: second(began),
     ended: second(began + 599),
@@ -141,50 +105,50 @@ test "a flap that runs out a whole window after the first is in another incident
 test "a route with no path flaps too, unless it's quiet by the time that its wait runs out" {
   var watch = Watch([], [])
   for at in 0..=480 by 60 {
-    watch.announce(at, 1, [b], [1, 2, 3])
-    if at < 480 { watch.withdraw(at + 1, 1, [b]) }
+    watch.announce(at, 1, [x], [1, 2, 3])
+    if at < 480 { watch.withdraw(at + 1, 1, [x]) }
   }
 
   last = each(530, 531)
-  watch.withdraw(last, 1, [b])
+  watch.withdraw(last, 1, [x])
   flap = Flap { ..flap_of(1, began: 0), path: none, ended: second(last), updates: 18 }
   expect watch.condenser.flush() == if last == 530 { [] } else { [Incident { flaps: [flap] }] }
 }
 
 test "a route that's down for 59 s just once stays silent" {
-  var watch = Watch([b], [1, 2, 3])
-  watch.withdraw(0, 1, [b])
-  watch.announce(59, 1, [b], [1, 2, 3])
+  var watch = Watch([x], [1, 2, 3])
+  watch.withdraw(0, 1, [x])
+  watch.announce(59, 1, [x], [1, 2, 3])
   watch.until(5000)
   expect watch.seen.is_empty() and watch.condenser.flush().is_empty()
 }
 
 test "a lost block is listed on time, though two sessions take turns to announce it all day" {
-  var watch = Watch([b], [1, 2, 3])
-  watch.withdraw(0, 1, [b])
+  var watch = Watch([x], [1, 2, 3])
+  watch.withdraw(0, 1, [x])
   for minute in 1..=24 * 60 {
     session = u64(3 - minute % 2)
-    watch.announce(60 * minute, session, [b], [5, 3])
-    watch.withdraw(60 * minute + 1, session, [b])
+    watch.announce(60 * minute, session, [x], [5, 3])
+    watch.withdraw(60 * minute + 1, session, [x])
   }
 
-  expect watch.times == [130] and watch.seen[0].unreachable == [b]
+  expect watch.times == [130] and watch.seen[0].unreachable == [x]
   expect watch.condenser.flush().is_empty()
 }
 
 test "a block that a tried route kept off the list is listed as that route is withdrawn" {
-  var watch = Watch([b], [1, 2, 3])
-  watch.withdraw(0, 1, [b])
-  watch.announce(120, 2, [b], [5, 3])
-  watch.withdraw(140, 2, [b])
+  var watch = Watch([x], [1, 2, 3])
+  watch.withdraw(0, 1, [x])
+  watch.announce(120, 2, [x], [5, 3])
+  watch.withdraw(140, 2, [x])
   watch.until(5000)
   expect watch.times == [130, 140] and watch.seen[0].unreachable.is_empty()
-  expect watch.seen[1] == Incident { unreachable: [b] }
+  expect watch.seen[1] == Incident { unreachable: [x] }
 }
 
 test "however a lost block flickers, it's listed once, as soon as it's both due and dark" {
-  var rng = random.new(u64(each(0..100))), watch = Watch([b], [1, 2, 3])
-  watch.withdraw(0, 1, [b])
+  var rng = random.new(u64(each(0..100))), watch = Watch([x], [1, 2, 3])
+  watch.withdraw(0, 1, [x])
 
   // Each of these sessions announces the block once, and withdraws it before it can settle.
   starts = List.filled_by(rng.below(20), _ => rng.below(300))
@@ -194,12 +158,12 @@ test "however a lost block flickers, it's listed once, as soon as it's both due 
     if now == 130 and lit == 0 { dark_at = now }
     for n in 0..starts.size {
       if starts[n] == now {
-        watch.announce(now, u64(2 + n), [b], [5, 3])
+        watch.announce(now, u64(2 + n), [x], [5, 3])
         lit += 1
       }
 
       if ends[n] == now {
-        watch.withdraw(now, u64(2 + n), [b])
+        watch.withdraw(now, u64(2 + n), [x])
         lit -= 1
         if now >= 130 and lit == 0 and dark_at is none { dark_at = now }
       }
@@ -207,7 +171,7 @@ test "however a lost block flickers, it's listed once, as soon as it's both due 
   }
 
   watch.until(1000)
-  [listing] = watch.seen.filter(incident => incident.unreachable.has(b)) else {
+  [listing] = watch.seen.filter(incident => incident.unreachable.has(x)) else {
     panic("expected one listing")
   }
 
@@ -215,16 +179,16 @@ test "however a lost block flickers, it's listed once, as soon as it's both due 
 }
 
 test "a path of 256 networks is refused, and doesn't even move the clock" {
-  var condenser = Watch([b], [1, 2, 3]).condenser
+  var condenser = Watch([x], [1, 2, 3]).condenser
   path = List.filled_by(256, n => Network(n + 1))
-  expect condenser.announce(second(1000), 1, [b], path) fails PathTooLong {}
+  expect condenser.announce(second(1000), 1, [x], path) fails PathTooLong {}
   expect condenser.advance(second(0)).is_empty() and condenser.flush().is_empty()
 }
 
 test "a path of 255 networks is kept whole, with all its padding" {
-  var condenser = Watch([b], [1, 2, 3]).condenser
+  var condenser = Watch([x], [1, 2, 3]).condenser
   path = padded(255, 1000)
-  condenser.announce(second(0), 1, [b], path)
+  condenser.announce(second(0), 1, [x], path)
   expect condenser.flush().map(incident => incident.changes[0].after) == [some(path)]
 }
 
@@ -245,67 +209,6 @@ test "a path of 1,000 entries is kept whole" {
   path = padded(3, 1000)
   condenser.announce(second(1000), 1, [x], path)
   expect condenser.flush().map(incident => incident.changes[0].after) == [some(path)]
-}
-
-// 192.0.2.0/24, 198.51.100.0/24 and 2001:db8::/32
-const x = b
-const y = block(0xC6_3364)
-const z = Block { first: :v6(0x2001_0DB8 << 32, 0), length: 32 }
-
-// Session 1 has routes to all three, and session 2 only to x.
-fn two_sessions() -> Watch {
-  var condenser = Condenser(default_settings())
-  condenser.announce(second(0), 1, [z], [1, 4, 7])
-  condenser.announce(second(0), 1, [y], [1, 3, 8])
-  condenser.announce(second(0), 1, [x], [1, 2, 9])
-  condenser.announce(second(0), 2, [x], [5, 2, 9])
-  _ = condenser.flush()
-  Watch { condenser }
-}
-
-fn Watch.down(edit self, at: Int, session: u64) {
-  @until(at)
-  @condenser.down(second(at), session)
-}
-
-fn Watch.up(edit self, at: Int, session: u64) {
-  @until(at)
-  @condenser.up(second(at), session)
-}
-
-fn Watch.complete(edit self, at: Int, session: u64) {
-  @until(at)
-  @condenser.complete(second(at), session)
-}
-
-// An incident, with the second at which it finished, and just the session and block of each change.
-type Outline {
-  at: Int,
-  routes: List<(Int, Block)> = [],
-  causes: List<Cause> = [],
-  // The total for all its candidates.
-  other_routes: Int = 0,
-  lists: List<Block> = [],
-}
-
-// Waits for all the incidents. Nothing in them may flap.
-fn Watch.outlines(edit self) -> List<Outline> {
-  @until(2000)
-  expect @condenser.flush().is_empty()
-
-  var outlines = List<Outline>()
-  for n, incident in @seen {
-    expect incident.flaps.is_empty() and not incident.changes.any(change => change.is_flapping)
-    outlines.push(Outline {
-      at: @times[n],
-      routes: incident.changes.map(change => (Int(change.route.session), change.route.block)),
-      causes: incident.candidates.map(candidate => candidate.cause),
-      other_routes: incident.candidates.sum(candidate => candidate.other_routes),
-      lists: incident.unreachable,
-    })
-  }
-
-  outlines
 }
 
 // The seconds of a change's first and last updates, and how many it had.
@@ -460,17 +363,6 @@ test "a down in the same moment as a complete, but after it, is still the sessio
   // Session 1 is still on 2-9.
   causes: List<Cause> = [:went_down(2), lost(2, 5), lost(2, 9)]
   expect watch.outlines() == [Outline { at: 130, routes: [(2, x)], causes, other_routes: 1 }]
-}
-
-// Each outage's block, and the second since when.
-fn outages_of(condenser: Condenser) -> List<(Block, Int)> {
-  condenser.outages().map(outage => (outage.block, outage.since.seconds()))
-}
-
-fn Watch.outages_at(edit self, at: Int) -> List<(Block, Int)> {
-  _ = @condenser.advance(second(at))
-  @now = at
-  outages_of(@condenser)
 }
 
 test "a block is an outage from when its incident finishes, for as long as it's gone" {
