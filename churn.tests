@@ -199,6 +199,25 @@ test "settings that are out of order are refused" {
   _ = Condenser(default_settings())
 }
 
+// The networks from 1 to `networks`, with the last repeated to make that many entries.
+fn padded(networks: Int, entries: Int) -> List<Network> {
+  List.filled_by(entries, n => Network(min(n + 1, networks)))
+}
+
+test "a path of over 255 networks or 1,000 entries is refused, and doesn't even move the clock" {
+  var condenser = loaded()
+  path = each(padded(256, 256), padded(3, 1001), padded(255, 1255), padded(3, 8000))
+  expect condenser.announce(second(1000), 1, [block(0)], path) fails PathTooLong {}
+  expect condenser.advance(second(0)).is_empty() and condenser.flush().is_empty()
+}
+
+test "a path at those limits is kept whole, with all its padding" {
+  var condenser = loaded()
+  path = padded(each(3, 255), 1000)
+  condenser.announce(second(each(0, 1000)), 1, [block(0)], path)
+  expect condenser.flush().map(incident => incident.changes[0].after) == [some(path)]
+}
+
 test "a block is unreachable once every session has lost it, and is listed once" {
   var condenser = loaded()
   condenser.withdraw(second(0), 1, [block(0), block(1)])

@@ -2,7 +2,7 @@
 
 import random
 import ./causes { Cause }
-import ./churn { Condenser, Incident, PathTooLong, default_settings }
+import ./churn { Condenser, Incident }
 import ./feeds/watch { Outline, Watch, outages_of, two_sessions, x, y, z }
 import ./helpers { block, gained, lost, second }
 import ./routes { Block, Change, Flap, Network, Route }
@@ -176,39 +176,6 @@ test "however a lost block flickers, it's listed once, as soon as it's both due 
   }
 
   expect watch.seen.last() == listing and watch.times.last() == dark_at
-}
-
-test "a path of 256 networks is refused, and doesn't even move the clock" {
-  var condenser = Watch([x], [1, 2, 3]).condenser
-  path = List.filled_by(256, n => Network(n + 1))
-  expect condenser.announce(second(1000), 1, [x], path) fails PathTooLong {}
-  expect condenser.advance(second(0)).is_empty() and condenser.flush().is_empty()
-}
-
-test "a path of 255 networks is kept whole, with all its padding" {
-  var condenser = Watch([x], [1, 2, 3]).condenser
-  path = padded(255, 1000)
-  condenser.announce(second(0), 1, [x], path)
-  expect condenser.flush().map(incident => incident.changes[0].after) == [some(path)]
-}
-
-// The networks from 1 to `networks`, with the last repeated to make that many entries.
-fn padded(networks: Int, entries: Int) -> List<Network> {
-  List.filled_by(entries, n => Network(min(n + 1, networks)))
-}
-
-test "a path of over 1,000 entries is refused, though most of them are padding" {
-  var condenser = two_sessions().condenser
-  path = each(padded(3, 1001), padded(255, 1255), padded(3, 8000))
-  expect condenser.announce(second(1000), 1, [x], path) fails PathTooLong {}
-  expect condenser.advance(second(0)).is_empty() and condenser.flush().is_empty()
-}
-
-test "a path of 1,000 entries is kept whole" {
-  var condenser = two_sessions().condenser
-  path = padded(3, 1000)
-  condenser.announce(second(1000), 1, [x], path)
-  expect condenser.flush().map(incident => incident.changes[0].after) == [some(path)]
 }
 
 // The seconds of a change's first and last updates, and how many it had.
