@@ -1,22 +1,7 @@
 import random
-import ./causes { Cause }
 import ./helpers { block, gained, lost, route, second }
 import ./routes { Path }
-
-const settings = Settings { quiet: 10s, max_wait: 30s, window: 5s }
-
-// Sessions 1 and 2 both reach blocks 0 and 1 through the link 5-6.
-fn loaded() -> Condenser {
-  var condenser = Condenser(settings)
-  condenser.announce(second(0), 1, [block(0), block(1)], [1, 5, 6])
-  condenser.announce(second(0), 2, [block(0), block(1)], [2, 5, 6])
-  _ = condenser.flush()
-  condenser
-}
-
-fn Incident.routes(self) -> List<Route> { @changes.map(change => change.route) }
-
-fn Incident.causes(self) -> List<Cause> { @candidates.map(candidate => candidate.cause) }
+import ./feeds/short_waits { causes_in, loaded, routes_in, settings }
 
 test "a failed link makes one incident, however many paths are tried" {
   var condenser = loaded()
@@ -28,8 +13,8 @@ test "a failed link makes one incident, however many paths are tried" {
   expect condenser.advance(second(16)).is_empty()
 
   [incident] = condenser.advance(second(17)) else panic("expected one incident")
-  expect incident.routes() == [route(1, 0), route(1, 1), route(2, 0), route(2, 1)]
-  expect incident.causes() == [lost(5, 6)]
+  expect routes_in(incident) == [route(1, 0), route(1, 1), route(2, 0), route(2, 1)]
+  expect causes_in(incident) == [lost(5, 6)]
   expect condenser.advance(second(1000)).is_empty()
 }
 
@@ -48,7 +33,7 @@ test "a stray change just before a link fails doesn't shatter the failure" {
   condenser.withdraw(second(6), 1, List.filled_by(376, n => block(24 + n)))
   incidents = condenser.flush()
   expect incidents.map(incident => incident.changes.size) == [1, 400]
-  expect incidents[1].causes() == [lost(5, 6)]
+  expect causes_in(incidents[1]) == [lost(5, 6)]
 }
 
 // No path, or one that avoids the link 5-6.
@@ -83,7 +68,7 @@ test "a link that fails within a window is one incident, but for what earlier ch
   without_strays =
     condenser.flush().filter(incident => incident.changes.all(change => change.began >= second(0)))
   expect without_strays.size <= 1
-  expect without_strays.all(incident => incident.causes().has(lost(5, 6)))
+  expect without_strays.all(incident => causes_in(incident).has(lost(5, 6)))
 }
 
 test "a link whose routes all fail over is named, though a few others join the backup" {
@@ -111,7 +96,7 @@ test "a link whose routes all fail over is named, though a few others join the b
     }
   }
 
-  named = condenser.flush().filter(incident => incident.causes().has(lost(5, 6)))
+  named = condenser.flush().filter(incident => causes_in(incident).has(lost(5, 6)))
   expect named.map(incident => incident.changes.size) == [size]
 }
 
@@ -157,7 +142,7 @@ test "a link that fails and comes back is two incidents, in that order" {
   condenser.announce(second(0), 1, [block(0)], [1, 2])
   condenser.withdraw(second(10), 1, [block(0)])
   condenser.announce(second(20), 1, [block(0)], [1, 2])
-  causes = condenser.flush().flat_map(incident => incident.causes())
+  causes = condenser.flush().flat_map(causes_in)
   expect causes == [gained(1, 2), lost(1, 2), gained(1, 2)]
 }
 
@@ -170,10 +155,10 @@ test "a link is blamed by a route's settled path, even if the route is on its wa
   expect condenser.advance(second(229)).is_empty()
 
   [outage] = condenser.advance(second(230)) else panic("expected the outage")
-  expect outage.causes() == [lost(1, 2), lost(2, 3)] and outage.unreachable.is_empty()
+  expect causes_in(outage) == [lost(1, 2), lost(2, 3)] and outage.unreachable.is_empty()
 
   [repair] = condenser.advance(second(330)) else panic("expected the repair")
-  expect repair.causes() == [gained(1, 2), gained(2, 3)]
+  expect causes_in(repair) == [gained(1, 2), gained(2, 3)]
 }
 
 test "an update with a late stamp counts as coming now" {
@@ -190,7 +175,7 @@ test "nothing is lost at the end of time, or with endless waits" {
   var condenser = Condenser(each(settings, endless))
   at = each(second(0) - forever, second(0), second(0) + forever)
   condenser.announce(at, 1, [block(0), block(1)], [1, 2])
-  expect condenser.flush().flat_map(incident => incident.routes()) == [route(1, 0), route(1, 1)]
+  expect condenser.flush().flat_map(routes_in) == [route(1, 0), route(1, 1)]
 }
 
 test "settings that are out of order are refused" {
@@ -314,7 +299,7 @@ test "a stamp from far in the future is reported, and a flush recovers from it" 
   condenser.withdraw(second(1_000_000), 1, [block(0)])
   condenser.withdraw(second(1), 2, [block(0)])
   expect condenser.advance(second(2)) fails ClockAhead { .. }
-  expect condenser.flush().flat_map(incident => incident.routes()) == [route(1, 0), route(2, 0)]
+  expect condenser.flush().flat_map(routes_in) == [route(1, 0), route(2, 0)]
 
   condenser.withdraw(second(3), 1, [block(1)])
   expect condenser.advance(second(18)).size == 1
@@ -325,33 +310,4 @@ test "the caller may be up to a quiet time behind the clock" {
   _ = condenser.advance(second(100))
   expect condenser.advance(second(90)).is_empty()
   expect condenser.advance(second(89)) fails ClockAhead { .. }
-}
-
-test "a down withdraws what the session last announced, settled or not, and nothing else" {
-  var condenser = loaded()
-  condenser.withdraw(second(0), 1, [block(1)])
-  condenser.announce(second(0), 1, [block(2)], [1, 5, 6])
-  condenser.down(second(1), 1)
-  [withdrawal, down] = condenser.flush() else panic("expected two incidents")
-  expect (withdrawal.changes + down.changes).map(
-    change => (change.route, change.ended, change.updates)
-  ) == [(route(1, 1), second(0), 1), (route(1, 0), second(1), 1)]
-}
-
-test "an announcement after a down is accepted, even without an up" {
-  var condenser = loaded()
-  condenser.down(second(0), 1)
-  condenser.announce(second(1), 1, [block(0)], [1, 5, 6])
-  expect condenser.flush().map(incident => incident.routes()) == [[route(1, 1)]]
-}
-
-test "a flush lets loading run out, however long that is, and time then starts afresh" {
-  max_wait = each(30s, Duration.from_seconds(Int.max_value()))
-  var condenser = Condenser(Settings { quiet: 1us, max_wait, window: 1us })
-  condenser.up(second(1000), 1)
-  condenser.announce(second(1000), 1, [block(0)], [1, 2])
-  expect condenser.flush().size == 1
-
-  condenser.withdraw(second(0), 1, [block(0)])
-  expect condenser.advance(second(1)).size == 1
 }
