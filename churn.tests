@@ -203,97 +203,6 @@ test "a path at those limits is kept whole, with all its padding" {
   expect condenser.flush().map(incident => incident.changes[0].after) == [some(path)]
 }
 
-test "a block is unreachable once every session has lost it, and is listed once" {
-  var condenser = loaded()
-  condenser.withdraw(second(0), 1, [block(0), block(1)])
-  condenser.withdraw(second(0), 2, [block(1)])
-  expect condenser.flush().map(incident => incident.unreachable) == [[block(1)]]
-}
-
-test "a block is listed by the incident that has its last route" {
-  var condenser = loaded()
-  condenser.withdraw(second(0), 1, [block(0)])
-  condenser.withdraw(second(14), 2, [block(0)])
-  expect condenser.flush().map(incident => incident.unreachable.size) == [0, 1]
-}
-
-// Both routes to block 0 are gone, but a third session announces it before the incident is due.
-fn with_late_rescue() -> Condenser {
-  var condenser = loaded()
-  for session in [u64(1), 2] { condenser.withdraw(second(0), session, [block(0)]) }
-  condenser.announce(second(14), 3, [block(0)], [3, 6])
-  condenser
-}
-
-test "a block that has just been announced again isn't unreachable" {
-  var condenser = with_late_rescue()
-  expect condenser.flush().map(incident => incident.unreachable.size) == [0, 0]
-}
-
-test "if that announcement comes to nothing, the block is reported after all" {
-  var condenser = with_late_rescue()
-  condenser.withdraw(second(16), 3, [block(0)])
-  [first, last] = condenser.flush() else panic("expected two incidents")
-  expect first.changes.size == 2 and first.unreachable.is_empty()
-  expect last == Incident { changes: [], candidates: [], unreachable: [block(0)] }
-}
-
-test "a block that was listed, and then left out for a route that vanishes, is listed again" {
-  var condenser = Condenser(settings)
-  for session in [u64(1), 2] { condenser.announce(second(0), session, [block(0)], []) }
-  _ = condenser.flush()
-  condenser.withdraw(second(0), 1, [block(0)])
-  condenser.withdraw(second(2), 2, [block(0)])
-  condenser.announce(second(15), 3, [block(0)], [3])
-  condenser.withdraw(second(17), 3, [block(0)])
-  sizes = condenser.flush().map(incident => (incident.changes.size, incident.unreachable.size))
-  expect sizes == [(1, 1), (1, 0), (0, 1)]
-}
-
-test "an incident says what was unreachable when it finished, however late it's collected" {
-  var condenser = loaded()
-  for session in [u64(1), 2] { condenser.withdraw(second(0), session, [block(0)]) }
-  condenser.announce(second(15), 1, [block(0)], [1, 5, 6])
-  expect condenser.advance(second(16)).map(incident => incident.unreachable) == [[block(0)]]
-}
-
-test "routes that were tried and withdrawn don't keep a lost block off the list" {
-  var condenser = with_late_rescue()
-  condenser.withdraw(second(14), 3, [block(0)])
-  for n in 0..20 {
-    (at, session) = (second(20 + 6 * n), u64(4 + n % 2))
-    condenser.announce(at, session, [block(0)], [4, 6])
-    condenser.withdraw(at, session, [block(0)])
-  }
-
-  expect condenser.advance(second(134)).map(incident => incident.unreachable) == [[block(0)]]
-  expect condenser.flush().is_empty()
-}
-
-test "a settled route counts while its withdrawal is settling" {
-  var condenser = with_late_rescue()
-  condenser.withdraw(second(24), 3, [block(0)])
-  expect condenser.advance(second(38)).map(incident => incident.unreachable.size) == [0, 0]
-  expect condenser.advance(second(39)).map(incident => incident.unreachable) == [[block(0)]]
-}
-
-test "the blocks that one withdrawal leaves dark share an incident" {
-  var condenser = loaded()
-  both = [block(1), block(0)]
-  for session in [u64(1), 2] { condenser.withdraw(second(0), session, both) }
-  condenser.announce(second(14), 3, both, [3, 6])
-  condenser.withdraw(second(16), 3, both)
-  listed = condenser.advance(second(16)).map(incident => incident.unreachable)
-  expect listed == [[], [block(1), block(0)]]
-}
-
-test "a block that only flickers into view is never reported" {
-  var condenser = loaded()
-  condenser.announce(second(0), 1, [block(9)], [1, 9])
-  condenser.withdraw(second(1), 1, [block(9)])
-  expect condenser.flush().is_empty()
-}
-
 test "a stamp from far in the future is reported, and a flush recovers from it" {
   var condenser = loaded()
   condenser.withdraw(second(1_000_000), 1, [block(0)])

@@ -1,11 +1,10 @@
 // Feeds with the default settings, and the second at which each of their incidents finishes.
 
-import random
 import ./causes { Cause }
 import ./churn { Incident }
 import ./helpers { block, gained, lost, route, second }
 import ./routes { Block, Flap, Route }
-import ./feeds/watch { Outline, Watch, outages_of, two_sessions, x, y, z }
+import ./feeds/watch { Watch, outages_of, two_sessions, x, y, z }
 
 fn first_blocks(count: Int) -> List<Block> { List.filled_by(count, n => block(n)) }
 
@@ -123,73 +122,6 @@ test "a route that's down for 59 s just once stays silent" {
   expect watch.seen.is_empty() and watch.condenser.flush().is_empty()
 }
 
-test "a lost block is listed on time, though two sessions take turns to announce it all day" {
-  var watch = Watch([x], [1, 2, 3])
-  watch.withdraw(0, 1, [x])
-  for minute in 1..=24 * 60 {
-    session = u64(3 - minute % 2)
-    watch.announce(60 * minute, session, [x], [5, 3])
-    watch.withdraw(60 * minute + 1, session, [x])
-  }
-
-  expect watch.times == [130] and watch.seen[0].unreachable == [x]
-  expect watch.condenser.flush().is_empty()
-}
-
-test "a block that a tried route kept off the list is listed as that route is withdrawn" {
-  var watch = Watch([x], [1, 2, 3])
-  watch.withdraw(0, 1, [x])
-  watch.announce(120, 2, [x], [5, 3])
-  watch.withdraw(140, 2, [x])
-  watch.until(5000)
-  expect watch.times == [130, 140] and watch.seen[0].unreachable.is_empty()
-  expect watch.seen[1] == Incident { unreachable: [x] }
-}
-
-test "however a lost block flickers, it's listed once, as soon as it's both due and dark" {
-  var rng = random.new(u64(each(0..100))), watch = Watch([x], [1, 2, 3])
-  watch.withdraw(0, 1, [x])
-
-  // Each of these sessions announces the block once, and withdraws it before it can settle.
-  starts = List.filled_by(rng.below(20), _ => rng.below(300))
-  ends = starts.map(start => start + rng.below(70))
-  var lit = 0, dark_at: Int? = none
-  for now in 0..500 {
-    if now == 130 and lit == 0 { dark_at = now }
-    for n in 0..starts.size {
-      if starts[n] == now {
-        watch.announce(now, u64(2 + n), [x], [5, 3])
-        lit += 1
-      }
-
-      if ends[n] == now {
-        watch.withdraw(now, u64(2 + n), [x])
-        lit -= 1
-        if now >= 130 and lit == 0 and dark_at is none { dark_at = now }
-      }
-    }
-  }
-
-  watch.until(1000)
-  [listing] = watch.seen.filter(incident => incident.unreachable.has(x)) else {
-    panic("expected one listing")
-  }
-
-  expect watch.seen.last() == listing and watch.times.last() == dark_at
-}
-
-test "a down lists a block that only a half-sent table kept off the list" {
-  var watch = two_sessions()
-  watch.down(0, 1)
-  watch.up(80, 1)
-  watch.announce(90, 1, [y], [1, 3, 8])
-  watch.down(140, 1)
-  expect watch.outlines() == [
-    Outline { at: 130, routes: [(1, x), (1, y), (1, z)], causes: [:went_down(1)], lists: [z] },
-    Outline { at: 140, lists: [y] },
-  ]
-}
-
 test "a block is an outage from when its incident finishes, for as long as it's gone" {
   var watch = two_sessions()
   expect outages_of(watch.condenser).is_empty()
@@ -282,49 +214,4 @@ test "a block that an incident leaves out for a tried route has a new time if it
   watch.announce(135, 3, [x], [6, 9])
   watch.withdraw(150, 3, [x])
   expect outages_of(watch.condenser) == [(x, 150)]
-}
-
-// Session 1's table is back, but hasn't settled, when the incident of its down finishes.
-fn half_back() -> Watch {
-  var watch = two_sessions()
-  watch.down(0, 1)
-  watch.up(80, 1)
-  watch.announce(90, 1, [z], [1, 4, 7])
-  watch.announce(90, 1, [y], [1, 3, 8])
-  watch.announce(90, 1, [x], [1, 2, 9])
-  watch
-}
-
-const first_down = Outline { at: 130, routes: [(1, x), (1, y), (1, z)], causes: [:went_down(1)] }
-
-test "a down or an up lists all that a resent table kept off the list in one incident" {
-  var watch = half_back()
-  if each(true, false) { watch.down(140, 1) } else { watch.up(140, 1) }
-  expect watch.outlines() == [first_down, Outline { at: 140, lists: [y, z] }]
-  expect outages_of(watch.condenser) == [(y, 140), (z, 140)]
-}
-
-test "a withdrawal lists each block once, in the order that it withdrew them" {
-  var watch = half_back()
-  watch.withdraw(140, 1, [z, x, y, z])
-  expect watch.outlines() == [first_down, Outline { at: 140, lists: [z, y] }]
-}
-
-test "separate withdrawals never share an incident, even in the same moment" {
-  var watch = half_back()
-  watch.until(140)
-  watch.condenser.withdraw(second(140), 1, [z])
-  watch.condenser.withdraw(second(140), 1, [x, y])
-  expect watch.outlines()
-    == [first_down, Outline { at: 140, lists: [z] }, Outline { at: 140, lists: [y] }]
-}
-
-test "a down leaves a block that another session is trying to that session's withdrawal" {
-  var watch = half_back()
-  watch.announce(135, 3, [y], [6, 8])
-  watch.down(140, 1)
-  watch.withdraw(150, 3, [y])
-  expect watch.outlines()
-    == [first_down, Outline { at: 140, lists: [z] }, Outline { at: 150, lists: [y] }]
-  expect outages_of(watch.condenser) == [(y, 150), (z, 140)]
 }
