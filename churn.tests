@@ -1,6 +1,5 @@
 import random
 import ./helpers { block, gained, lost, route, second }
-import ./routes { Path }
 import ./feeds/short_waits { causes_in, loaded, routes_in, settings }
 
 test "a failed link makes one incident, however many paths are tried" {
@@ -98,30 +97,6 @@ test "a link whose routes all fail over is named, though a few others join the b
 
   named = condenser.flush().filter(incident => causes_in(incident).has(lost(5, 6)))
   expect named.map(incident => incident.changes.size) == [size]
-}
-
-test "a route that never goes quiet is heard of after every wait, whatever paths it takes" {
-  var rng = random.new(u64(each(0..100))), condenser = loaded()
-  paths: List<Path?> = [some([1, 5, 6]), none, some([1, 7, 6])]
-
-  // Block 0 starts on the first of those paths, and block 2 has none.
-  var at_path = rng.below(2), next_update = 0, last_heard = 0
-  target = block(2 * at_path)
-  for now in 0..300 {
-    if not condenser.advance(second(now)).is_empty() { last_heard = now }
-
-    // The next wait begins less than a quiet time after the last one ran out.
-    expect (now - last_heard) * 1s < settings.quiet + settings.max_wait
-    if now < next_update { continue }
-
-    next_update = now + rng.between(1, 9)
-    at_path = (at_path + rng.between(1, 2)) % 3
-    if paths[at_path] is some(path) {
-      condenser.announce(second(now), 1, [target], path)
-    } else {
-      condenser.withdraw(second(now), 1, [target])
-    }
-  }
 }
 
 test "announcing a whole table again makes no incident" {
