@@ -4,8 +4,8 @@ import random
 import ../churn { Incident }
 import ../helpers { block, route, second }
 import ../routes { Flap, Path, Route }
-import ./short_waits { loaded, settings }
-import ./watch { Watch, x }
+import ./short_waits { loaded, routes_in, settings }
+import ./watch { Watch, outages_of, two_sessions, x, y, z }
 
 // For an hour, x is down for 59 s of every minute. Session n + 1 begins that at starts[n].
 fn flapping(starts: [Int]) -> Watch {
@@ -64,6 +64,24 @@ test "a flap that runs out a whole window after the first is in another incident
   expect watch.times[..2] == [660, 720]
   expect watch.seen[..2].map(incident => incident.flaps)
     == [[flap_of(1, began: 0)], [flap_of(2, began: 60)]]
+}
+
+test "flaps come after an incident of changes that finishes with them, and make no outage" {
+  var watch = two_sessions()
+  for at in 0..=540 by 60 {
+    watch.withdraw(at, 1, [y])
+    if at == 480 { watch.withdraw(530, 1, [z]) }
+    watch.announce(at + 59, 1, [y], [1, 3, 8])
+  }
+
+  watch.until(2000)
+  expect watch.times == [660, 660]
+  expect routes_in(watch.seen[0]) == [Route { session: 1, block: z }]
+  expect watch.seen[0].unreachable == [z] and watch.seen[0].flaps.is_empty()
+
+  flap = Flap { ..flap_of(1, began: 0), route: Route { session: 1, block: y }, path: [1, 3, 8] }
+  expect watch.seen[1] == Incident { flaps: [flap] }
+  expect outages_of(watch.condenser) == [(z, 660)]
 }
 
 test "a route with no path flaps too, unless it's quiet by the time that its wait runs out" {

@@ -1,8 +1,9 @@
 // The list of outages: which blocks are on it, in what order, and since when.
 
-import ../helpers { second }
+import ../churn { ClockAhead }
+import ../helpers { gained, lost, second }
 import ../routes { Block }
-import ./watch { outages_of, two_sessions, x, y, z }
+import ./watch { Outline, outages_of, two_sessions, x, y, z }
 
 test "a block is an outage from when its incident finishes, for as long as it's gone" {
   var watch = two_sessions()
@@ -96,4 +97,33 @@ test "a block that an incident leaves out for a tried route has a new time if it
   watch.announce(135, 3, [x], [6, 9])
   watch.withdraw(150, 3, [x])
   expect outages_of(watch.condenser) == [(x, 150)]
+}
+
+test "a block that's replaced by its two halves stays an outage" {
+  halves = [Block { ..y, length: 25 }, Block { first: :v4(0xC633_6480), length: 25 }]
+  var watch = two_sessions()
+  watch.withdraw(0, 1, [y])
+  watch.announce(0, 1, halves, [1, 3, 8])
+  [loss, gain] = watch.outlines() else panic("expected two incidents")
+  causes = [lost(1, 3), lost(3, 8)]
+  expect loss == Outline { at: 130, routes: [(1, y)], causes, other_routes: 4, lists: [y] }
+  expect watch.seen[0].candidates.all(candidate => candidate.other_routes == 2)
+  expect gain == Outline {
+    at: 130,
+    routes: halves.map(half => (1, half)),
+    causes: [gained(1, 3), gained(3, 8)],
+  }
+
+  expect outages_of(watch.condenser) == [(y, 130)]
+}
+
+test "a stamp from far ahead leaves its time on an outage, even after a flush" {
+  var condenser = two_sessions().condenser
+  condenser.announce(second(1_000_000_000), 2, [x], [5, 2, 9])
+  condenser.withdraw(second(10), 1, [y])
+  expect condenser.advance(second(10)) fails ClockAhead { .. }
+  expect outages_of(condenser).is_empty()
+  expect condenser.flush().map(incident => incident.unreachable) == [[y]]
+  expect condenser.advance(second(20)).is_empty()
+  expect outages_of(condenser) == [(y, 1_000_000_130)]
 }

@@ -177,3 +177,28 @@ test "a flush lets loading run out, however long that is, and time then starts a
   condenser.withdraw(second(0), 1, [block(0)])
   expect condenser.advance(second(1)).size == 1
 }
+
+test "changes that two sessions' loading held come in the order that they began" {
+  var watch = two_sessions()
+  watch.up(0, 2)
+  watch.announce(0, 2, [x], [5, 6, 9])
+  watch.up(10, 1)
+  watch.announce(10, 1, [x], [1, 6, 9])
+  watch.announce(10, 1, [y], [1, 3, 8])
+  watch.announce(10, 1, [z], [1, 4, 7])
+  watch.complete(200, 1)
+  watch.complete(200, 2)
+  expect watch.outlines()
+    == [Outline { at: 330, routes: [(2, x), (1, x)], causes: [lost(2, 9), gained(6, 9)] }]
+}
+
+test "a second up gives the session longer to load, but its routes no longer to wait" {
+  var watch = two_sessions()
+  watch.up(0, 2)
+  watch.up(500, 2)
+  watch.announce(900, 2, [x], [5, 2, 9])
+  watch.complete(1000, 2)
+  expect watch.outlines().map(outline => (outline.at, outline.causes[0], outline.routes))
+    == [(660, Cause.went_down(2), [(2, x)]), (1130, Cause.came_up(2), [(2, x)])]
+  expect watch.seen.all(incident => incident.unreachable.is_empty())
+}
