@@ -5,7 +5,7 @@ part rules/settling
 import ./loading { Loads, Source }
 import ./route_set { RouteSet }
 import ./routes { Block, Change, Flap, Network, Path, Route }
-import ./timers { HeldTimers, Timer, is_sooner }
+import ./timers { Timer, Timers }
 
 pub type Table {
   pub readonly quiet: Duration,
@@ -17,37 +17,32 @@ pub type Table {
   // While a session is loading, none of its routes settles by going quiet.
   pub readonly loads: Loads,
   // News doesn't move an episode's timer, so it may go off early. If it then finds its route held,
-  // it joins the held ones, and is due when the route's wait runs out.
-  timers: Heap<Timer>,
-  held: HeldTimers,
-  episodes_begun: Int,
+  // it's held too, and is due when the route's wait runs out.
+  timers: Timers,
   // Every change that has ever settled.
   pub readonly history: ProofOnly<List<Change>>,
   // Every flap that there has ever been.
   pub readonly flap_history: ProofOnly<List<Flap>>,
 }
   // Whatever its session does, a route has one timer while it settles, and none afterward.
-  claim every route: Route {
-    timers_for(route, @timers, @held) == Int(@settling.has(route))
-  }
+  claim every route: Route { @timers.count_for(route) == Int(@settling.has(route)) }
   // No timer goes off late.
-  claim every timer in @timers.items() {
+  claim every timer in @timers.unheld_ones() {
     @settling.get(timer.route) is some(episode)
       and timer.due <= min(episode.ended + @quiet, episode.began + @max_wait)
   }
   claim every session: u64 {
-    every timer in @held.of(session) {
+    every timer in @timers.held_by(session) {
       @settling.get(timer.route) is some(episode) and timer.due == episode.began + @max_wait
     }
   }
   claim every session: u64 {
-    if @held.end_of(session) is some(end) {
+    if @timers.end_of_hold(session) is some(end) {
       @loads.end_of(session) is some(loaded) and end == loaded + @quiet
     }
   }
   claim every route: Route { @announced.has(route) == (@latest(route) is not none) }
   claim @loads.max_wait == @max_wait
-  claim is_heap(@timers.items(), is_sooner)
   claim every _, episode in @settling { episode.began <= episode.ended }
   // A settled path never moves without a change that says where from and where to.
   claim every route: Route { @settled.get(route) == path_after(@history, route) }
@@ -77,9 +72,7 @@ pub fn Table.new(quiet: Duration, max_wait: Duration) -> Table {
     settling: Map(),
     announced: RouteSet(),
     loads: Loads(max_wait),
-    timers: Heap(),
-    held: HeldTimers(),
-    episodes_begun: 0,
+    timers: Timers(),
     history: proof_only([]),
     flap_history: proof_only([]),
   }
@@ -133,10 +126,8 @@ pub fn Table.record(
   episode = Episode { latest: path, source, began: now, ended: now, updates: 1 }
 
   // If the route is held, that's found when this timer goes off.
-  due = episode.due(@quiet, @max_wait, held_until: none)
-  @timers.push(Timer { due, order: @episodes_begun, route }, is_sooner)
+  @timers.start(route, episode.due(@quiet, @max_wait, held_until: none))
   @settling[route] = episode
-  @episodes_begun += 1
   if path is none { @announced.remove(route) }
   if @settled.has(route) { return none }
 
@@ -149,7 +140,7 @@ pub fn Table.begin_loading(edit self, session: u64, now: Moment) {
   proved require @loads.are_as_of(now) and @max_wait > 0s
 
   @loads.begin(session, now)
-  if @loads.end_of(session) is some(end) { @held.move_end(session, end + @quiet) }
+  follow_loading(edit @timers, @loads, session, @quiet)
 }
 
 // If the session is loading, its routes' quiet time starts now.
@@ -157,7 +148,12 @@ pub fn Table.stop_loading(edit self, session: u64, now: Moment, is_complete: Boo
   proved require @loads.are_as_of(now) and @max_wait > 0s
 
   @loads.stop(session, now, is_complete)
-  if @loads.end_of(session) is some(end) { @held.move_end(session, end + @quiet) }
+  follow_loading(edit @timers, @loads, session, @quiet)
+}
+
+// A session's held routes may settle a quiet time after its loading ends.
+fn follow_loading(edit timers: Timers, loads: Loads, session: u64, quiet: Duration) {
+  if loads.end_of(session) is some(end) { timers.move_end_of_hold(session, end + quiet) }
 }
 
 // When `wake` should next be called. No route settles before then.
@@ -168,7 +164,7 @@ pub fn Table.next_timer(self) -> Moment? {
   }
 
   proof timers_are_in_time(self)
-  @first_timer()?.due
+  @timers.first()?.due
 }
 
 // Handles the next timer. Returns none if its episode has to wait longer.
@@ -214,7 +210,7 @@ pub fn Table.wake(edit self) -> Outcome? {
     @settling.size < old @settling.size
   }
 
-  timer = try @first_timer()
+  timer = try @timers.first()
   held_until = @loads.end_of(timer.route.session)
   due = @settling[timer.route].due(@quiet, @max_wait, held_until)
   if due > timer.due {
@@ -222,7 +218,7 @@ pub fn Table.wake(edit self) -> Outcome? {
     return none
   }
 
-  @settle(timer.route, due)
+  @settle(timer)
 }
 
 // Forgets when sessions loaded, so that time can start afresh, and frees the room that a burst
@@ -231,78 +227,51 @@ pub fn Table.restart(edit self) {
   proved require @is_at_rest()
 
   @loads = Loads(@max_wait)
-  @held = HeldTimers()
+  @timers = Timers()
   @settling.shrink_to_fit()
-  @timers.shrink_to_fit()
-}
-
-fn Table.first_timer(self) -> Timer? {
-  held = @held.first() else return @timers.peek()
-  if @timers.peek() is some(timer) and is_sooner(timer, held) { timer } else { held }
-}
-
-// Removes the first timer, which is this route's.
-fn remove_first(route: Route, edit timers: Heap<Timer>, edit held: HeldTimers) {
-  proved require is_heap(timers.items(), is_sooner)
-  proved require timers.peek()?.route == route or held.of(route.session).first()?.route == route
-  claim every other: Route {
-    timers_for(other, timers, held) == timers_for(other, old timers, old held) - Int(other == route)
-  }
-
-  claim every timer in timers.items() { (old timers).items().has(timer) }
-  claim every session: u64 {
-    every timer in held.of(session) { (old held).of(session).has(timer) }
-  }
-
-  if timers.peek()?.route == route { timers.pop(is_sooner) } else { held.pop(route.session) }
 }
 
 // Sets the first timer again, since its episode isn't due until `due`.
 fn Table.postpone(edit self, timer: Timer, due: Moment) {
-  proved require @first_timer() == timer
+  proved require @timers.first() == timer
     and @settling.get(timer.route) is some(episode)
     and timer.due < due == @settles_at(timer.route, episode)
   claim @idle_steps() < (old self).idle_steps()
 
-  // A route has only one timer, so `remove_first` can't take another of the same route's.
-  prove (@timers.peek() == timer) == (@timers.peek()?.route == timer.route)
-  remove_first(timer.route, edit @timers, edit @held)
-  prove @timers.items().count(each => (old self).is_early(each))
-    == (old @timers).items().count(each => (old self).is_early(each))
-      - Int((old @timers).peek() == timer)
-  spec rest = @held
   episode = @settling[timer.route]
   if @loads.end_of(timer.route.session) is some(end) and episode.ended < end {
     // A held timer can't be early while its route is still held.
-    prove (old @timers).peek() == timer
-    @held.add(Timer { ..timer, due: episode.began + @max_wait }, end + @quiet)
-    prove every route: Route {
-      @held.of(route.session).count(each => each.route == route)
-        == rest.of(route.session).count(each => each.route == route) + Int(route == timer.route)
-    }
+    prove @timers.unheld_ones().first() == timer
+    @timers.hold(timer, due: episode.began + @max_wait, end: end + @quiet)
   } else {
-    @timers.push(Timer { ..timer, due }, is_sooner)
+    @timers.postpone(timer, due)
   }
+
+  prove @timers.unheld_ones().count(each => (old self).is_early(each))
+    == (old @timers).unheld_ones().count(each => (old self).is_early(each))
+      - Int((old @timers).unheld_ones().first() == timer)
 }
 
 // Ends the first timer's episode.
-fn Table.settle(edit self, route: Route, settled_at: Moment) -> Outcome {
-  proved require @first_timer()?.route == route
-  proved require @settling.get(route) is some(episode) and settled_at == @settles_at(route, episode)
-  claim not @settling.has(route) and @settled.get(route) == (old self).latest(route)
+fn Table.settle(edit self, first: Timer) -> Outcome {
+  proved require @timers.first() == first
+  proved require @settling.get(first.route) is some(episode)
+    and first.due == @settles_at(first.route, episode)
+  claim not @settling.has(first.route)
+    and @settled.get(first.route) == (old self).latest(first.route)
   claim every other: Route {
-    other == route
+    other == first.route
       or (@settling.get(other) == (old @settling).get(other)
         and @settled.get(other) == (old @settled).get(other))
   }
 
   claim if result is :changed(change) {
-    change.route == route and (old self).is_ripe(change, settled_at)
+    change.route == first.route and (old self).is_ripe(change, first.due)
   }
 
   claim every flap: Flap {
     (result is :flapped(found) and found == flap)
-      == (flap.route == route and (old self).is_flap(flap, settled_at))
+      == (flap.route == first.route and (old self).is_flap(flap, first.due))
   }
 
   claim every block: Block {
@@ -310,9 +279,10 @@ fn Table.settle(edit self, route: Route, settled_at: Moment) -> Outcome {
       and @tried_to(block) == (old self).tried_to(block) - Int(is_first_path(result, block))
   }
 
-  remove_first(route, edit @timers, edit @held)
+  Timer { route, due: settled_at, .. } = first
+  @timers.remove(first)
   prove every session: u64 {
-    every timer in @held.of(session) { timer.route != route }
+    every timer in @timers.held_by(session) { timer.route != route }
   }
 
   episode = @settling.swap_remove(route) else panic("only a route that's settling is settled")

@@ -4,13 +4,116 @@
 import sorted { SortedMap }
 import ./routes { Route }
 
-// `order` makes routes that are due together settle in the order in which they began to change.
+// `order` makes timers that are due together go off in the order in which they were started.
 pub data Timer { due: Moment, order: Int, route: Route }
 
-pub fn is_sooner(a: Timer, b: Timer) -> Bool { (a.due, a.order) < (b.due, b.order) }
+fn is_sooner(a: Timer, b: Timer) -> Bool { (a.due, a.order) < (b.due, b.order) }
+
+pub type Timers { unheld: Heap<Timer>, held: HeldTimers, started: Int }
+  claim is_heap(@unheld.items(), is_sooner)
+
+pub spec fn Timers.unheld_ones(self) -> [Timer] { @unheld.items() }
+
+pub spec fn Timers.held_by(self, session: u64) -> [Timer] { @held.of(session) }
+
+pub spec fn Timers.held_count(self) -> Int { @held.total() }
+
+// A session has a hold only while it holds some timer.
+pub spec fn Timers.end_of_hold(self, session: u64) -> Moment? { @held.end_of(session) }
+
+pub spec fn Timers.count_for(self, route: Route) -> Int {
+  @unheld_ones().count(timer => timer.route == route)
+    + @held_by(route.session).count(timer => timer.route == route)
+}
+
+// No timer has joined a hold, and no hold's end has moved.
+pub spec fn Timers.holds_only_those_of(self, before: Timers) -> Bool {
+  every session: u64 {
+    (every timer in @held_by(session) { before.held_by(session).has(timer) })
+      and if @end_of_hold(session) is some(end) { before.end_of_hold(session) == end }
+  }
+}
+
+pub fn Timers.new() -> Timers { Timers { unheld: Heap(), held: HeldTimers(), started: 0 } }
+
+pub fn Timers.start(edit self, route: Route, due: Moment) {
+  @unheld.push(Timer { due, order: @started, route }, is_sooner)
+  @started += 1
+}
+
+// The timer that goes off first, with that time as its `due`.
+pub fn Timers.first(self) -> Timer? {
+  held = @held.first() else return @unheld.peek()
+  if @unheld.peek() is some(timer) and is_sooner(timer, held) { timer } else { held }
+}
+
+// This and the next two are given the first timer, so that they needn't look for it again.
+pub fn Timers.remove(edit self, first: Timer) {
+  proved require @first() == first
+  claim every route: Route {
+    @count_for(route) == (old self).count_for(route) - Int(route == first.route)
+  }
+
+  claim every timer in @unheld_ones() { (old self).unheld_ones().has(timer) }
+  claim @holds_only_those_of(old self)
+
+  if @unheld.peek() == first { @unheld.pop(is_sooner) } else { @held.pop(first.route.session) }
+}
+
+// Sets the first timer for `due`, and frees it from any hold.
+pub fn Timers.postpone(edit self, first: Timer, due: Moment) {
+  proved require @first() == first
+  claim every route: Route { @count_for(route) == (old self).count_for(route) }
+  claim if (old self).unheld_ones().first() == first {
+    is_permutation(@unheld_ones() + [first], (old self).unheld_ones() + [Timer { ..first, due }])
+      and @held_count() == (old self).held_count()
+  } else {
+    is_permutation(@unheld_ones(), (old self).unheld_ones() + [Timer { ..first, due }])
+      and @held_count() == (old self).held_count() - 1
+  }
+
+  claim @holds_only_those_of(old self)
+
+  @remove(first)
+  @unheld.push(Timer { ..first, due }, is_sooner)
+}
+
+// Sets the first timer for `due`, or else for the end of its session's hold, which is now `end`.
+pub fn Timers.hold(edit self, first: Timer, due: Moment, end: Moment) {
+  proved require @first() == first
+  claim every route: Route { @count_for(route) == (old self).count_for(route) }
+  claim every session: u64 {
+    every timer in @held_by(session) {
+      (old self).held_by(session).has(timer) or timer == Timer { ..first, due }
+    }
+  }
+
+  claim every session: u64 {
+    @end_of_hold(session)
+      == if session == first.route.session { end } else { (old self).end_of_hold(session) }
+  }
+
+  claim if (old self).unheld_ones().first() == first {
+    is_permutation(@unheld_ones() + [first], (old self).unheld_ones())
+      and @held_count() == (old self).held_count() + 1
+  }
+
+  @remove(first)
+  spec rest = @held
+  @held.add(Timer { ..first, due }, end)
+  prove every route: Route {
+    @held.of(route.session).count(each => each.route == route)
+      == rest.of(route.session).count(each => each.route == route) + Int(route == first.route)
+  }
+}
+
+// This takes no longer however many timers the session holds.
+pub fn Timers.move_end_of_hold(edit self, session: u64, end: Moment) {
+  @held.move_end(session, end)
+}
 
 // A held timer goes off when it's due, or else when its session's hold ends, if that's sooner.
-pub type HeldTimers {
+type HeldTimers {
   holds: Map<u64, Hold>,
   // When each session's first timer goes off, that timer's order, and the session.
   firsts: SortedMap<(Moment, Int, u64), ()>,
@@ -28,24 +131,24 @@ pub type HeldTimers {
 
 type Hold { end: Moment, timers: Heap<Timer> }
 
-pub spec fn HeldTimers.of(self, session: u64) -> [Timer] {
+spec fn HeldTimers.of(self, session: u64) -> [Timer] {
   if @holds.get(session) is some(hold) { hold.timers.items() } else { [] }
 }
 
-pub spec fn HeldTimers.end_of(self, session: u64) -> Moment? { @holds.get(session)?.end }
+spec fn HeldTimers.end_of(self, session: u64) -> Moment? { @holds.get(session)?.end }
 
-pub spec fn HeldTimers.total(self) -> Int { @holds.values().sum(hold => hold.timers.size) }
+spec fn HeldTimers.total(self) -> Int { @holds.values().sum(hold => hold.timers.size) }
 
-pub spec fn HeldTimers.differ_only_at(self, before: HeldTimers, session: u64) -> Bool {
+spec fn HeldTimers.differ_only_at(self, before: HeldTimers, session: u64) -> Bool {
   every other: u64 {
     other == session or (@of(other) == before.of(other) and @end_of(other) == before.end_of(other))
   }
 }
 
-pub fn HeldTimers.new() -> HeldTimers { HeldTimers { holds: Map(), firsts: SortedMap.new() } }
+fn HeldTimers.new() -> HeldTimers { HeldTimers { holds: Map(), firsts: SortedMap.new() } }
 
 // The timer that goes off first, with that time as its `due`.
-pub fn HeldTimers.first(self) -> Timer? {
+fn HeldTimers.first(self) -> Timer? {
   claim every session: u64 {
     every timer in @of(session) {
       result is some(first) and @end_of(session) is some(end) and first.due <= min(timer.due, end)
@@ -63,7 +166,7 @@ pub fn HeldTimers.first(self) -> Timer? {
 }
 
 // Adds a timer to its session's hold, which ends at `end`.
-pub fn HeldTimers.add(edit self, timer: Timer, end: Moment) {
+fn HeldTimers.add(edit self, timer: Timer, end: Moment) {
   claim is_permutation(@of(timer.route.session), (old self).of(timer.route.session) + [timer])
   claim @end_of(timer.route.session) == end and @differ_only_at(old self, timer.route.session)
   claim @total() == (old self).total() + 1
@@ -76,7 +179,7 @@ pub fn HeldTimers.add(edit self, timer: Timer, end: Moment) {
   _ = @firsts.put(hold.place(session), ())
 }
 
-pub fn HeldTimers.move_end(edit self, session: u64, end: Moment) {
+fn HeldTimers.move_end(edit self, session: u64, end: Moment) {
   claim @of(session) == (old self).of(session) and @differ_only_at(old self, session)
   claim (@end_of(session) else end) == end
 
@@ -87,7 +190,7 @@ pub fn HeldTimers.move_end(edit self, session: u64, end: Moment) {
 }
 
 // Removes the first of the session's timers.
-pub fn HeldTimers.pop(edit self, session: u64) {
+fn HeldTimers.pop(edit self, session: u64) {
   claim (old self).of(session).first() is some(timer)
     and is_permutation(@of(session) + [timer], (old self).of(session))
   claim @end_of(session) is none or @end_of(session) == (old self).end_of(session)

@@ -114,16 +114,11 @@ pub spec fn Table.has_flapped_since(self, before: Table, now: Moment) -> Bool {
 
 pub spec fn copies_of(flaps: [Flap], flap: Flap) -> Int { flaps.count(other => other == flap) }
 
-spec fn timers_for(route: Route, timers: Heap<Timer>, held: HeldTimers) -> Int {
-  timers.items().count(timer => timer.route == route)
-    + held.of(route.session).count(timer => timer.route == route)
-}
-
 proof fn timers_are_in_time(table: Table) {
   claim every route, episode in table.settling {
-    (any timer in table.timers.items() { timer.due <= table.settles_at(route, episode) })
-      or any timer in table.held.of(route.session) {
-        min(timer.due, table.held.end_of(route.session) else timer.due)
+    (any timer in table.timers.unheld_ones() { timer.due <= table.settles_at(route, episode) })
+      or any timer in table.timers.held_by(route.session) {
+        min(timer.due, table.timers.end_of_hold(route.session) else timer.due)
           <= table.settles_at(route, episode)
       }
   }
@@ -132,7 +127,7 @@ proof fn timers_are_in_time(table: Table) {
 // This falls whenever a timer goes off with nothing to settle. An early timer may be held next, and
 // a held one that goes off early is set for just the right time.
 pub spec fn Table.idle_steps(self) -> Int {
-  2 * @timers.items().count(timer => @is_early(timer)) + @held.total()
+  2 * @timers.unheld_ones().count(timer => @is_early(timer)) + @timers.held_count()
 }
 
 spec fn Table.is_early(self, timer: Timer) -> Bool {
