@@ -106,33 +106,39 @@ pub fn Table.record(
         == (old self).tried_to(block) + if block == route.block { trials_gained(result) } else { 0 }
   }
 
-  if edit @settling.get(route) is some(episode) {
-    if episode.latest == path { return none }
+  news = if edit @settling.get(route) is some(episode) {
+    found = try news_of(path, last_word: episode.latest)
+    episode.extend(path, source, now)
+    found
+  } else {
+    found = try news_of(path, last_word: @settled.get(route))
+    episode = Episode { latest: path, source, began: now, ended: now, updates: 1 }
 
-    was_withdrawn = episode.latest is none
-    episode.latest = path
-    episode.source = source
-    episode.ended = now
-    episode.updates += 1
-    if was_withdrawn == (path is none) { return none }
-
-    if was_withdrawn { @announced.add(route) } else { @announced.remove(route) }
-    if @settled.has(route) { return none }
-    return if was_withdrawn { :begun } else { :abandoned }
+    // If the route is held, that's found when this timer goes off.
+    @timers.start(route, episode.due(@quiet, @max_wait, held_until: none))
+    @settling[route] = episode
+    found
   }
 
-  if @settled.get(route) == path { return none }
+  prove every other: Route {
+    @latest(other) == if other == route { path } else { (old self).latest(other) }
+  }
 
-  episode = Episode { latest: path, source, began: now, ended: now, updates: 1 }
+  match news {
+    :moved => return none
+    :appeared => @announced.add(route)
+    :vanished => @announced.remove(route)
+  }
 
-  // If the route is held, that's found when this timer goes off.
-  @timers.start(route, episode.due(@quiet, @max_wait, held_until: none))
-  @settling[route] = episode
-  if path is none { @announced.remove(route) }
-  if @settled.has(route) { return none }
+  if @settled.has(route) { none } else if news is :appeared { :begun } else { :abandoned }
+}
 
-  @announced.add(route)
-  :begun
+// What an update does to a route that it doesn't just repeat.
+type News = appeared | moved | vanished
+
+fn news_of(path: [Network]?, last_word: [Network]?) -> News? {
+  if path == last_word { return none }
+  if last_word is none { :appeared } else if path is none { :vanished } else { :moved }
 }
 
 // Holds the session's routes until `stop_loading`, or else for `max_wait`.
@@ -318,6 +324,13 @@ fn Table.settle(edit self, first: Timer) -> Outcome {
 
   @history = proof_only(@history + [change])
   :changed(change)
+}
+
+fn Episode.extend(edit self, path: [Network]?, source: Source, now: Moment) {
+  @latest = path
+  @source = source
+  @ended = now
+  @updates += 1
 }
 
 fn Episode.due(self, quiet: Duration, max_wait: Duration, held_until: Moment?) -> Moment {

@@ -37,6 +37,10 @@ pub spec fn Timers.holds_only_those_of(self, before: Timers) -> Bool {
 pub fn Timers.new() -> Timers { Timers { unheld: Heap(), held: HeldTimers(), started: 0 } }
 
 pub fn Timers.start(edit self, route: Route, due: Moment) {
+  claim every other: Route {
+    @count_for(other) == (old self).count_for(other) + Int(other == route)
+  }
+
   @unheld.push(Timer { due, order: @started, route }, is_sooner)
   @started += 1
 }
