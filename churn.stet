@@ -1,16 +1,18 @@
 // Folds a torrent of route changes into a few incidents.
 //
 // An update goes first to `settling`, which waits for its route to go quiet, and then to
-// `grouping`, which waits for other changes with the same cause. Time passes only as the caller
-// says, so a recording gives the same incidents as the live feed did.
+// `grouping`, which waits for other changes with the same cause. If the route never goes quiet and
+// ends as it began, it goes to `flaps` instead. Time passes only as the caller says, so a recording
+// gives the same incidents as the live feed did.
 
 part rules/churn
 
+import ./flaps { FlapPool }
 import ./grouping { Candidate, Group, Pool, are_candidates_of, name_sessions_fairly }
+import ./loading { Source }
 import ./reach { Outage, Reach }
 import ./routes { Block, Change, Flap, Network, Route, is_too_long, touches }
 import ./settling { Table, copies_of, counts_find_every_route, has_news, path_after }
-import ./loading { Source }
 
 // Times stop here instead of overflowing, so nothing is ever due later.
 const end_of_time = Moment.epoch() + Duration.from_seconds(Int.max_value())
@@ -55,9 +57,8 @@ pub type Condenser {
   clock: Moment?,
   table: Table,
   pool: Pool,
+  flaps: FlapPool,
   reach: Reach,
-  // The flaps that aren't in an incident yet, oldest first.
-  flaps: List<Flap>,
   // Finished, but not yet handed to the caller.
   ready: List<Incident>,
   // Every incident that the caller has been handed.
@@ -71,7 +72,7 @@ pub type Condenser {
   // So is each flap.
   claim every flap: Flap {
     copies_of(@table.flap_history, flap)
-      == copies_of(@flaps, flap) + flaps_in(@ready, flap) + flaps_in(@reported, flap)
+      == @flaps.copies(flap) + flaps_in(@ready, flap) + flaps_in(@reported, flap)
   }
   // An incident only counts as reported when a call returns it.
   claim every method except [advance, flush, hand_over] { @reported == old @reported }
@@ -132,14 +133,11 @@ pub type Condenser {
       and @clock is some(clock)
       and entry.change.settled_at <= clock
   }
-  claim every flap in @flaps {
-    @flaps[0].began + @settings.max_wait <= flap.began + @settings.max_wait
-      and @clock is some(clock)
-      and flap.began + @settings.max_wait <= clock
-  }
-  claim if @flaps.first() is some(oldest) {
+  claim @flaps.max_wait == @settings.max_wait and @flaps.window == @settings.window
+  claim every flap in @flaps.waiting { @clock is some(clock) and @flaps.ran_out_at(flap) <= clock }
+  claim if @flaps.waiting.first() is some(oldest) {
     every route, episode in @table.settling {
-      oldest.began + @settings.max_wait <= @table.settles_at(route, episode)
+      @flaps.ran_out_at(oldest) <= @table.settles_at(route, episode)
     }
   }
 
@@ -168,8 +166,8 @@ export fn Condenser.new(settings: Settings) -> Condenser fails BadSettings {
     clock: none,
     table: Table.new(settings.quiet, settings.max_wait),
     pool: Pool.new(settings.window),
+    flaps: FlapPool.new(settings.max_wait, settings.window),
     reach: Reach.new(),
-    flaps: [],
     ready: [],
     reported: proof_only([]),
   }
@@ -287,7 +285,7 @@ export fn Condenser.advance(edit self, now: Moment) -> List<Incident> fails Cloc
 
   // Nor is any flap.
   claim if succeeds {
-    every flap in @flaps { now < flap.began + @settings.max_wait + @settings.window }
+    every flap in @flaps.waiting { now < @flaps.ran_out_at(flap) + @settings.window }
   }
 
   claim if succeeds { @has_told_of_blocks() }
@@ -453,7 +451,7 @@ fn Condenser.move_clock(edit self, at: Moment) -> Moment {
     }
 
     // A step settles a route, or else sets an early timer again, or else finishes an incident.
-    decreases (@table.settling.size, @table.idle_steps(), @pool.waiting.size + @flaps.size)
+    decreases (@table.settling.size, @table.idle_steps(), @pool.waiting.size + @flaps.waiting.size)
   }
 
   now
@@ -465,15 +463,15 @@ fn Condenser.step(edit self, now: Moment) -> Bool {
   claim @table.has_waited_since(old @table, now)
   claim result or @is_done_until(now)
   claim if result {
-    (@table.settling.size, @table.idle_steps(), @pool.waiting.size + @flaps.size)
+    (@table.settling.size, @table.idle_steps(), @pool.waiting.size + @flaps.waiting.size)
       < (
         old @table.settling.size,
         (old @table).idle_steps(),
-        old @pool.waiting.size + old @flaps.size,
+        old @pool.waiting.size + old @flaps.waiting.size,
       )
   }
 
-  (changes_due, flaps_due) = (@pool.next_deadline(), @flaps_deadline())
+  (changes_due, flaps_due) = (@pool.next_deadline(), @flaps.next_deadline())
   due = earlier(earlier(changes_due, flaps_due), @table.next_timer()) else return false
   if due > now { return false }
 
@@ -481,7 +479,7 @@ fn Condenser.step(edit self, now: Moment) -> Bool {
   if changes_due == due {
     @close_incidents(due)
   } else if flaps_due == due {
-    @ready.push(Incident { flaps: replace(edit @flaps, []) })
+    @ready.push(Incident { flaps: @flaps.take_all() })
   } else {
     @wake(due)
   }
@@ -491,12 +489,6 @@ fn Condenser.step(edit self, now: Moment) -> Bool {
 
 fn earlier(a: Moment?, b: Moment?) -> Moment? {
   if a is some(first) { min(first, b else first) } else { b }
-}
-
-// A window after the oldest flap's wait ran out.
-fn Condenser.flaps_deadline(self) -> Moment? {
-  oldest = try @flaps.first()
-  oldest.began + @settings.max_wait + @settings.window
 }
 
 fn Condenser.wake(edit self, now: Moment) {
@@ -514,7 +506,13 @@ fn Condenser.wake(edit self, now: Moment) {
       prove every block: Block { @reach.tried_to(block) == @table.tried_to(block) }
       @pool.add(change, now)
     }
-    :flapped(flap) => @flaps.push(flap)
+    :flapped(flap) => {
+      prove every route, episode in @table.settling {
+        @flaps.ran_out_at(flap) <= @table.settles_at(route, episode)
+      }
+
+      @flaps.add(flap)
+    }
     :unchanged => {}
   }
 }

@@ -93,7 +93,7 @@ spec fn Condenser.has_downed(self, before: Condenser, at: Moment, session: u64) 
 spec fn Condenser.is_done_until(self, now: Moment) -> Bool {
   (if @table.next_timer() is some(timer) { now < timer })
     and (if @pool.next_deadline() is some(deadline) { now < deadline })
-    and if @flaps_deadline() is some(deadline) { now < deadline }
+    and if @flaps.next_deadline() is some(deadline) { now < deadline }
 }
 
 // Earlier incidents stand, and the new ones only list blocks that no session has a route to. An
