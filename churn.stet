@@ -12,7 +12,7 @@ import ./grouping { Candidate, Group, Pool, are_candidates_of, name_sessions_fai
 import ./loading { Source }
 import ./reach { Outage, Reach }
 import ./routes { Block, Change, Flap, Network, Route, is_too_long, touches }
-import ./settling { Table, copies_of, counts_find_every_route, has_news, path_after }
+import ./settling { Table, counts_find_every_route, has_news, path_after }
 
 // Times stop here instead of overflowing, so nothing is ever due later.
 const end_of_time = Moment.epoch() + Duration.from_seconds(Int.max_value())
@@ -38,14 +38,15 @@ pub data ClockAhead { clock: Moment }
 pub data PathTooLong {}
 
 pub data Incident {
-  // In the order they settled. There are none if the incident only reports flaps, or blocks that
-  // earlier ones left out for routes that were being tried, the last of which one call withdrew.
+  // In the order they settled. There are none if the incident only has flaps or unreachable blocks.
   changes: List<Change> = [],
   // What could have caused every one of the changes, with the likeliest first. If they're a
   // session's own, that's the session.
   candidates: List<Candidate> = [],
-  // Those of the changes' blocks to which no session has a route. A session has one if it has a
-  // settled path, or its last word on the block was an announcement.
+  // Blocks to which no session has a route. A session has one if it has a settled path, or its last
+  // word on the block was an announcement. If the incident has changes, these are among their
+  // blocks. If it has none, earlier incidents left them out for routes that were being tried, and
+  // one call has now withdrawn the last of those.
   unreachable: List<Block> = [],
   // In the order that their waits ran out. An incident that has flaps has nothing else.
   flaps: List<Flap> = [],
@@ -67,12 +68,14 @@ pub type Condenser {
   // Each settled change is either still waiting, or in exactly one incident.
   claim every change: Change {
     @table.history.count(other => other == change)
-      == @pool.copies(change) + copies_in(@ready, change) + copies_in(@reported, change)
+      == @pool.copies(change)
+        + copies_of_change(@ready, change)
+        + copies_of_change(@reported, change)
   }
   // So is each flap.
   claim every flap: Flap {
-    copies_of(@table.flap_history, flap)
-      == @flaps.copies(flap) + flaps_in(@ready, flap) + flaps_in(@reported, flap)
+    @table.flap_history.count(other => other == flap)
+      == @flaps.copies(flap) + copies_of_flap(@ready, flap) + copies_of_flap(@reported, flap)
   }
   // An incident only counts as reported when a call returns it.
   claim every method except [advance, flush, hand_over] { @reported == old @reported }
@@ -103,14 +106,15 @@ pub type Condenser {
   claim every method { lists_truly(self, old self) }
   // However many blocks a call withdraws, it makes at most one incident that only lists blocks.
   claim every method {
-    late_listings(@finished()) <= late_listings((old self).finished()) + 1
+    count_with_only_blocks(@finished()) <= count_with_only_blocks((old self).finished()) + 1
   }
   claim every method except [withdraw, down, up, record] {
-    late_listings(@finished()) == late_listings((old self).finished())
+    count_with_only_blocks(@finished()) == count_with_only_blocks((old self).finished())
   }
   // If the incidents are wrong about a block, something is pending that will put them right.
   claim every block: Block {
-    @pool.has_change_to(block) or seems_reachable(@finished(), block) == @reach.is_trusted(block)
+    @pool.has_change_to(block)
+      or seems_reachable(@finished(), block) == @reach.is_settled_or_spared(block)
   }
   // The blocks that stand listed are just those that the incidents have left so.
   claim every block: Block {
@@ -304,11 +308,11 @@ export fn Condenser.flush(edit self) -> List<Incident> {
   claim @table.is_at_rest() and @table.loads.sessions.is_empty() and @clock is none
   claim @reported == old @reported + result
   claim every change: Change {
-    @table.history.count(other => other == change) == copies_in(@reported, change)
+    @table.history.count(other => other == change) == copies_of_change(@reported, change)
   }
 
   claim every flap: Flap {
-    copies_of(@table.flap_history, flap) == flaps_in(@reported, flap)
+    @table.flap_history.count(other => other == flap) == copies_of_flap(@reported, flap)
   }
 
   // The changes lead each route to the last path that was announced for it.
@@ -398,7 +402,7 @@ fn Condenser.record(
 
   claim path is none or @finished() == (old self).finished()
 
-  // The blocks that only these routes had kept off a list. They share one incident.
+  // The spared blocks that lose their last routes here. They share one incident.
   var unreachable = List<Block>()
   for at, block in blocks {
     // A block that's named twice is news only the first time.
@@ -412,7 +416,8 @@ fn Condenser.record(
     invariant path is none or unreachable.is_empty()
     invariant every other in unreachable { @reach.settled_to(other) + @reach.tried_to(other) == 0 }
     invariant every other: Block {
-      @reach.is_trusted(other) == ((old @reach).is_trusted(other) and not unreachable.has(other))
+      @reach.is_settled_or_spared(other)
+        == ((old @reach).is_settled_or_spared(other) and not unreachable.has(other))
     }
 
     invariant every other: Block {
@@ -540,7 +545,7 @@ fn Condenser.close_incidents(edit self, now: Moment) {
     invariant every block: Block {
       @pool.has_change_to(block)
         or taken[at..].any(later => touches(later.changes, block))
-        or seems_reachable(@finished(), block) == @reach.is_trusted(block)
+        or seems_reachable(@finished(), block) == @reach.is_settled_or_spared(block)
     }
 
     Group { changes, candidates } = take group

@@ -143,8 +143,12 @@ pub fn Pool.add(edit self, take change: Change, now: Moment) {
   @next_id += 1
 }
 
-// A session's own change has other causes too, but shares them with nobody.
-fn can_group(cause: Cause, change: Change) -> Bool { cause == (own_cause(change) else cause) }
+// An ordinary change can be grouped by any of its causes. A session's own change has other causes
+// too, but is grouped only by its session.
+fn can_group(cause: Cause, change: Change) -> Bool {
+  session = own_cause(change) else return true
+  cause == session
+}
 
 // When the oldest change has waited long enough for others to join it.
 pub fn Pool.next_deadline(self) -> Moment? {

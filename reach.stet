@@ -1,6 +1,9 @@
 // Keeps track of which blocks any session has a route to. A session has one if it has a settled
 // path, or else is trying one, which means that its last word on the block was an announcement.
 // It also keeps the blocks that incidents have left as unreachable.
+//
+// A block is *spared* if an incident left it off its list only because routes to it were being
+// tried. It stays so until one of its routes settles on a path, or the last is withdrawn.
 
 import ./routes { Block, Change, is_before, touches }
 
@@ -20,8 +23,7 @@ type Routes {
   // How many of the block's routes have a settled path, and how many others are being tried.
   settled: Size = 0,
   tried: Size = 0,
-  // An incident left the block out only because routes to it were being tried.
-  is_in_doubt: Bool = false,
+  is_spared: Bool = false,
   // The block stands listed, since no incident has yet told of these routes. It mustn't be called
   // unreachable while it has them, so its time is kept here, in case they come to nothing.
   listed_since: Moment? = none,
@@ -31,9 +33,8 @@ pub spec fn Reach.settled_to(self, block: Block) -> Int { @blocks.get(block)?.se
 
 pub spec fn Reach.tried_to(self, block: Block) -> Int { @blocks.get(block)?.tried else 0 }
 
-// The block has a settled route, or was given the benefit of the doubt.
-pub spec fn Reach.is_trusted(self, block: Block) -> Bool {
-  @blocks.get(block) is some(routes) and (routes.settled > 0 or routes.is_in_doubt)
+pub spec fn Reach.is_settled_or_spared(self, block: Block) -> Bool {
+  @blocks.get(block) is some(routes) and (routes.settled > 0 or routes.is_spared)
 }
 
 // Since when the block has stood listed, whether or not it has a route again.
@@ -74,7 +75,7 @@ pub fn Reach.begin_trial(edit self, block: Block) {
   claim every other: Block {
     @settled_to(other) == (old self).settled_to(other)
       and @tried_to(other) == (old self).tried_to(other) + Int(other == block)
-      and @is_trusted(other) == (old self).is_trusted(other)
+      and @is_settled_or_spared(other) == (old self).is_settled_or_spared(other)
       and @listed_since(other) == (old self).listed_since(other)
   }
 
@@ -82,14 +83,15 @@ pub fn Reach.begin_trial(edit self, block: Block) {
   @blocks.get_or_insert(block, Routes { listed_since }).tried += 1
 }
 
-// Notes that a route that was being tried has been withdrawn. Returns true if that leaves the block
-// unreachable after an incident gave it the benefit of the doubt. No change will report that, so
-// the caller has to, in an incident that finishes `now`.
+// Notes that a route that was being tried has been withdrawn. Returns true if that leaves a spared
+// block unreachable. No change will report that, so the caller has to, in an incident that finishes
+// `now`.
 pub fn Reach.abandon_trial(edit self, block: Block, now: Moment) -> Bool {
   claim @differs_only_at(old self, block) and @tried_to(block) == (old self).tried_to(block) - 1
   claim @settled_to(block) == (old self).settled_to(block)
-  claim result == ((old self).is_trusted(block) and @settled_to(block) + @tried_to(block) == 0)
-  claim @is_trusted(block) == ((old self).is_trusted(block) and not result)
+  claim result
+    == ((old self).is_settled_or_spared(block) and @settled_to(block) + @tried_to(block) == 0)
+  claim @is_settled_or_spared(block) == ((old self).is_settled_or_spared(block) and not result)
   claim @listed_since(block)
     == if result { (old self).listed_since(block) else now } else { (old self).listed_since(block) }
 
@@ -97,10 +99,10 @@ pub fn Reach.abandon_trial(edit self, block: Block, now: Moment) -> Bool {
   routes.tried -= 1
   if not routes.are_gone() { return false }
 
-  was_in_doubt = routes.is_in_doubt
+  was_spared = routes.is_spared
   remove(block, edit @blocks, edit @out)
-  if was_in_doubt { @list(block, now) }
-  was_in_doubt
+  if was_spared { @list(block, now) }
+  was_spared
 }
 
 // Notes that a route has settled on something new.
@@ -115,7 +117,7 @@ pub fn Reach.settle(edit self, change: Change) {
   edit routes = @blocks[change.route.block]
   if change.before is none { routes.tried -= 1 }
   routes.settled += Int(change.after is not none) - Int(change.before is not none)
-  routes.is_in_doubt = false  // This change's incident will look at the block again.
+  routes.is_spared = false  // This change's incident will look at the block again.
   if routes.are_gone() { remove(change.route.block, edit @blocks, edit @out) }
 }
 
@@ -131,8 +133,12 @@ pub fn Reach.report(edit self, changes: [Change], now: Moment) -> List<Block> {
   }
 
   claim every block: Block {
-    @is_trusted(block)
-      == if touches(changes, block) { not result.has(block) } else { (old self).is_trusted(block) }
+    @is_settled_or_spared(block)
+      == if touches(changes, block) {
+        not result.has(block)
+      } else {
+        (old self).is_settled_or_spared(block)
+      }
   }
 
   claim every block: Block {
@@ -158,11 +164,11 @@ pub fn Reach.report(edit self, changes: [Change], now: Moment) -> List<Block> {
     }
 
     invariant every block: Block {
-      @is_trusted(block)
+      @is_settled_or_spared(block)
         == if touches(changes[..at], block) {
           @blocks.has(block)
         } else {
-          (old self).is_trusted(block)
+          (old self).is_settled_or_spared(block)
         }
     }
 
@@ -178,7 +184,7 @@ pub fn Reach.report(edit self, changes: [Change], now: Moment) -> List<Block> {
     }
 
     if edit @blocks.get(change.route.block) is some(routes) {
-      routes.is_in_doubt = routes.settled == 0
+      routes.is_spared = routes.settled == 0
       routes.listed_since = none
     } else {
       unreachable.add(change.route.block)

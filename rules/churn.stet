@@ -5,16 +5,16 @@ part of churn
 // Every incident so far, in order, whether or not the caller has collected it.
 spec fn Condenser.finished(self) -> [Incident] { @reported + @ready }
 
-spec fn copies_in(incidents: [Incident], change: Change) -> Int {
+spec fn copies_of_change(incidents: [Incident], change: Change) -> Int {
   incidents.sum(incident => incident.changes.count(other => other == change))
 }
 
-spec fn flaps_in(incidents: [Incident], flap: Flap) -> Int {
-  incidents.sum(incident => copies_of(incident.flaps, flap))
+spec fn copies_of_flap(incidents: [Incident], flap: Flap) -> Int {
+  incidents.sum(incident => incident.flaps.count(other => other == flap))
 }
 
-// How many of the incidents have no change and no flap.
-spec fn late_listings(incidents: [Incident]) -> Int {
+// How many of the incidents have no change and no flap, and so only list unreachable blocks.
+spec fn count_with_only_blocks(incidents: [Incident]) -> Int {
   incidents.count(incident => incident.changes.is_empty() and incident.flaps.is_empty())
 }
 

@@ -107,12 +107,11 @@ pub spec fn Table.is_flap(self, flap: Flap, now: Moment) -> Bool {
 pub spec fn Table.has_flapped_since(self, before: Table, now: Moment) -> Bool {
   every flap: Flap {
     has_ended = @settling.get(flap.route) != before.settling.get(flap.route)
-    copies_of(@flap_history, flap)
-      == copies_of(before.flap_history, flap) + Int(has_ended and before.is_flap(flap, now))
+    @flap_history.count(other => other == flap)
+      == before.flap_history.count(other => other == flap)
+        + Int(has_ended and before.is_flap(flap, now))
   }
 }
-
-pub spec fn copies_of(flaps: [Flap], flap: Flap) -> Int { flaps.count(other => other == flap) }
 
 proof fn timers_are_in_time(table: Table) {
   claim every route, episode in table.settling {

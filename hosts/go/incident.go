@@ -6,16 +6,18 @@ import (
 	"time"
 )
 
-// An Incident is a group of changes that settled together and share a cause, or a group of flaps.
+// An Incident is a group of changes that settled together and share a cause, a group of flaps, or
+// just a list of blocks that have become unreachable.
 type Incident struct {
-	// In the order they settled. There are none if the incident only reports flaps, or blocks that
-	// earlier ones left out for routes that were being tried, the last of which one call withdrew.
+	// In the order they settled. There are none if the incident only has flaps or unreachable blocks.
 	Changes []Change
 	// What could have caused every one of the changes, with the likeliest first. If they're a
 	// session's own, that's the session.
 	Candidates []Candidate
-	// Those of the changes' blocks to which no session has a route. A session has one if it has a
-	// settled path, or its last word on the block was an announcement.
+	// Blocks to which no session has a route. A session has one if it has a settled path, or its last
+	// word on the block was an announcement. If the incident has changes, these are among their
+	// blocks. If it has none, earlier incidents left them out for routes that were being tried, and
+	// one call has now withdrawn the last of those.
 	Unreachable []netip.Prefix
 	// In the order that their waits ran out. An incident that has flaps has nothing else.
 	Flaps []Flap
