@@ -5,7 +5,7 @@
 // ends as it began, it goes to `flaps` instead. Time passes only as the caller says, so a recording
 // gives the same incidents as the live feed did.
 
-part rules/churn
+part rules/churn, rules/bookkeeping
 
 import ./flaps { FlapPool }
 import ./grouping { Candidate, Group, Pool, are_candidates_of, name_sessions_fairly }
@@ -65,34 +65,19 @@ pub type Condenser {
   // Every incident that the caller has been handed.
   reported: ProofOnly<List<Incident>>,
 }
-  // Each settled change is either still waiting, or in exactly one incident.
+  // Each settled change, and each flap, is either still waiting or in exactly one incident.
   claim every change: Change {
     @table.history.count(other => other == change)
-      == @pool.copies(change)
-        + copies_of_change(@ready, change)
-        + copies_of_change(@reported, change)
+      == @pool.copies(change) + copies_of_change(@finished(), change)
   }
-  // So is each flap.
   claim every flap: Flap {
     @table.flap_history.count(other => other == flap)
-      == @flaps.copies(flap) + copies_of_flap(@ready, flap) + copies_of_flap(@reported, flap)
+      == @flaps.copies(flap) + copies_of_flap(@finished(), flap)
   }
   // An incident only counts as reported when a call returns it.
   claim every method except [advance, flush, hand_over] { @reported == old @reported }
-  // Only an update, or a down, can change what a session last said of a route.
-  claim every method except [announce, withdraw, down, up, record] {
-    every route: Route { @table.latest(route) == (old @table).latest(route) }
-  }
-  // Each route keeps its own copy of its path, so none may have more than 1,000 entries.
-  claim every route: Route {
-    if @table.latest(route) is some(path) { path.size <= 1000 }
-  }
-  // Only a session's own calls and a flush start or stop its loading, unless its time runs out.
-  claim every method except [down, up, complete, flush] {
-    identical(@table.loads, old @table.loads)
-  }
+  // Links and sessions are blamed fairly, and never for a route that has since settled again.
   claim every incident in @ready { blames_fairly(incident) }
-  // No route settles again while its last change is waiting, so no incident is out of date.
   claim every _, entry in @pool.waiting { @table.is_current(entry.change) }
   // A path that a route only tries on its way is never reported.
   claim every method {
@@ -105,45 +90,29 @@ pub type Condenser {
   // An incident never lists a block to which some session has a route as the incident finishes.
   claim every method { lists_truly(self, old self) }
   // However many blocks a call withdraws, it makes at most one incident that only lists blocks.
-  claim every method {
-    count_with_only_blocks(@finished()) <= count_with_only_blocks((old self).finished()) + 1
-  }
-  claim every method except [withdraw, down, up, record] {
-    count_with_only_blocks(@finished()) == count_with_only_blocks((old self).finished())
-  }
-  // If the incidents are wrong about a block, something is pending that will put them right.
-  claim every block: Block {
-    @pool.has_change_to(block)
-      or seems_reachable(@finished(), block) == @reach.is_settled_or_spared(block)
-  }
-  // The blocks that stand listed are just those that the incidents have left so.
-  claim every block: Block {
-    (@reach.listed_since(block) is not none) == stands_listed(@finished(), block)
-  }
+  claim every method { @new_with_only_blocks(old self) <= 1 }
+  claim every method except [withdraw, down, up, record] { @new_with_only_blocks(old self) == 0 }
   // A listed block is an outage until somebody announces it.
   claim every method except [announce, record] { keeps_outages(self, old self, announced: []) }
-  // The rest say that the parts agree on the routes, the settings and the time.
-  claim every block: Block {
-    @reach.settled_to(block) == @table.settled_to(block)
-      and @reach.tried_to(block) == @table.tried_to(block)
+  // Only an update, or a down, can change what a session last said of a route.
+  claim every method except [announce, withdraw, down, up, record] {
+    every route: Route { @table.latest(route) == (old @table).latest(route) }
+  }
+  // Only a session's own calls and a flush start or stop its loading, unless its time runs out.
+  claim every method except [down, up, complete, flush] {
+    identical(@table.loads, old @table.loads)
+  }
+  // Each route keeps its own copy of its path, so none may have more than 1,000 entries.
+  claim every route: Route {
+    if @table.latest(route) is some(path) { path.size <= 1000 }
   }
   claim every method { @settings == old @settings }
-  claim @table.quiet == @settings.quiet and @table.max_wait == @settings.max_wait
-  claim @pool.window == @settings.window and 0s < @pool.window <= @table.quiet <= @table.max_wait
-  claim @table.loads.are_as_of(@clock)
-  claim every _, episode in @table.settling { @clock is some(clock) and episode.ended <= clock }
-  claim every _, entry in @pool.waiting {
-    entry.deadline == entry.change.settled_at + @settings.window
-      and @clock is some(clock)
-      and entry.change.settled_at <= clock
-  }
-  claim @flaps.max_wait == @settings.max_wait and @flaps.window == @settings.window
-  claim every flap in @flaps.waiting { @clock is some(clock) and @flaps.ran_out_at(flap) <= clock }
-  claim if @flaps.waiting.first() is some(oldest) {
-    every route, episode in @table.settling {
-      @flaps.ran_out_at(oldest) <= @table.settles_at(route, episode)
-    }
-  }
+  // The claims above are promises to the caller. These are just the bookkeeping that proves them.
+  claim @parts_have_the_settings()
+  claim @parts_keep_time()
+  claim every block: Block { @reach_counts_routes_to(block) }
+  claim every block: Block { @reach_knows_what_was_told_of(block) }
+  claim every block: Block { @reach_knows_if_listed(block) }
 
 export fn default_settings() -> Settings { Settings {} }
 

@@ -18,6 +18,10 @@ spec fn count_with_only_blocks(incidents: [Incident]) -> Int {
   incidents.count(incident => incident.changes.is_empty() and incident.flaps.is_empty())
 }
 
+spec fn Condenser.new_with_only_blocks(self, before: Condenser) -> Int {
+  count_with_only_blocks(@finished()) - count_with_only_blocks(before.finished())
+}
+
 spec fn blames_fairly(incident: Incident) -> Bool {
   if incident.changes.is_empty() {
     incident.candidates.is_empty()
