@@ -201,8 +201,10 @@ export fn Condenser.up(edit self, at: Moment, session: u64) {
   claim @table.loads.tables(session) == (old @table.loads).tables(session)
   claim terminates
 
-  now = max(@clock else at, at)
-  @down(now, session)
+  @down(at, session)
+
+  // Loading starts when the down counted as coming, which is after `at` if that stamp was late.
+  now = @clock else panic("a down sets the clock")
   @table.begin_loading(session, now)
 }
 
