@@ -1,48 +1,12 @@
+// Each field of an incident, and each setting, crosses between Go and the library intact.
+
 package churn
 
 import (
 	"net/netip"
-	"reflect"
 	"testing"
 	"time"
 )
-
-func second(n int) time.Time { return time.Unix(1_800_000_000+int64(n), 0).UTC() }
-
-func blocks(texts ...string) (out []netip.Prefix) {
-	for _, text := range texts {
-		out = append(out, netip.MustParsePrefix(text))
-	}
-	return out
-}
-
-func check(t testing.TB, err error) {
-	t.Helper()
-	if err != nil {
-		t.Fatal(err)
-	}
-}
-
-func same(t testing.TB, got, want any) {
-	t.Helper()
-	if !reflect.DeepEqual(got, want) {
-		t.Fatalf("got  %+v\nwant %+v", got, want)
-	}
-}
-
-func open(t testing.TB) *Condenser {
-	c, err := New(DefaultSettings())
-	check(t, err)
-	t.Cleanup(c.Close)
-	return c
-}
-
-func flush(t testing.TB, c *Condenser) []Incident {
-	t.Helper()
-	incidents, err := c.Flush()
-	check(t, err)
-	return incidents
-}
 
 func TestAnIncidentArrivesWhole(t *testing.T) {
 	c, both := open(t), blocks("192.0.2.0/24", "2001:db8::1:0/112")
@@ -52,13 +16,9 @@ func TestAnIncidentArrivesWhole(t *testing.T) {
 
 	check(t, c.Announce(second(1), session, both, []uint32{1, 3, far}))
 	check(t, c.Withdraw(second(2), session, both[1:]))
-	incidents, err := c.Advance(second(130))
-	check(t, err)
-	same(t, incidents, []Incident{})
+	same(t, advance(t, c, second(130)), []Incident{})
 
-	incidents, err = c.Advance(second(131))
-	check(t, err)
-	same(t, incidents, []Incident{{
+	same(t, advance(t, c, second(131)), []Incident{{
 		Changes: []Change{
 			{session, both[0], []uint32{1, 2, far}, []uint32{1, 3, far}, second(1), second(1), 1, false},
 			{session, both[1], []uint32{1, 2, far}, nil, second(1), second(2), 2, false},
@@ -86,13 +46,9 @@ func TestAFlappingRouteArrivesOnTimeToTheMicrosecond(t *testing.T) {
 	check(t, c.Withdraw(at(1), 1, both[:1]))
 	check(t, c.Announce(at(5), 1, both[:1], []uint32{1, 4}))
 	check(t, c.Announce(at(9), 1, both[:1], []uint32{1, 3}))
-	incidents, err := c.Advance(at(11))
-	check(t, err)
-	same(t, incidents, []Incident{})
+	same(t, advance(t, c, at(11)), []Incident{})
 
-	incidents, err = c.Advance(at(12))
-	check(t, err)
-	same(t, incidents, []Incident{{
+	same(t, advance(t, c, at(12)), []Incident{{
 		Changes: []Change{{1, both[0], []uint32{1, 2}, []uint32{1, 3}, at(1), at(9), 3, true}},
 		Candidates: []Candidate{
 			{Kind: LinkGained, Link: Link{1, 3}},

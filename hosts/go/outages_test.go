@@ -1,3 +1,5 @@
+// The list of outages.
+
 package churn
 
 import (

@@ -1,3 +1,5 @@
+// What it costs when a session keeps resetting.
+
 package churn
 
 import (
@@ -37,8 +39,7 @@ func reset(t *testing.T, times int, session habit) (map[int][]Incident, cost) {
 			check(t, c.Complete(second(now), 1))
 		}
 		asked := time.Now()
-		incidents, err := c.Advance(second(now))
-		check(t, err)
+		incidents := advance(t, c, second(now))
 		spent = cost{max(spent.longestAdvance, time.Since(asked)), max(spent.mostBytes, uint64(c.state.heap.size))}
 		if len(incidents) > 0 {
 			finished[now] = incidents

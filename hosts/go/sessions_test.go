@@ -1,8 +1,9 @@
+// Sessions that go down and come up, small and large.
+
 package churn
 
 import (
 	"errors"
-	"net/netip"
 	"sync"
 	"testing"
 	"time"
@@ -14,12 +15,9 @@ func TestASessionsIncidentsNameIt(t *testing.T) {
 	check(t, c.Up(second(0), session))
 	check(t, c.Announce(second(1), session, both, []uint32{1, 2}))
 	check(t, c.Complete(second(100), session))
-	incidents, err := c.Advance(second(229))
-	check(t, err)
-	same(t, incidents, []Incident{})
+	same(t, advance(t, c, second(229)), []Incident{})
 
-	incidents, err = c.Advance(second(230))
-	check(t, err)
+	incidents := advance(t, c, second(230))
 	same(t, incidents[0].Candidates, []Candidate{{Kind: SessionCameUp, Session: session}, {Kind: LinkGained, Link: Link{1, 2}}})
 
 	check(t, c.Down(second(300), session))
@@ -45,16 +43,6 @@ func TestSessionCallsCheckTheirTimeAndTheirCondenser(t *testing.T) {
 	}
 }
 
-// load gives member 0 a settled table of -blocks routes.
-func load(t *testing.T) *Condenser {
-	c := open(t)
-	for n := range *tableSize {
-		check(t, c.Announce(second(0), 0, nth(n), usualPath(0, n)))
-	}
-	flush(t, c)
-	return c
-}
-
 func TestALargeSessionResetsInSilenceAndGoesDownAsOneIncident(t *testing.T) {
 	c, size := load(t), *tableSize
 	began := time.Now()
@@ -76,14 +64,6 @@ func TestALargeSessionResetsInSilenceAndGoesDownAsOneIncident(t *testing.T) {
 	same(t, incidents[0].Candidates, []Candidate{{Kind: SessionWentDown}})
 }
 
-// table returns that many blocks, in order of address.
-func table(size int) (all []netip.Prefix) {
-	for n := range size {
-		all = append(all, nth(n)...)
-	}
-	return all
-}
-
 func TestALargeSessionThatGoesDownTwiceIsTwoIncidents(t *testing.T) {
 	c, all, path := open(t), table(100_000), []uint32{1, 2, 3}
 	check(t, c.Announce(second(0), 1, all, path))
@@ -91,14 +71,12 @@ func TestALargeSessionThatGoesDownTwiceIsTwoIncidents(t *testing.T) {
 	check(t, c.Down(second(0), 1))
 	check(t, c.Up(second(80), 1))
 	check(t, c.Announce(second(90), 1, all, path))
-	incidents, err := c.Advance(second(130))
-	check(t, err)
+	incidents := advance(t, c, second(130))
 	same(t, []int{len(incidents), len(incidents[0].Changes), len(incidents[0].Unreachable)}, []int{1, len(all), 0})
 	same(t, incidents[0].Candidates[0], Candidate{Kind: SessionWentDown, Session: 1})
 
 	check(t, c.Down(second(140), 1))
-	incidents, err = c.Advance(second(140))
-	check(t, err)
+	incidents = advance(t, c, second(140))
 	same(t, len(incidents), 1)
 	same(t, incidents[0], Incident{Changes: []Change{}, Candidates: []Candidate{}, Unreachable: all, Flaps: []Flap{}})
 	same(t, flush(t, c), []Incident{})

@@ -1,27 +1,15 @@
+// A link that fails in a large, noisy internet.
+
 package churn
 
 import (
 	"cmp"
-	"flag"
-	"math/bits"
 	"math/rand/v2"
 	"net/netip"
 	"slices"
 	"testing"
 	"time"
 )
-
-var tableSize = flag.Int("blocks", 10_000, "how many blocks each session of the storm test has")
-
-// A made-up internet. A path goes from a member through a carrier and a regional network to the
-// block's owner. Each regional network hangs off one carrier, and each owner has five blocks.
-const members, carriers, regions = 8, 4, 10
-
-func usualPath(member, n int) []uint32 {
-	owner := n / 5
-	region := owner % regions
-	return []uint32{uint32(1 + member), uint32(100 + region%carriers), uint32(200 + region), uint32(1000 + owner)}
-}
 
 type update struct {
 	after     time.Duration
@@ -89,8 +77,7 @@ func TestAStormAmidNoiseIsOneIncident(t *testing.T) {
 			}
 		}
 		asked := time.Now()
-		finished, err := c.Advance(now)
-		check(t, err)
+		finished := advance(t, c, now)
 		longest = max(longest, time.Since(asked))
 		incidents = append(incidents, finished...)
 	}
@@ -109,72 +96,5 @@ func TestAStormAmidNoiseIsOneIncident(t *testing.T) {
 	same(t, len(outage.Unreachable), len(cutOff))
 	for _, block := range outage.Unreachable {
 		same(t, cutOff[block], true)
-	}
-}
-
-// longestPath has 1,000 entries, of which all but that many networks are padding.
-func longestPath(networks int) []uint32 {
-	path := make([]uint32, 1000)
-	for i := range path {
-		path[i] = uint32(i * networks / len(path))
-	}
-	return path
-}
-
-func TestTheLongestPaths(t *testing.T) {
-	c, path := open(t), longestPath(255)
-	for n := range 20 {
-		check(t, c.Announce(second(0), 1, nth(n), path))
-	}
-	incidents := flush(t, c)
-	same(t, []int{len(incidents), len(incidents[0].Candidates)}, []int{1, 254})
-	same(t, incidents[0].Changes[0].After, path)
-}
-
-// These are README.md's figures. One extended BGP message holds about this many blocks.
-func TestWhatARouteCostsOnTheLongestPath(t *testing.T) {
-	const routes = 15_000
-	c, path := open(t), longestPath(3)
-	costs := func(most int) {
-		t.Helper()
-		if each := int(c.state.heap.size) / routes; each > most {
-			t.Fatalf("each route takes %d bytes, which is over %d", each, most)
-		}
-	}
-	check(t, c.Announce(second(0), 1, table(routes), path))
-	flush(t, c)
-	costs(4_500)
-
-	path[0] = 9
-	check(t, c.Announce(second(0), 1, table(routes), path))
-	costs(9_000)
-	_, err := c.Advance(second(100))
-	check(t, err)
-	costs(13_500)
-}
-
-// The list of outages doubles its room as it fills, and takes 56 bytes for each place.
-func roomForOutages(n int) uint64 { return 56 << bits.Len(uint(n-1)) }
-
-// Each round's blocks are gone for good, so they stay as outages. Nothing else of them may stay.
-func TestMemoryIsReusedAndAFlushGivesSomeBack(t *testing.T) {
-	const routes = 20_000
-	c := open(t)
-	var resting []uint64
-	for round := range 4 {
-		for n := round * routes; n < (round+1)*routes; n++ {
-			check(t, c.Announce(second(0), 1, nth(n), usualPath(1, n)))
-		}
-		busy := uint64(c.state.heap.size)
-		flush(t, c)
-		for n := round * routes; n < (round+1)*routes; n++ {
-			check(t, c.Withdraw(second(0), 1, nth(n)))
-		}
-		flush(t, c)
-		kept := uint64(c.state.heap.size)
-		resting = append(resting, kept-roomForOutages((round+1)*routes))
-		if round > 0 && (resting[round] != resting[0] || kept >= busy) {
-			t.Fatalf("held %d bytes in the burst and %d after it, and %v between rounds apart from outages", busy, kept, resting)
-		}
 	}
 }
