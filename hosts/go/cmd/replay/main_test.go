@@ -4,7 +4,6 @@ import (
 	_ "embed"
 	"errors"
 	"fmt"
-	"io"
 	"math/rand/v2"
 	"slices"
 	"strings"
@@ -16,6 +15,40 @@ import (
 //go:embed outage.txt
 var outage string
 
+const withOutages, withoutOutages = true, false
+
+func run(feed string, withOutages bool) (string, error) {
+	var out strings.Builder
+	err := replay(strings.NewReader(feed), &out, withOutages)
+	return out.String(), err
+}
+
+func prints(t *testing.T, feed string, withOutages bool, want string) {
+	t.Helper()
+	if got, err := run(feed, withOutages); err != nil || got != want {
+		t.Errorf("%.300q gave %v and\n%swant\n%s", feed, err, got, want)
+	}
+}
+
+func accepts(t *testing.T, feed string) {
+	t.Helper()
+	if _, err := run(feed, withoutOutages); err != nil {
+		t.Errorf("%.300q gave %v", feed, err)
+	}
+}
+
+// refuses checks that the replay names the line and prints nothing. A nil reason matches any.
+func refuses(t *testing.T, feed string, line int, reason error) {
+	t.Helper()
+	for _, outages := range []bool{withoutOutages, withOutages} {
+		got, err := run(feed, outages)
+		isNamed := err != nil && strings.HasPrefix(err.Error(), fmt.Sprintf("line %d: ", line))
+		if !isNamed || (reason != nil && !errors.Is(err, reason)) || got != "" {
+			t.Errorf("%.300q gave %v and\n%.300s", feed, err, got)
+		}
+	}
+}
+
 func TestTheOutageIsTwoIncidents(t *testing.T) {
 	const want = `incident 1 (changes: 6, updates: 12)
   candidate: lost AS64510-AS64520 (other routes on it: 0)
@@ -23,10 +56,7 @@ func TestTheOutageIsTwoIncidents(t *testing.T) {
 incident 2 (changes: 6, updates: 6)
   candidate: gained AS64510-AS64520 (other routes on it: 0)
 `
-	var out strings.Builder
-	if err := replay(strings.NewReader(outage), &out, false); err != nil || out.String() != want {
-		t.Fatalf("got %v and\n%s", err, &out)
-	}
+	prints(t, outage, withoutOutages, want)
 }
 
 func TestFlapsArePrinted(t *testing.T) {
@@ -41,10 +71,7 @@ func TestFlapsArePrinted(t *testing.T) {
   flap: 192.0.2.0/24 (session: 1, path: [1 2 3], first: 0, last: 599, updates: 20)
   flap: 10.0.0.0/8 (session: 2, path: none, first: 1, last: 542, updates: 20)
 `
-	var out strings.Builder
-	if err := replay(strings.NewReader(feed), &out, false); err != nil || out.String() != want {
-		t.Fatalf("got %v and\n%s", err, &out)
-	}
+	prints(t, feed, withoutOutages, want)
 }
 
 func TestSessionsAreNamed(t *testing.T) {
@@ -65,10 +92,7 @@ incident 2 (changes: 2, updates: 2)
   candidate: session 3 came up
   candidate: gained AS6-AS9 (other routes on it: 0)
 `
-	var out strings.Builder
-	if err := replay(strings.NewReader(feed), &out, false); err != nil || out.String() != want {
-		t.Fatalf("got %v and\n%s", err, &out)
-	}
+	prints(t, feed, withoutOutages, want)
 }
 
 func TestOutagesArePrintedOnlyWhenAskedFor(t *testing.T) {
@@ -86,32 +110,18 @@ loaded
 	const outages = `still unreachable: 198.51.100.0/24 (since: 130)
 still unreachable: 2001:db8::/32 (since: 130)
 `
-	for _, test := range []struct {
-		news        string
-		withOutages bool
-		want        string
-	}{
-		{"0 down 1", true, incident + outages},
-		{"0 down 1", false, incident},
-		{"", true, ""},
-		// A "loaded" line discards the incident, but not what it listed.
-		{"0 down 1\nloaded", true, outages},
-	} {
-		var out strings.Builder
-		if err := replay(strings.NewReader(tables+test.news), &out, test.withOutages); err != nil || out.String() != test.want {
-			t.Errorf("%+v gave %v and\n%s", test, err, &out)
-		}
-	}
+	prints(t, tables+"0 down 1", withOutages, incident+outages)
+	prints(t, tables+"0 down 1", withoutOutages, incident)
+	prints(t, tables, withOutages, "")
+
+	// A "loaded" line discards the incident, but not what it listed.
+	prints(t, tables+"0 down 1\nloaded", withOutages, outages)
 }
 
 func TestASessionsLineThatGoesBackInTimeIsRefused(t *testing.T) {
 	for _, action := range []string{"down", "up", "complete"} {
-		for seconds, want := range map[int]error{30: nil, 29: churn.ErrClockAhead} {
-			feed := fmt.Sprintf("100 %s 1\n%d %s 2", action, seconds, action)
-			if err := replay(strings.NewReader(feed), io.Discard, false); !errors.Is(err, want) {
-				t.Errorf("%q gave %v", feed, err)
-			}
-		}
+		accepts(t, fmt.Sprintf("100 %s 1\n30 %s 2", action, action))
+		refuses(t, fmt.Sprintf("100 %s 1\n29 %s 2", action, action), 2, churn.ErrClockAhead)
 	}
 }
 
@@ -132,20 +142,13 @@ func TestABadLineIsNamed(t *testing.T) {
 		"0 up -1",
 		"9223372036854775807 complete 1",
 	} {
-		err := replay(strings.NewReader("\n"+line), io.Discard, false)
-		if err == nil || !strings.HasPrefix(err.Error(), "line 2: ") {
-			t.Errorf("%q gave %v", line, err)
-		}
+		refuses(t, "\n"+line, 2, nil)
 	}
 }
 
 func TestAStampFromFarAheadDoesNotHideTheOutage(t *testing.T) {
 	feed := strings.Replace(outage, "loaded\n", "loaded\n999999 announce 1 203.0.113.0/24 64501 64510 64540\n", 1)
-	var out strings.Builder
-	err := replay(strings.NewReader(feed), &out, false)
-	if !errors.Is(err, churn.ErrClockAhead) || !strings.HasPrefix(err.Error(), "line 11: ") {
-		t.Fatalf("got %v and\n%s", err, &out)
-	}
+	refuses(t, feed, 11, churn.ErrClockAhead)
 }
 
 // The stamps here are equal or over a quiet time apart, so none is merely a little late.
@@ -154,8 +157,8 @@ func TestAFeedIsReadAsItsStampsSayOrElseRefused(t *testing.T) {
 		seconds int
 		update  string
 	}
-	run := func(tables, news []line) (string, error) {
-		var feed, out strings.Builder
+	runLines := func(tables, news []line) (string, error) {
+		var feed strings.Builder
 		for _, l := range tables {
 			fmt.Fprintln(&feed, l.seconds, l.update)
 		}
@@ -163,8 +166,7 @@ func TestAFeedIsReadAsItsStampsSayOrElseRefused(t *testing.T) {
 		for _, l := range news {
 			fmt.Fprintln(&feed, l.seconds, l.update)
 		}
-		err := replay(strings.NewReader(feed.String()), &out, false)
-		return out.String(), err
+		return run(feed.String(), withoutOutages)
 	}
 
 	rng := rand.New(rand.NewPCG(1, 2))
@@ -181,29 +183,25 @@ func TestAFeedIsReadAsItsStampsSayOrElseRefused(t *testing.T) {
 		tables, news := draw(), draw()
 		sorted := slices.Clone(news)
 		slices.SortStableFunc(sorted, func(a, b line) int { return a.seconds - b.seconds })
-		want, err := run(tables, sorted)
+		want, err := runLines(tables, sorted)
 		if err != nil {
 			t.Fatalf("%v and then %v gave %v", tables, sorted, err)
 		}
-		if got, err := run(tables, news); got != want && !errors.Is(err, churn.ErrClockAhead) {
+		if got, err := runLines(tables, news); got != want && !errors.Is(err, churn.ErrClockAhead) {
 			t.Fatalf("%v and then %v gave %v and\n%swant\n%s", tables, news, err, got, want)
 		}
 	}
 }
 
 func TestALineMayBeUpToAQuietTimeLate(t *testing.T) {
-	for seconds, want := range map[int]error{30: nil, 29: churn.ErrClockAhead} {
-		feed := fmt.Sprintf("100 announce 1 10.0.0.0/8 1\n%d announce 2 10.0.0.0/8 2", seconds)
-		if err := replay(strings.NewReader(feed), io.Discard, false); !errors.Is(err, want) {
-			t.Errorf("a line at %d gave %v", seconds, err)
-		}
-	}
+	accepts(t, "100 announce 1 10.0.0.0/8 1\n30 announce 2 10.0.0.0/8 2")
+	refuses(t, "100 announce 1 10.0.0.0/8 1\n29 announce 2 10.0.0.0/8 2", 2, churn.ErrClockAhead)
 }
 
 // A short route on each link of a path of 16,000 networks, last link first, and then 20 on the path.
 func TestAHostilePathStopsTheReplayInsteadOfStallingIt(t *testing.T) {
 	const networks = 16_000
-	var feed, path, out strings.Builder
+	var feed, path strings.Builder
 	for n := 1; n <= networks; n++ {
 		fmt.Fprint(&path, " ", n)
 	}
@@ -213,20 +211,11 @@ func TestAHostilePathStopsTheReplayInsteadOfStallingIt(t *testing.T) {
 	for n := range 20 {
 		fmt.Fprintf(&feed, "0 announce 1 11.0.%d.0/24%s\n", n, &path)
 	}
-	err := replay(strings.NewReader(feed.String()), &out, false)
-	if !errors.Is(err, churn.ErrPathTooLong) || !strings.HasPrefix(err.Error(), "line 16000: ") || out.Len() > 0 {
-		t.Fatalf("got %v and %d bytes", err, out.Len())
-	}
+	refuses(t, feed.String(), 16_000, churn.ErrPathTooLong)
 }
 
 func TestAPathOfOverAThousandEntriesStopsTheReplay(t *testing.T) {
 	feed := "0 announce 1 192.0.2.0/24 1 2 9\nloaded\n1000 announce 1 192.0.2.0/24 1 2" + strings.Repeat(" 3", 998)
-	if err := replay(strings.NewReader(feed), io.Discard, false); err != nil {
-		t.Fatal(err)
-	}
-	var out strings.Builder
-	err := replay(strings.NewReader(feed+" 3"), &out, false)
-	if !errors.Is(err, churn.ErrPathTooLong) || !strings.HasPrefix(err.Error(), "line 3: ") || out.Len() > 0 {
-		t.Fatalf("got %v and %d bytes", err, out.Len())
-	}
+	accepts(t, feed)
+	refuses(t, feed+" 3", 3, churn.ErrPathTooLong)
 }
