@@ -116,6 +116,9 @@ still unreachable: 2001:db8::/32 (since: 130)
 
 	// A "loaded" line discards the incident, but not what it listed.
 	prints(t, tables+"0 down 1\nloaded", withOutages, outages)
+	const early = "0 announce 1 10.0.0.0/8 1 2\n1000 down 1\nloaded"
+	prints(t, early, withOutages, "still unreachable: 10.0.0.0/8 (since: 1130)\n")
+	prints(t, early, withoutOutages, "")
 }
 
 func TestASessionsLineThatGoesBackInTimeIsRefused(t *testing.T) {
