@@ -14,11 +14,19 @@ main() {
   leave_stray_headers
   go -C hosts/go build -o "$TMPDIR/replay" ./cmd/replay
 
-  for job in test_go_package test_replay_options test_stray_arguments test_readme_collector; do
-    echo "$job"
-    (cd "$(mktemp -d)"; $job)
-  done
+  job test_go_package
+  job test_outages_option
+  job test_bare_dashes
+  job test_refused_feed
+  job test_stray_arguments
+  job test_readme_collector
 }
+
+job() (
+  echo "$1"
+  cd "$(mktemp -d)"
+  "$1"
+)
 
 # A stray header in the temporary folder once gave Go the wrong sizes, so leave one there.
 leave_stray_headers() {
@@ -37,8 +45,8 @@ test_go_package() {
   go -C "$top/hosts/go" test -count=1 -race ./...
 }
 
-# The Go tests don't go through the replay's command line.
-test_replay_options() {
+# The Go tests don't go through the replay's command line, so this job and the next three do.
+test_outages_option() {
   write_feed
   cat > want <<END
 incident 1 (changes: 1, updates: 1)
@@ -52,6 +60,25 @@ END
   echo 'still unreachable: 198.51.100.0/24 (since: 130)' >> want
   replay -outages < feed.txt > out
   diff want out
+}
+
+test_bare_dashes() {
+  printf '%s\n' '0 announce 1 192.0.2.0/24 1 2 9' loaded '0 announce 1 192.0.2.0/24 1 2 2 9' > feed.txt
+  printf '%s\n' 'incident 1 (changes: 1, updates: 1)' '  candidate: AS2 changed its paths' > want
+  replay -- < feed.txt > out
+  diff want out
+}
+
+test_refused_feed() {
+  status=0
+  replay -outages > out 2> err <<END || status=$?
+5000 announce 2 192.0.2.0/24 5 9
+0 announce 1 198.51.100.0/24 1 3 8
+1000 withdraw 1 198.51.100.0/24
+END
+  test $status = 1
+  test ! -s out
+  grep -q '^replay: line 2: ' err
 }
 
 test_stray_arguments() {

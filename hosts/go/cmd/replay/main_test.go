@@ -121,6 +121,23 @@ still unreachable: 2001:db8::/32 (since: 130)
 	prints(t, early, withoutOutages, "")
 }
 
+func TestAMappedAddressIsAnIPv6Block(t *testing.T) {
+	prints(t, "0 announce 1 ::ffff:192.0.2.0/24 1 2\nloaded\n0 withdraw 1 ::/24", withOutages, `incident 1 (changes: 1, updates: 1)
+  candidate: lost AS1-AS2 (other routes on it: 0)
+  unreachable: ::/24
+still unreachable: ::/24 (since: 130)
+`)
+}
+
+func TestOnlyTheStartingTablesMayBeOutOfOrder(t *testing.T) {
+	const feed = `5000 announce 2 192.0.2.0/24 5 9
+0 announce 1 198.51.100.0/24 1 3 8
+1000 withdraw 1 198.51.100.0/24
+`
+	prints(t, feed+"loaded", withOutages, "")
+	refuses(t, feed, 2, churn.ErrClockAhead)
+}
+
 func TestASessionsLineThatGoesBackInTimeIsRefused(t *testing.T) {
 	for _, action := range []string{"down", "up", "complete"} {
 		accepts(t, fmt.Sprintf("100 %s 1\n30 %s 2", action, action))
