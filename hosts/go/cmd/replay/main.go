@@ -23,11 +23,8 @@ import (
 	"fmt"
 	"io"
 	"math"
-	"net/netip"
 	"os"
-	"strconv"
 	"strings"
-	"time"
 
 	"churn"
 )
@@ -66,7 +63,7 @@ func replay(feed io.Reader, out io.Writer, withOutages bool) error {
 	lines := bufio.NewScanner(feed)
 	lines.Buffer(nil, math.MaxInt)
 	for number := 1; lines.Scan(); number++ {
-		if err := c.handle(strings.Fields(lines.Text())); err != nil {
+		if err := c.handle(lines.Text()); err != nil {
 			err = fmt.Errorf("line %d: %w", number, err)
 			if !errors.Is(err, churn.ErrClockAhead) {
 				return err
@@ -105,13 +102,8 @@ func printOutages(condenser *churn.Condenser, out io.Writer) error {
 	return buffered.Flush()
 }
 
-var sessionCalls = map[string]func(*churn.Condenser, time.Time, uint64) error{
-	"down":     (*churn.Condenser).Down,
-	"up":       (*churn.Condenser).Up,
-	"complete": (*churn.Condenser).Complete,
-}
-
-func (c *collector) handle(words []string) error {
+func (c *collector) handle(text string) error {
+	words := strings.Fields(text)
 	switch {
 	case len(words) == 0 || strings.HasPrefix(words[0], "#"):
 		return nil
@@ -119,66 +111,20 @@ func (c *collector) handle(words []string) error {
 		c.incidents, c.disorder = nil, nil
 		_, err := c.condenser.Flush()
 		return err
-	case len(words) > 1 && sessionCalls[words[1]] != nil:
-		if len(words) != 3 {
-			return fmt.Errorf("expected just a session after %s", words[1])
-		}
-	case len(words) < 4:
-		return errors.New("expected a time, an action, a session and blocks")
 	}
 
-	seconds, err := strconv.ParseInt(words[0], 10, 64)
+	e, err := parseEvent(words)
 	if err != nil {
 		return err
 	}
-	session, err := strconv.ParseUint(words[2], 10, 64)
-	if err != nil {
-		return err
-	}
-
-	at := time.Unix(seconds, 0)
-	if call := sessionCalls[words[1]]; call != nil {
-		err = call(c.condenser, at, session)
-	} else {
-		err = c.update(at, session, words)
-	}
-	if err != nil {
+	if err := e.push(c.condenser); err != nil {
 		return err
 	}
 
 	// Only Advance notices that an earlier stamp was far ahead of this one.
-	finished, err := c.condenser.Advance(at)
+	finished, err := c.condenser.Advance(e.at)
 	c.incidents = append(c.incidents, finished...)
 	return err
-}
-
-// update pushes a line that announces or withdraws blocks.
-func (c *collector) update(at time.Time, session uint64, words []string) error {
-	var blocks []netip.Prefix
-	for _, word := range strings.Split(words[3], ",") {
-		block, err := netip.ParsePrefix(word)
-		if err != nil {
-			return err
-		}
-		blocks = append(blocks, block)
-	}
-	var path []uint32
-	for _, word := range words[4:] {
-		network, err := strconv.ParseUint(word, 10, 32)
-		if err != nil {
-			return err
-		}
-		path = append(path, uint32(network))
-	}
-
-	switch {
-	case words[1] == "announce":
-		return c.condenser.Announce(at, session, blocks, path)
-	case words[1] == "withdraw" && path == nil:
-		return c.condenser.Withdraw(at, session, blocks)
-	default:
-		return errors.New("expected announce, or withdraw with no path")
-	}
 }
 
 func describe(number int, incident churn.Incident) string {
