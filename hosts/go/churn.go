@@ -89,8 +89,8 @@ func New(settings Settings) (*Condenser, error) {
 		return nil, fmt.Errorf("%w: out of memory", ErrAborted)
 	}
 	c := &Condenser{state: state, handle: as[C.churn_Condenser](&state.made.anon0)}
-	err := c.call(func(heap *C.churn_Heap) C.churn_TryStatus {
-		return C.churn_try_Condenser_new(heap, &s, &state.made)
+	err := c.call(func(heap *C.churn_Heap) error {
+		return c.returned(C.churn_try_Condenser_new(heap, &s, &state.made))
 	})
 	if err != nil {
 		return nil, err
@@ -109,42 +109,36 @@ func New(settings Settings) (*Condenser, error) {
 // 255 networks, where one that's repeated next to itself counts once. The session's old routes then
 // stand, so withdraw those blocks instead.
 func (c *Condenser) Announce(at time.Time, session uint64, blocks []netip.Prefix, path []uint32) error {
-	moment, checked, err := cUpdate(at, blocks)
+	checked, err := cBlocks(blocks)
 	if err != nil {
 		return err
 	}
-	hops := C.churn_U32Slice{data: (*C.uint32_t)(unsafe.SliceData(path)), size: C.size_t(len(path))}
-
-	c.mutex.Lock()
-	defer c.mutex.Unlock()
-	err = c.call(func(heap *C.churn_Heap) C.churn_TryStatus {
-		return C.churn_try_Condenser_announce(heap, c.handle, moment, C.uint64_t(session), cSlice(checked), hops, &c.state.announced)
+	return c.callAt(at, func(heap *C.churn_Heap, moment C.churn_Moment) error {
+		result := &c.state.announced
+		err := c.returned(C.churn_try_Condenser_announce(heap, c.handle, moment, C.uint64_t(session), cSlice(checked), cPath(path), result))
+		if err == nil && result.kind != C.churn_NothingOrPathTooLong_ok {
+			return ErrPathTooLong
+		}
+		return err
 	})
-	if err == nil && c.state.announced.kind != C.churn_NothingOrPathTooLong_ok {
-		return ErrPathTooLong
-	}
-	return err
 }
 
 // Withdraw notes that a session no longer reaches any of the blocks.
 func (c *Condenser) Withdraw(at time.Time, session uint64, blocks []netip.Prefix) error {
-	moment, checked, err := cUpdate(at, blocks)
+	checked, err := cBlocks(blocks)
 	if err != nil {
 		return err
 	}
-
-	c.mutex.Lock()
-	defer c.mutex.Unlock()
-	return c.call(func(heap *C.churn_Heap) C.churn_TryStatus {
-		return C.churn_try_Condenser_withdraw(heap, c.handle, moment, C.uint64_t(session), cSlice(checked))
+	return c.callAt(at, func(heap *C.churn_Heap, moment C.churn_Moment) error {
+		return c.returned(C.churn_try_Condenser_withdraw(heap, c.handle, moment, C.uint64_t(session), cSlice(checked)))
 	})
 }
 
 // Down notes that a session has gone down. That withdraws each of its routes whose last word was an
 // announcement: IPv4 first, then by address, then shortest first.
 func (c *Condenser) Down(at time.Time, session uint64) error {
-	return c.callAt(at, func(heap *C.churn_Heap, moment C.churn_Moment) C.churn_TryStatus {
-		return C.churn_try_Condenser_down(heap, c.handle, moment, C.uint64_t(session))
+	return c.callAt(at, func(heap *C.churn_Heap, moment C.churn_Moment) error {
+		return c.returned(C.churn_try_Condenser_down(heap, c.handle, moment, C.uint64_t(session)))
 	})
 }
 
@@ -152,75 +146,65 @@ func (c *Condenser) Down(at time.Time, session uint64) error {
 // that Down does, and the session is then loading until Complete or Down, or until MaxWait has
 // passed. Meanwhile none of its routes settles by going quiet.
 func (c *Condenser) Up(at time.Time, session uint64) error {
-	return c.callAt(at, func(heap *C.churn_Heap, moment C.churn_Moment) C.churn_TryStatus {
-		return C.churn_try_Condenser_up(heap, c.handle, moment, C.uint64_t(session))
+	return c.callAt(at, func(heap *C.churn_Heap, moment C.churn_Moment) error {
+		return c.returned(C.churn_try_Condenser_up(heap, c.handle, moment, C.uint64_t(session)))
 	})
 }
 
 // Complete notes that a session has sent its whole table, for every address family. If the session
 // isn't loading, it only lets time pass.
 func (c *Condenser) Complete(at time.Time, session uint64) error {
-	return c.callAt(at, func(heap *C.churn_Heap, moment C.churn_Moment) C.churn_TryStatus {
-		return C.churn_try_Condenser_complete(heap, c.handle, moment, C.uint64_t(session))
+	return c.callAt(at, func(heap *C.churn_Heap, moment C.churn_Moment) error {
+		return c.returned(C.churn_try_Condenser_complete(heap, c.handle, moment, C.uint64_t(session)))
 	})
 }
 
 // Advance lets time pass until now, and returns the incidents that have finished since the last
 // call. It gives ErrClockAhead if now is more than Quiet before a time that was given earlier. No
 // other call notices that, so call it when replaying a recording too.
-func (c *Condenser) Advance(now time.Time) ([]Incident, error) {
-	moment, err := cMoment(now)
-	if err != nil {
-		return nil, err
-	}
-
-	c.mutex.Lock()
-	defer c.mutex.Unlock()
-	err = c.call(func(heap *C.churn_Heap) C.churn_TryStatus {
-		return C.churn_try_Condenser_advance(heap, c.handle, moment, &c.state.advanced)
+func (c *Condenser) Advance(now time.Time) (incidents []Incident, err error) {
+	err = c.callAt(now, func(heap *C.churn_Heap, moment C.churn_Moment) (err error) {
+		result := &c.state.advanced
+		if err := c.returned(C.churn_try_Condenser_advance(heap, c.handle, moment, result)); err != nil {
+			return err
+		}
+		if result.kind != C.churn_IncidentListOrClockAhead_ok {
+			return fmt.Errorf("%w: %v", ErrClockAhead, goTime(as[C.churn_ClockAhead](&result.anon0).clock))
+		}
+		incidents, err = take(c, as[C.churn_IncidentList](&result.anon0), goIncidents, dropIncidents)
+		return err
 	})
-	if err != nil {
-		return nil, err
-	}
-	result := &c.state.advanced
-	if result.kind != C.churn_IncidentListOrClockAhead_ok {
-		return nil, fmt.Errorf("%w: %v", ErrClockAhead, goTime(as[C.churn_ClockAhead](&result.anon0).clock))
-	}
-	return c.take(as[C.churn_IncidentList](&result.anon0))
+	return incidents, err
 }
 
 // Flush returns all the incidents that would come if no more updates did, so it lets any loading
 // run out. The routes are kept, and the clock starts afresh from the next call.
-func (c *Condenser) Flush() ([]Incident, error) {
-	c.mutex.Lock()
-	defer c.mutex.Unlock()
-	err := c.call(func(heap *C.churn_Heap) C.churn_TryStatus {
-		return C.churn_try_Condenser_flush(heap, c.handle, &c.state.flushed)
+func (c *Condenser) Flush() (incidents []Incident, err error) {
+	err = c.call(func(heap *C.churn_Heap) (err error) {
+		result := &c.state.flushed
+		if err := c.returned(C.churn_try_Condenser_flush(heap, c.handle, result)); err != nil {
+			return err
+		}
+		incidents, err = take(c, result, goIncidents, dropIncidents)
+		return err
 	})
-	if err != nil {
-		return nil, err
-	}
-	return c.take(&c.state.flushed)
+	return incidents, err
 }
 
 // Outages returns the blocks that are still unreachable: IPv4 first, then by address, then shortest
 // first. A block joins them when an incident lists it, collected or not, and leaves when a later one
 // has a change to it and doesn't list it. Meanwhile it's left out whenever some session has a route
 // to it. Outages changes nothing and lets no time pass, so call Advance to bring it up to date.
-func (c *Condenser) Outages() ([]Outage, error) {
-	c.mutex.Lock()
-	defer c.mutex.Unlock()
-	err := c.call(func(heap *C.churn_Heap) C.churn_TryStatus {
-		return C.churn_try_Condenser_outages(heap, c.handle, &c.state.outages)
+func (c *Condenser) Outages() (outages []Outage, err error) {
+	err = c.call(func(heap *C.churn_Heap) (err error) {
+		result := &c.state.outages
+		if err := c.returned(C.churn_try_Condenser_outages(heap, c.handle, result)); err != nil {
+			return err
+		}
+		outages, err = take(c, result, goOutages, dropOutages)
+		return err
 	})
-	if err != nil {
-		return nil, err
-	}
-	list := &c.state.outages
-	outages := convert(&list.data, list.size, goOutage)
-	return outages, c.call(func(heap *C.churn_Heap) C.churn_TryStatus {
-		return C.churn_try_drop_OutageList(heap, list)
-	})
+	return outages, err
 }
 
 // Close frees the condenser, with any changes that weren't flushed. Closing it again does nothing.
@@ -236,28 +220,24 @@ func cSlice(blocks []C.churn_Block) C.churn_BlockSlice {
 	return C.churn_BlockSlice{data: unsafe.SliceData(blocks), size: C.size_t(len(blocks))}
 }
 
-// take copies the library's incidents into Go's memory, and frees them.
-func (c *Condenser) take(list *C.churn_IncidentList) ([]Incident, error) {
-	incidents := convert(&list.data, list.size, goIncident)
-	return incidents, c.call(func(heap *C.churn_Heap) C.churn_TryStatus {
-		return C.churn_try_drop_IncidentList(heap, list)
-	})
+func cPath(path []uint32) C.churn_U32Slice {
+	return C.churn_U32Slice{data: (*C.uint32_t)(unsafe.SliceData(path)), size: C.size_t(len(path))}
 }
 
-// callAt checks a time, takes the mutex and makes one call of the library.
-func (c *Condenser) callAt(at time.Time, f func(*C.churn_Heap, C.churn_Moment) C.churn_TryStatus) error {
+// callAt checks a time, and then does what call does.
+func (c *Condenser) callAt(at time.Time, f func(*C.churn_Heap, C.churn_Moment) error) error {
 	moment, err := cMoment(at)
 	if err != nil {
 		return err
 	}
-
-	c.mutex.Lock()
-	defer c.mutex.Unlock()
-	return c.call(func(heap *C.churn_Heap) C.churn_TryStatus { return f(heap, moment) })
+	return c.call(func(heap *C.churn_Heap) error { return f(heap, moment) })
 }
 
-// call makes one call of the library. Its caller holds the mutex.
-func (c *Condenser) call(f func(*C.churn_Heap) C.churn_TryStatus) error {
+// call gives f the library to itself, unless the condenser is closed. The library's answers are in
+// c.state, so f has to read them before it returns.
+func (c *Condenser) call(f func(*C.churn_Heap) error) error {
+	c.mutex.Lock()
+	defer c.mutex.Unlock()
 	if c.state == nil {
 		return ErrClosed
 	}
@@ -265,12 +245,32 @@ func (c *Condenser) call(f func(*C.churn_Heap) C.churn_TryStatus) error {
 	// Why a call stopped belongs to the thread, so stay on one.
 	runtime.LockOSThread()
 	defer runtime.UnlockOSThread()
-	if f(&c.state.heap) == C.churn_RETURNED {
+	return f(&c.state.heap)
+}
+
+// returned checks how one of the library's functions ended. If it was aborted, this closes the
+// condenser, so its answer mustn't be read.
+func (c *Condenser) returned(status C.churn_TryStatus) error {
+	if status == C.churn_RETURNED {
 		return nil
 	}
 	err := fmt.Errorf("%w: %s", ErrAborted, C.GoString(C.churn_stopped()))
 	c.free()
 	return err
+}
+
+// take copies one of the library's lists into Go's memory, and frees it.
+func take[List, Item any](c *Condenser, list *List, toGo func(*List) []Item, drop func(*C.churn_Heap, *List) C.churn_TryStatus) ([]Item, error) {
+	items := toGo(list)
+	return items, c.returned(drop(&c.state.heap, list))
+}
+
+func dropIncidents(heap *C.churn_Heap, list *C.churn_IncidentList) C.churn_TryStatus {
+	return C.churn_try_drop_IncidentList(heap, list)
+}
+
+func dropOutages(heap *C.churn_Heap, list *C.churn_OutageList) C.churn_TryStatus {
+	return C.churn_try_drop_OutageList(heap, list)
 }
 
 func (c *Condenser) free() {

@@ -41,18 +41,17 @@ func cMoment(t time.Time) (C.churn_Moment, error) {
 	return C.churn_Moment(t.UnixMicro()), nil
 }
 
-// cUpdate checks an update's time and blocks. If a bad one reached the library, it would abort the
-// call, and the condenser would be lost.
-func cUpdate(at time.Time, prefixes []netip.Prefix) (C.churn_Moment, []C.churn_Block, error) {
+// cBlocks checks an update's blocks. If a bad one reached the library, it would abort the call, and
+// the condenser would be lost.
+func cBlocks(prefixes []netip.Prefix) ([]C.churn_Block, error) {
 	blocks := make([]C.churn_Block, len(prefixes))
 	for i, prefix := range prefixes {
 		if !prefix.IsValid() {
-			return 0, nil, fmt.Errorf("%w at index %d", ErrBadBlock, i)
+			return nil, fmt.Errorf("%w at index %d", ErrBadBlock, i)
 		}
 		setBlock(&blocks[i], prefix.Masked())
 	}
-	moment, err := cMoment(at)
-	return moment, blocks, err
+	return blocks, nil
 }
 
 func setBlock(block *C.churn_Block, prefix netip.Prefix) {
@@ -142,6 +141,12 @@ func goIncident(incident *C.churn_Incident) Incident {
 	}
 }
 
+func goIncidents(list *C.churn_IncidentList) []Incident {
+	return convert(&list.data, list.size, goIncident)
+}
+
 func goOutage(outage *C.churn_Outage) Outage {
 	return Outage{Block: goBlock(&outage.block), Since: goTime(outage.since)}
 }
+
+func goOutages(list *C.churn_OutageList) []Outage { return convert(&list.data, list.size, goOutage) }
