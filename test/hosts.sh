@@ -19,6 +19,7 @@ main() {
   job test_bare_dashes
   job test_refused_feed
   job test_stray_arguments
+  job test_readme_feed
   job test_readme_collector
 }
 
@@ -114,13 +115,26 @@ refuses() {
   fi
 }
 
+# Prints README.md's first block of code in that language.
+readme_block() {
+  awk -v fence="\`\`\`$1" '/^```$/ && inside { exit } inside; $0 == fence { inside = 1 }' "$top/README.md"
+}
+
+test_readme_feed() {
+  readme_block sh > example.sh
+  readme_block text > want
+  test -s want
+  (cd "$top"; sh -e "$OLDPWD/example.sh") > out
+  diff want out
+}
+
 # README.md's first Go example, in a module of its own. It builds against a copy of the package, and
 # then from its vendor folder once that copy is gone.
 test_readme_collector() {
   cp -R "$top/hosts/go" package
   mkdir collector
   cd collector
-  awk '/^```$/ && inside { exit } inside; /^```go$/ { inside = 1 }' "$top/README.md" > main.go
+  readme_block go > main.go
   line=$(sed -n 's/^This prints `\([^`]*\)`.*/\1/p' "$top/README.md")
   test -n "$line"
   go mod init collector
