@@ -26,8 +26,5 @@ None.
 - Incidents that finish together come oldest change first, and one of flaps comes last. But a cut incident's two parts stay next to each other, even if another, such as a session's, has an older change than the second part.
 - Every incident with a change to an unreachable block lists it, so a block can be listed more than once.
 - If tried routes kept a block off a list, a route that's first tried after that list puts its listing off until it too is withdrawn.
-- A block is unreachable for the whole exchange, when no session has a route to that exact block. A larger block that covers it doesn't count.
-- An outage keeps its time across a flush, though the clock starts afresh. So that time may be later than the next call's stamp, and a listing at an earlier time doesn't replace it.
 - An IPv4 block and its IPv4-mapped IPv6 spelling are different blocks. The length counts from the start of the IPv6 address, so ::ffff:192.0.2.0/24 is the block ::/24, and a Go caller should `Unmap` such an address first.
-- The replay refuses a feed, and prints no incidents, if a line after the starting tables is stamped more than 70 s before an earlier one of those lines.
-- The replay refuses an option that it doesn't know, so that a misspelled `-outages` can't pass for an empty list. Of several bad arguments, it names the first. A bare `--` just ends the options.
+- Of several bad arguments, the replay names the first. A bare `--` isn't one, and just ends the options.
