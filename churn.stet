@@ -384,6 +384,9 @@ fn Condenser.record(
         and @reach.tried_to(other) == @table.tried_to(other)
     }
 
+    // Table.record requires this. If the prover has to find it, the proofs that updates end can
+    // fail.
+    invariant every _, episode in @table.settling { episode.ended <= now }
     invariant path is none or unreachable.is_empty()
     invariant every other in unreachable { @reach.settled_to(other) + @reach.tried_to(other) == 0 }
     invariant every other: Block {

@@ -117,6 +117,7 @@ pub fn Table.record(
     // If the route is held, that's found when this timer goes off.
     @timers.start(route, episode.due(@quiet, @max_wait, held_until: none))
     @settling[route] = episode
+    prove every other: Route { @timers.count_for(other) == Int(@settling.has(other)) }
     found
   }
 

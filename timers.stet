@@ -60,6 +60,9 @@ pub fn Timers.remove(edit self, first: Timer) {
 
   claim every timer in @unheld_ones() { (old self).unheld_ones().has(timer) }
   claim @holds_only_those_of(old self)
+  claim every session: u64 {
+    session == first.route.session or @end_of_hold(session) == (old self).end_of_hold(session)
+  }
 
   if @unheld.peek() == first { @unheld.pop(is_sooner) } else { @held.pop(first.route.session) }
 }
